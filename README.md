@@ -1,0 +1,3 @@
+# Gradebook
+
+A teacher's grid of marks, in the terminal. SPEC.md says what it's for.

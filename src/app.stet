@@ -1,0 +1,52 @@
+// The state of the interface, and what the teacher can do to it. Nothing here knows the screen.
+import ./book { Book, Refusal }
+import ./forms { Invalid, StudentForm }
+
+pub type Dialog = student(StudentForm)
+
+pub type Notice = info(Text) | problem(Text)
+
+pub data App {
+  book: Frozen<Book>,
+  // The cursor, which is 0 while there's nothing to be on.
+  row: Size = 0,
+  dialog: Dialog? = none,
+  // What the last key did, or why it did nothing.
+  notice: Notice? = none,
+}
+
+pub fn App.new(take book: Book) -> App { App { book: Frozen.of(book) } }
+
+// Moves the cursor, which stops at the edges of the grid.
+pub fn App.move_to(edit self, row: Int) { @row = nearest_position(row, @book.students.size) }
+
+fn nearest_position(wanted: Int, count: Size) -> Size { max(min(wanted, count - 1), 0) }
+
+pub fn App.open(edit self, take dialog: Dialog) { (@dialog, @notice) = (dialog, none) }
+
+pub fn App.close_dialog(edit self) { (@dialog, @notice) = (none, none) }
+
+// Makes the change that the open form describes, or leaves it open and says what's wrong.
+pub fn App.submit(edit self) {
+  @apply_form() catch e {
+    @notice = :problem(match e {
+      Invalid(invalid) => invalid.message
+      Refusal(refusal) => refusal.message
+    })
+  }
+}
+
+fn App.apply_form(edit self) {
+  var book = copy @book.value
+  match @dialog else return {
+    :student(form) => {
+      @row = form.apply(edit book)
+
+      // A roster is typed all at once, so the form stays open for the next name.
+      @open(:student(StudentForm {}))
+      @notice = :info("Added {book.students[@row].name}.")
+    }
+  }
+
+  @book = Frozen.of(book)
+}

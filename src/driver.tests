@@ -1,0 +1,26 @@
+// Runs the screen with no terminal, for the tests of the modules that draw it.
+import extra/term_ui as ui
+import extra/tui { Frame }
+import ./app { App }
+import ./book { Book }
+import ./view
+
+pub const up = "\x1b[A"
+pub const down = "\x1b[B"
+pub const escape = "\x1b"
+
+pub data Driver { app: App, session: ui.Session }
+
+pub fn Driver.new(take book: Book = Book.new(), size: (Int, Int) = (80, 24)) -> Driver {
+  Driver { app: App.new(book), session: ui.Session.new(size) }
+}
+
+pub fn Driver.frame(edit self) -> Frame {
+  @session.render((edit provider) => with ui.View = edit provider { view.show(edit @app) })
+}
+
+// Types the keys, and returns the text on the screen.
+pub fn Driver.press(edit self, keys: Str) -> Text {
+  @session.send_keys(keys, uses_alt: false)
+  @frame().text()
+}
