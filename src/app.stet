@@ -1,8 +1,8 @@
 // The state of the interface, and what the teacher can do to it. Nothing here knows the screen.
 import ./book { Book, Refusal }
-import ./forms { Invalid, StudentForm }
+import ./forms { AssignmentForm, CategoryForm, Invalid, StudentForm }
 
-pub type Dialog = student(StudentForm)
+pub type Dialog = student(StudentForm) | category(CategoryForm) | assignment(AssignmentForm)
 
 pub type Notice = info(Text) | problem(Text)
 
@@ -10,6 +10,10 @@ pub data App {
   book: Frozen<Book>,
   // The cursor, which is 0 while there's nothing to be on.
   row: Size = 0,
+  column: Size = 0,
+  // How far the grid is scrolled.
+  top_row: Size = 0,
+  left_column: Size = 0,
   dialog: Dialog? = none,
   // What the last key did, or why it did nothing.
   notice: Notice? = none,
@@ -18,11 +22,23 @@ pub data App {
 pub fn App.new(take book: Book) -> App { App { book: Frozen.of(book) } }
 
 // Moves the cursor, which stops at the edges of the grid.
-pub fn App.move_to(edit self, row: Int) { @row = nearest_position(row, @book.students.size) }
+pub fn App.move_to(edit self, row: Int, column: Int) {
+  @row = nearest_position(row, @book.students.size)
+  @column = nearest_position(column, @book.assignments.size)
+}
 
 fn nearest_position(wanted: Int, count: Size) -> Size { max(min(wanted, count - 1), 0) }
 
 pub fn App.open(edit self, take dialog: Dialog) { (@dialog, @notice) = (dialog, none) }
+
+pub fn App.new_assignment(edit self) {
+  if @book.categories.is_empty() {
+    @notice = :problem("An assignment needs a category. Press c to add one.")
+    return
+  }
+
+  @open(:assignment(AssignmentForm { category: @book.assignments.get(@column)?.category else 0 }))
+}
 
 pub fn App.close_dialog(edit self) { (@dialog, @notice) = (none, none) }
 
@@ -45,6 +61,15 @@ fn App.apply_form(edit self) {
       // A roster is typed all at once, so the form stays open for the next name.
       @open(:student(StudentForm {}))
       @notice = :info("Added {book.students[@row].name}.")
+    }
+    :category(form) => {
+      form.apply(edit book)
+      @close_dialog()
+      @notice = :info("Added the category. Press a to give it an assignment.")
+    }
+    :assignment(form) => {
+      (@row, @column) = (0, form.apply(edit book))
+      @close_dialog()
     }
   }
 

@@ -1,17 +1,58 @@
 // Everything that the teacher has entered for one class, and the ways to change it.
 import unicode
+import ./marks { Points, Possible }
 
 pub type Name = Text where not it.is_blank() and it.bytes.all(byte => byte >= ' ')
 
+// A weight is relative to the other categories' weights, so they needn't add up to 100.
+pub data Category { name: Name, weight: Points }
+
+// `category` is a position in the book's categories.
+pub data Assignment { name: Name, category: Size, possible: Possible }
+
 pub data Student { name: Name }
 
-pub table Refusal | message: Str {
-  student_exists  | "There's already a student with that name."
+pub table Refusal   | message: Str {
+  student_exists    | "There's already a student with that name."
+  category_exists   | "There's already a category with that name."
+  assignment_exists | "That category already has an assignment with that name."
 }
 
-pub type Book { pub readonly students: List<Frozen<Student>> = [] }
+pub type Book {
+  pub readonly categories: List<Category> = [],
+  // These are the grid's columns, so each category's assignments are together.
+  pub readonly assignments: List<Assignment> = [],
+  pub readonly students: List<Frozen<Student>> = [],
+}
+  claim every assignment in @assignments { assignment.category < @categories.size }
 
 pub fn Book.new() -> Book { Book {} }
+
+pub fn Book.add_category(edit self, category: Category) {
+  if @categories.any(other => is_same_name(other.name, category.name)) {
+    fail Refusal.category_exists
+  }
+
+  @categories.push(category)
+}
+
+// Puts the assignment at the end of its category, and returns its column.
+pub fn Book.add_assignment(edit self, assignment: Assignment) -> Size {
+  require assignment.category < @categories.size
+
+  if @assignments.any(other => other.clashes_with(assignment)) { fail Refusal.assignment_exists }
+  column = @column_for(assignment.category)
+  @assignments.insert(column, assignment)
+  column
+}
+
+fn Book.column_for(self, category: Size) -> Size {
+  @assignments.find_where(other => other.category > category) else @assignments.size
+}
+
+fn Assignment.clashes_with(self, other: Assignment) -> Bool {
+  @category == other.category and is_same_name(@name, other.name)
+}
 
 // Returns the student's row.
 pub fn Book.add_student(edit self, name: Name) -> Size {

@@ -13,3 +13,27 @@ test "two students can't share a name" {
   expect book.add_student("E\u{301}MILE") fails :student_exists
   expect roster(book) == ["Émile"]
 }
+
+fn two_categories() -> Book {
+  var book = Book.new()
+  book.add_category(Category { name: "Homework", weight: 40 })
+  book.add_category(Category { name: "Tests", weight: 60 })
+  book
+}
+
+test "an assignment goes at the end of its category" {
+  var book = two_categories()
+  expect book.add_assignment(Assignment { name: "Final", category: 1, possible: 100 }) == 0
+  expect book.add_assignment(Assignment { name: "One", category: 0, possible: 10 }) == 0
+  expect book.add_assignment(Assignment { name: "Two", category: 0, possible: 10 }) == 1
+  expect book.assignments.map(assignment => assignment.name) == ["One", "Two", "Final"]
+}
+
+test "a name can't repeat among categories, or among one category's assignments" {
+  var book = two_categories()
+  expect book.add_category(Category { name: "tests", weight: 1 }) fails :category_exists
+  _ = book.add_assignment(Assignment { name: "Unit 1", category: 0, possible: 10 })
+  _ = book.add_assignment(Assignment { name: "Unit 1", category: 1, possible: 10 })
+  again = Assignment { name: "unit 1", category: 1, possible: 5 }
+  expect book.add_assignment(again) fails :assignment_exists
+}

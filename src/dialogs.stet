@@ -2,7 +2,8 @@
 import extra/term_ui as ui
 import extra/tui { Style }
 import ./app { App, Notice }
-import ./forms { StudentForm }
+import ./book { Book }
+import ./forms { AssignmentForm, CategoryForm, StudentForm }
 
 const width = ui.Length.fixed(64)
 const label_width = ui.Length.fixed(17)
@@ -14,6 +15,8 @@ pub fn show(edit app: App) {
   edit dialog = app.dialog else return
   choice = match edit dialog {
     :student(form) => student_form(edit form, app.notice)
+    :category(form) => category_form(edit form, app.notice)
+    :assignment(form) => assignment_form(edit form, app.book, app.notice)
   }
 
   match choice else return {
@@ -23,16 +26,46 @@ pub fn show(edit app: App) {
 }
 
 fn student_form(edit form: StudentForm, notice: Notice?) -> Choice? {
-  form_dialog("New student", notice, () => field("Name", edit form.name))
+  form_dialog("New student", notice, () => [field("Name", edit form.name)])
 }
 
-// `fields` draws the form's fields, and returns true if Enter was pressed in one of them.
-fn form_dialog(title: Str, notice: Notice?, fields: fn() -> Bool) -> Choice? {
+fn category_form(edit form: CategoryForm, notice: Notice?) -> Choice? {
+  form_dialog("New category", notice, () => [
+    field("Name", edit form.name, "such as Homework"),
+    field("Weight", edit form.weight, "its share of the grade, such as 30"),
+  ])
+}
+
+fn assignment_form(edit form: AssignmentForm, book: Book, notice: Notice?) -> Choice? {
+  form_dialog("New assignment", notice, () => [
+    field("Name", edit form.name),
+    field("Points possible", edit form.possible),
+    category_field(edit form.category, book),
+  ])
+}
+
+// Returns true when Enter is pressed.
+fn category_field(edit chosen: Size, book: Book) -> Bool {
+  var is_entered = false
+  ui.control("Category", has_focus => ui.row(() => {
+    count = book.categories.size
+    if ui.is_pressed(:left) { chosen = (chosen + count - 1) % count }
+    if ui.is_pressed(:right) { chosen = (chosen + 1) % count }
+    is_entered = ui.is_pressed(:enter)
+    ui.label("Category", style: Style { bold: has_focus }, width: label_width)
+    ui.label("‹ {book.categories[chosen].name} ›", style: Style { reverse: has_focus })
+  }))
+
+  is_entered
+}
+
+// `fields` draws the form's fields, and says for each whether Enter was pressed in it.
+fn form_dialog(title: Str, notice: Notice?, fields: fn() -> List<Bool>) -> Choice? {
   var choice: Choice? = none
   ui.dialog(title, title, width: width, () => ui.column(padding: (1, 0), () => {
-    if fields() { choice = :submit }
+    if fields().has(true) { choice = :submit }
     notice_line(notice)
-    hint("Enter save  Esc close")
+    hint("Enter save  Tab next field  Esc close")
     if ui.is_pressed(:escape) { choice = :close }
   }))
 

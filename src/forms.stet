@@ -1,6 +1,7 @@
 // What has been typed into each form, and how it becomes a change to the book.
 import unicode
-import ./book { Book, Name }
+import ./book { Assignment, Book, Category, Name }
+import ./marks { Number, Points, Possible, read_number }
 
 // What's wrong with a form, in words for the teacher.
 pub data Invalid { message: Text }
@@ -9,6 +10,29 @@ pub data StudentForm { name: Text = "" }
 
 // Returns the student's row.
 pub fn StudentForm.apply(self, edit book: Book) -> Size { book.add_student(read_name(@name)) }
+
+pub data CategoryForm { name: Text = "", weight: Text = "" }
+
+pub fn CategoryForm.apply(self, edit book: Book) {
+  name = read_name(@name)
+  weight = Points.of(read_field("The weight", @weight))
+    else fail Invalid { message: "The weight can't be over 1,000,000." }
+  book.add_category(Category { name, weight })
+}
+
+pub data AssignmentForm { name: Text = "", possible: Text = "", category: Size }
+
+// Returns the assignment's column.
+pub fn AssignmentForm.apply(self, edit book: Book) -> Size {
+  name = read_name(@name)
+  possible = Possible.of(read_field("Points possible", @possible))
+    else fail Invalid { message: "Points possible must be above 0, and at most 1,000,000." }
+  book.add_assignment(Assignment { name, category: @category, possible })
+}
+
+fn read_field(title: Str, typed: Str) -> Number {
+  read_number(typed) else fail Invalid { message: "{title} must be a number, such as 20 or 12.75." }
+}
 
 fn read_name(typed: Str) -> Name {
   Name.of(unicode.trim(typed)) else fail Invalid { message: "Type a name, on one line." }

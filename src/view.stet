@@ -1,18 +1,31 @@
 // The whole screen: the grid, the lines around it and any dialog.
 import extra/term_ui as ui
 import extra/tui { Style }
-import ./app { App }
+import ./app { App, Notice }
+import ./book { Book }
 import ./dialogs
+import ./grid
 import ./keys
 
 // This runs several times for each key, so the state only changes inside a handler.
 pub fn show(edit app: App) {
   ui.label(" Gradebook", style: Style { reverse: true, bold: true })
-  for row, student in app.book.students {
-    ui.label(" {student.name}", style: Style { reverse: row == app.row })
-  }
+  ui.canvas((edit frame) => grid.draw(edit frame, edit app))
+  ui.separator()
+  ui.column(padding: (1, 0), () => {
+    dialogs.notice_line(
+      if app.dialog is none { app.notice else first_step(app.book) } else { none }
+    )
+    ui.label("s student  a assignment  c category  q quit", style: Style { dim: true })
+  })
 
-  ui.spacer()
-  ui.label(" s student  q quit", style: Style { dim: true })
   if app.dialog is none { keys.listen(edit app) } else { dialogs.show(edit app) }
+}
+
+// Says what a new book needs next.
+fn first_step(book: Book) -> Notice? {
+  if book.students.is_empty() { return :info("Press s to add your students.") }
+  if book.categories.is_empty() { return :info("Press c to add a category, such as Homework.") }
+  if book.assignments.is_empty() { return :info("Press a to add an assignment.") }
+  none
 }

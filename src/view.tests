@@ -1,4 +1,4 @@
-import ./driver { Driver, down, escape, up }
+import ./driver { Driver, down, end, escape, home, page_down, right, up }
 
 test "a roster is typed a name at a time, and the cursor stops at its ends" {
   var driver = Driver.new()
@@ -15,4 +15,45 @@ test "a name that's refused stays in the form, with the reason" {
   screen = driver.press("Ada\rADA\r")
   expect screen.contains("already a student") and screen.contains("ADA")
   expect driver.app.book.students.size == 1
+}
+
+test "a new book says what to add next" {
+  var driver = Driver.new()
+  expect driver.press("").contains("Press s")
+  expect driver.press("sAda\r{escape}").contains("Press c")
+  expect driver.press("a").contains("needs a category")
+  expect driver.press("cHomework\t40\r").contains("Press a")
+}
+
+test "assignments are shown under their categories" {
+  var driver = Driver.new()
+  _ = driver.press("cWork\t40\rcTests\t60\r")
+  lines = driver.press("aMidterm 1\t100\t{right}\raEssay one\t12.5\t{right}\r")
+    .lines()
+    .map(line => Text(line))
+  expect lines[1].trim() == "Work ×40  Tests ×60"
+  expect lines[2].trim() == "Student  Essay one Midterm 1"
+  expect lines[3].trim() == "/12.5      /100"
+}
+
+test "a form refuses a number that makes no sense" {
+  var driver = Driver.new()
+  expect driver.press("cWork\tlots\r").contains("The weight must be a number")
+  _ = driver.press("\x15 40\r")
+  expect driver.press("aEssay\t0\r").contains("must be above 0")
+  expect driver.app.book.assignments.is_empty()
+}
+
+test "the grid scrolls to keep the cursor in view" {
+  var driver = Driver.new()
+  _ = driver.press("cWork\t1\r")
+  for number in 10..40 {
+    _ = driver.press("sKid {number}\r{escape}aTask {number}\t5\r")
+  }
+
+  near = driver.press(home)
+  expect near.contains("Kid 10") and near.contains("Task 10") and near.contains("›")
+  far = driver.press("{end}{page_down.repeat(3)}")
+  expect far.contains("Kid 39") and far.contains("Task 39") and far.contains("‹")
+  expect not far.contains("Kid 10") and not far.contains("Task 10")
 }

@@ -1,0 +1,110 @@
+// Draws the grid, with a row for each student and a column for each assignment.
+import unicode
+import extra/tui { Color, Frame, Style }
+import ./app { App }
+import ./book { Book }
+import ./marks { number_text }
+
+// The categories, the assignments' names and their points come before the first student.
+pub const heading_rows = 3
+
+const category_colors: [Color; 4] = [:cyan, :magenta, :green, :blue]
+const bold = Style { bold: true }
+const dim = Style { dim: true }
+
+// Where an assignment's column is on the screen.
+data Column { assignment: Size, left: Int, width: Int }
+
+// Draws the part of the grid that has the cursor, and keeps the scroll position in `app`.
+pub fn draw(edit frame: Frame, edit app: App) {
+  room_for_rows = max(frame.rows - heading_rows, 1)
+  app.top_row = scrolled_row(app.top_row, app.row, room_for_rows, app.book.students.size)
+  end_row = min(app.top_row + room_for_rows, app.book.students.size)
+
+  longest_name = app.book.students.map(student => unicode.display_width(student.name)).max() else 0
+  name_width = max(min(longest_name, frame.columns / 6), 7)
+  marks_left = name_width + 3
+  marks_right = frame.columns - 2
+  columns = place_columns(edit app, marks_left, marks_right)
+
+  frame.put(1, 1, "Student", bold)
+  draw_headings(edit frame, app.book, columns)
+  if columns.first() is some(first) and first.assignment > 0 {
+    frame.put(marks_left - 1, 1, "‹", bold)
+  }
+
+  if columns.last() is some(last) and last.assignment < app.book.assignments.size - 1 {
+    frame.put(marks_right, 1, "›", bold)
+  }
+
+  for row in app.top_row..end_row {
+    line = heading_rows + row - app.top_row
+    is_current = row == app.row
+    name_style = Style { bold: is_current, reverse: is_current and columns.is_empty() }
+    frame.put(1, line, unicode.fit(app.book.students[row].name, name_width), name_style)
+    for column in columns {
+      style = Style { reverse: is_current and column.assignment == app.column }
+      frame.put(column.left, line, right_aligned("· ", column.width), style)
+    }
+  }
+}
+
+// Returns the first row to show, moved as little as it takes to fill the screen and show the
+// cursor.
+fn scrolled_row(top: Size, cursor: Size, room: Int, count: Size) -> Size {
+  max(min(min(top, cursor), count - room), max(cursor - room + 1, 0))
+}
+
+// Lays out the columns that fit between `left` and `right`, scrolled to include the cursor's.
+fn place_columns(edit app: App, left: Int, right: Int) -> List<Column> {
+  book = app.book
+  if book.assignments.is_empty() { return [] }
+
+  var first = app.column, used = column_width(book, first)
+  while first > app.left_column {
+    used += column_width(book, first - 1) + 1
+    if left + used > right { break }
+    first -= 1
+  }
+
+  app.left_column = first
+  var columns = List<Column>(), next_left = left
+  for assignment in first..book.assignments.size {
+    width = column_width(book, assignment)
+    if assignment > first and next_left + width > right { break }
+    columns.push(Column { assignment, left: next_left, width })
+    next_left += width + 1
+  }
+
+  columns
+}
+
+// A long name is cut, but a number never is.
+fn column_width(book: Book, column: Size) -> Int {
+  assignment = book.assignments[column]
+  max(unicode.display_width(assignment.name).clamp(5, 9), number_text(assignment.possible).size + 2)
+}
+
+fn draw_headings(edit frame: Frame, book: Book, columns: [Column]) {
+  for group in columns.chunks_by(column => book.assignments[column.assignment].category) {
+    position = book.assignments[group[0].assignment].category
+    category = book.categories[position]
+    color = category_colors[position % category_colors.size]
+    last = group[group.size - 1]
+    width = last.left + last.width - group[0].left
+    title = unicode.truncate("{category.name} ×{number_text(category.weight)}", width)
+    frame.put(group[0].left, 0, unicode.pad_end(title + " ", width, '─'), Style { color })
+
+    for column in group {
+      assignment = book.assignments[column.assignment]
+      name = right_aligned(assignment.name, column.width)
+      possible = right_aligned("/{number_text(assignment.possible)} ", column.width)
+      frame.put(column.left, 1, name, Style { color, bold: true })
+      frame.put(column.left, 2, possible, dim)
+    }
+  }
+}
+
+fn right_aligned(text: Str, width: Int) -> Text {
+  unicode.pad_start(unicode.truncate(text, width), width)
+}
