@@ -1,6 +1,7 @@
 // The state of the interface, and what the teacher can do to it. Nothing here knows the screen.
 import ./book { Book, Refusal }
 import ./forms { AssignmentForm, CategoryForm, Invalid, StudentForm }
+import ./marks { Mark, Points, number_text, read_number }
 
 pub type Dialog = student(StudentForm) | category(CategoryForm) | assignment(AssignmentForm)
 
@@ -14,6 +15,8 @@ pub data App {
   // How far the grid is scrolled.
   top_row: Size = 0,
   left_column: Size = 0,
+  // Points that are being typed at the cursor, and aren't in the book yet.
+  typed: Text = "",
   dialog: Dialog? = none,
   // What the last key did, or why it did nothing.
   notice: Notice? = none,
@@ -28,6 +31,40 @@ pub fn App.move_to(edit self, row: Int, column: Int) {
 }
 
 fn nearest_position(wanted: Int, count: Size) -> Size { max(min(wanted, count - 1), 0) }
+
+// Returns the mark at the cursor, or none if the grid has no cells.
+pub fn App.mark(self) -> Mark? { (try @book.students.get(@row)).marks.get(@column) }
+
+// Changes the mark at the cursor, if there is one.
+pub fn App.change_mark(edit self, change: fn(Mark) -> Mark) {
+  mark = change(@mark() else return)
+  var book = copy @book.value
+  book.set_mark(@row, @column, mark)
+  @book = Frozen.of(book)
+}
+
+// Puts the typed points in the book. Returns false, and keeps them for correcting, if it can't.
+pub fn App.enter_typed(edit self) -> Bool {
+  if @typed.is_empty() { return true }
+  points = read_points(@typed) else {
+    @notice = :problem("Points go from 0 to 1,000,000, with two decimals at most. Esc cancels.")
+    return false
+  }
+
+  @typed.clear()
+  @change_mark(mark => mark.with_points(points))
+
+  // It's allowed, but it's more often a slip of the finger.
+  possible = @book.assignments[@column].possible
+  if points > possible {
+    name = @book.students[@row].name
+    @notice = :problem("{name} has {number_text(points)} of {number_text(possible)}: extra credit?")
+  }
+
+  true
+}
+
+fn read_points(typed: Str) -> Points? { Points.of(try read_number(typed)) }
 
 pub fn App.open(edit self, take dialog: Dialog) { (@dialog, @notice) = (dialog, none) }
 

@@ -1,6 +1,6 @@
 // Everything that the teacher has entered for one class, and the ways to change it.
 import unicode
-import ./marks { Points, Possible }
+import ./marks { Mark, Points, Possible }
 
 pub type Name = Text where not it.is_blank() and it.bytes.all(byte => byte >= ' ')
 
@@ -10,7 +10,8 @@ pub data Category { name: Name, weight: Points }
 // `category` is a position in the book's categories.
 pub data Assignment { name: Name, category: Size, possible: Possible }
 
-pub data Student { name: Name }
+// `marks` has one for each of the book's assignments, in the same order.
+pub data Student { name: Name, marks: List<Mark> }
 
 pub table Refusal   | message: Str {
   student_exists    | "There's already a student with that name."
@@ -25,6 +26,7 @@ pub type Book {
   pub readonly students: List<Frozen<Student>> = [],
 }
   claim every assignment in @assignments { assignment.category < @categories.size }
+  claim every student in @students { student.marks.size == @assignments.size }
 
 pub fn Book.new() -> Book { Book {} }
 
@@ -40,10 +42,29 @@ pub fn Book.add_category(edit self, category: Category) {
 pub fn Book.add_assignment(edit self, assignment: Assignment) -> Size {
   require assignment.category < @categories.size
 
+  // Everyone's marks make room at the same place as the assignments do.
+  claim if succeeds { @assignments[result] == assignment }
+  claim if succeeds { @assignments.without(result) == old @assignments }
+  claim @students.size == (old @students).size
+  claim if succeeds {
+    every row, before in old @students {
+      @students[row].name == before.name
+        and @students[row].marks[result] is :ungraded
+        and @students[row].marks.without(result) == before.marks
+    }
+  }
+
   if @assignments.any(other => other.clashes_with(assignment)) { fail Refusal.assignment_exists }
   column = @column_for(assignment.category)
   @assignments.insert(column, assignment)
+  @students = @students.map(student => student.with_new_column(column))
   column
+}
+
+fn Student.with_new_column(self, column: Size) -> Frozen<Student> {
+  var marks = copy @marks
+  marks.insert(column, :ungraded)
+  Frozen.of(Student { name: @name, marks })
 }
 
 fn Book.column_for(self, category: Size) -> Size {
@@ -56,10 +77,27 @@ fn Assignment.clashes_with(self, other: Assignment) -> Bool {
 
 // Returns the student's row.
 pub fn Book.add_student(edit self, name: Name) -> Size {
+  claim if succeeds { @students.without(result) == old @students }
+  claim if succeeds { @students[result].marks.all(mark => mark is :ungraded) }
+  claim @assignments == old @assignments
+
   if @students.any(other => is_same_name(other.name, name)) { fail Refusal.student_exists }
   row = @row_for(name)
-  @students.insert(row, Frozen.of(Student { name }))
+  marks = List.filled(@assignments.size, Mark.ungraded)
+  @students.insert(row, Frozen.of(Student { name, marks }))
   row
+}
+
+pub fn Book.set_mark(edit self, row: Size, column: Size, mark: Mark) {
+  require row < @students.size, column < @assignments.size
+
+  // That cell changes, and no other does.
+  claim @students[row].marks == (old @students)[row].marks.with_item_at(column, mark)
+  claim @students[row].name == (old @students)[row].name
+  claim @students.without(row) == (old @students).without(row)
+  claim @assignments == old @assignments
+
+  @students[row].edit_value(student => student.marks[column] = mark)
 }
 
 // Returns the row at which this name keeps the roster in alphabetical order.

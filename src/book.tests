@@ -37,3 +37,14 @@ test "a name can't repeat among categories, or among one category's assignments"
   again = Assignment { name: "unit 1", category: 1, possible: 5 }
   expect book.add_assignment(again) fails :assignment_exists
 }
+
+test "marks stay put when students and assignments are added around them" {
+  var book = two_categories()
+  _ = book.add_student("Zoe")
+  _ = book.add_assignment(Assignment { name: "Final", category: 1, possible: 100 })
+  book.set_mark(0, 0, :on_time(91))
+  _ = book.add_student("Ada")
+  _ = book.add_assignment(Assignment { name: "One", category: 0, possible: 10 })
+  expect book.students[0].marks == [:ungraded, :ungraded]
+  expect book.students[1].marks == [:ungraded, :on_time(91)]
+}

@@ -12,6 +12,8 @@ pub const left = "\x1b[D"
 pub const home = "\x1b[H"
 pub const end = "\x1b[F"
 pub const page_down = "\x1b[6~"
+pub const delete = "\x1b[3~"
+pub const backspace = "\x7f"
 pub const escape = "\x1b"
 
 pub data Driver { app: App, session: ui.Session }

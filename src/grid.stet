@@ -3,7 +3,7 @@ import unicode
 import extra/tui { Color, Frame, Style }
 import ./app { App }
 import ./book { Book }
-import ./marks { number_text }
+import ./marks { Mark, number_text }
 
 // The categories, the assignments' names and their points come before the first student.
 pub const heading_rows = 3
@@ -42,11 +42,41 @@ pub fn draw(edit frame: Frame, edit app: App) {
     is_current = row == app.row
     name_style = Style { bold: is_current, reverse: is_current and columns.is_empty() }
     frame.put(1, line, unicode.fit(app.book.students[row].name, name_width), name_style)
-    for column in columns {
-      style = Style { reverse: is_current and column.assignment == app.column }
-      frame.put(column.left, line, right_aligned("· ", column.width), style)
-    }
+    for column in columns { draw_cell(edit frame, app, row, column, line) }
   }
+}
+
+fn draw_cell(edit frame: Frame, app: App, row: Size, column: Column, line: Int) {
+  is_current = row == app.row and column.assignment == app.column
+  if is_current and not app.typed.is_empty() {
+    typed = unicode.truncate_start(app.typed, column.width - 1) + " "
+    frame.put(column.left, line, right_aligned(typed, column.width), Style { underline: true })
+    frame.cursor = (column.left + column.width - 1, line)
+    return
+  }
+
+  mark = app.book.students[row].marks[column.assignment]
+  style = Style { ..mark_style(mark), reverse: is_current }
+  frame.put(column.left, line, right_aligned(mark_text(mark) + " ", column.width), style)
+}
+
+fn mark_text(mark: Mark) -> Text {
+  match mark {
+    :ungraded => "·"
+    :on_time(points) => number_text(points)
+    :late(some(points)) => "{number_text(points)}L"
+    :late(none) => "·L"
+    :missing => "M"
+    :excused => "EX"
+  }
+}
+
+table mark_style(mark: Mark) -> Style {
+  :ungraded   => Style {}
+  :on_time(_) => Style {}
+  :late(_)    => Style { color: :yellow }
+  :missing    => Style { color: :red, bold: true }
+  :excused    => Style { color: :cyan }
 }
 
 // Returns the first row to show, moved as little as it takes to fill the screen and show the
@@ -79,10 +109,12 @@ fn place_columns(edit app: App, left: Int, right: Int) -> List<Column> {
   columns
 }
 
-// A long name is cut, but a number never is.
+// A long name is cut, but a number never is. Each has a cell to spare on either side.
 fn column_width(book: Book, column: Size) -> Int {
   assignment = book.assignments[column]
-  max(unicode.display_width(assignment.name).clamp(5, 9), number_text(assignment.possible).size + 2)
+  widest_mark = book.students.map(student => mark_text(student.marks[column]).char_count()).max()
+  widest_number = max(widest_mark else 0, number_text(assignment.possible).size)
+  max(unicode.display_width(assignment.name).clamp(5, 9), widest_number + 2)
 }
 
 fn draw_headings(edit frame: Frame, book: Book, columns: [Column]) {

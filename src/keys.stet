@@ -3,6 +3,7 @@ import extra/term_ui as ui
 import extra/tui { Key }
 import ./app { App }
 import ./forms { CategoryForm, StudentForm }
+import ./marks { Mark }
 
 const page_rows = 10
 
@@ -17,6 +18,31 @@ pub fn listen(edit app: App) {
 
 fn press(edit app: App, key: Key) {
   app.notice = none
+  if edit_points(edit app, key) { return }
+
+  // Any other key finishes the points first, as in a spreadsheet.
+  if app.enter_typed() { run_command(edit app, key) }
+}
+
+// Returns false if the key has nothing to do with typing points.
+fn edit_points(edit app: App, key: Key) -> Bool {
+  match key {
+    :char(char) if char is '0'..='9' | '.' and app.mark() is not none => app.typed.push_char(char)
+    :backspace if not app.typed.is_empty() => _ = app.typed.pop()
+    :escape => app.typed.clear()
+    else => return false
+  }
+
+  true
+}
+
+// Marks that take one key move down, as Enter does, since a pile of papers is entered in a column.
+fn mark_and_move_on(edit app: App, mark: Mark) {
+  app.change_mark(_ => mark)
+  app.move_to(app.row + 1, app.column)
+}
+
+fn run_command(edit app: App, key: Key) {
   match key {
     :up => app.move_to(app.row - 1, app.column)
     :down | :enter => app.move_to(app.row + 1, app.column)
@@ -26,6 +52,10 @@ fn press(edit app: App, key: Key) {
     :page_down => app.move_to(app.row + page_rows, app.column)
     :home => app.move_to(app.row, 0)
     :end => app.move_to(app.row, app.book.assignments.size)
+    :char('m') => mark_and_move_on(edit app, :missing)
+    :char('x') => mark_and_move_on(edit app, :excused)
+    :char('l') => app.change_mark(mark => mark.with_late_toggled())
+    :delete => app.change_mark(_ => :ungraded)
     :char('a') => app.new_assignment()
     :char('c') => app.open(:category(CategoryForm {}))
     :char('s') => app.open(:student(StudentForm {}))

@@ -8,3 +8,10 @@ test "numbers are read as a teacher types them" {
 test "a number reads back as it's shown" (points: Points) {
   expect read_number(number_text(points)) == points
 }
+
+test "the late flag and the points don't disturb each other" (mark: Mark, points: Points) {
+  expect mark.with_late_toggled().points() == mark.points()
+  expect (mark.with_late_toggled() is :late(_)) != (mark is :late(_))
+  expect mark.with_points(points).points() == points
+  expect (mark.with_points(points) is :late(_)) == (mark is :late(_))
+}

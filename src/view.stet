@@ -7,6 +7,8 @@ import ./dialogs
 import ./grid
 import ./keys
 
+const key_hints = "0-9 points  m missing  l late  x excused  s a c add  q quit"
+
 // This runs several times for each key, so the state only changes inside a handler.
 pub fn show(edit app: App) {
   ui.label(" Gradebook", style: Style { reverse: true, bold: true })
@@ -16,7 +18,7 @@ pub fn show(edit app: App) {
     dialogs.notice_line(
       if app.dialog is none { app.notice else first_step(app.book) } else { none }
     )
-    ui.label("s student  a assignment  c category  q quit", style: Style { dim: true })
+    ui.label(key_hints, style: Style { dim: true })
   })
 
   if app.dialog is none { keys.listen(edit app) } else { dialogs.show(edit app) }

@@ -1,0 +1,55 @@
+import ./driver { Driver, backspace, delete, escape, left, right, up }
+
+// Ada, Bo and Cy, with two assignments of 10 points each. The cursor is on Ada's first.
+fn small_class() -> Driver {
+  var driver = Driver.new()
+  _ = driver.press("sAda\rBo\rCy\r{escape}cWork\t1\raOne\t10\raTwo\t10\r{left}")
+  driver
+}
+
+fn column_after(keys: Str, column: Size = 0) -> List<Mark> {
+  var driver = small_class()
+  _ = driver.press(keys)
+  driver.app.book.students.map(student => student.marks[column])
+}
+
+test "a pile of papers is entered down a column" {
+  expect column_after("9.5\rmx") == [:on_time(9.5), :missing, :excused]
+  expect column_after("0\r\r7l") == [:on_time(0), :ungraded, :late(7)]
+}
+
+test "moving away enters the points where they were typed" {
+  expect column_after("8{right}6{left}") == [:on_time(8), :ungraded, :ungraded]
+  expect column_after("8{right}6{left}", column: 1) == [:on_time(6), :ungraded, :ungraded]
+}
+
+test "typing can be corrected or abandoned, and a mark cleared" {
+  expect column_after("85{backspace}\r")[0] == :on_time(8)
+  expect column_after("8\r{up}3{escape}\r")[0] == :on_time(8)
+  expect column_after("8\r{up}{delete}")[0] == :ungraded
+}
+
+test "missing work can be handed in late, and graded afterward" {
+  expect column_after("m{up}l")[0] == :late(none)
+  expect column_after("m{up}l6\r")[0] == :late(6)
+}
+
+test "points that can't be read stay on the screen, and hold the cursor there" {
+  var driver = small_class()
+  screen = driver.press(each("1.234", "1..2", "1000001") + "\rq")
+  expect screen.contains("two decimals at most") and not driver.session.has_quit()
+  expect driver.app.row == 0 and driver.app.mark() == :ungraded and not driver.app.typed.is_empty()
+}
+
+test "more points than are possible are taken, with a warning" {
+  var driver = small_class()
+  expect not driver.press("10\r").contains("extra credit")
+  expect driver.press("95\r").contains("Bo has 95 of 10: extra credit?")
+  expect driver.app.book.students[1].marks[0] == :on_time(95)
+}
+
+test "marks do nothing in a grid that has no cells" {
+  var driver = Driver.new()
+  _ = driver.press("sAda\r{escape}5\rmxl{delete}")
+  expect driver.app.book.students[0].marks.is_empty() and driver.app.typed.is_empty()
+}
