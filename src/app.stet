@@ -3,12 +3,20 @@ import ./book { Book, Refusal }
 import ./forms { AssignmentForm, CategoryForm, Invalid, StudentForm }
 import ./marks { Mark, Points, number_text, read_number }
 
-pub type Dialog = student(StudentForm) | category(CategoryForm) | assignment(AssignmentForm)
+pub type Dialog =
+  | student(StudentForm)
+  | category(CategoryForm)
+  | assignment(AssignmentForm)
+  | alert(Text)  // why a change wasn't saved
 
 pub type Notice = info(Text) | problem(Text)
 
 pub data App {
+  class_name: Text,
   book: Frozen<Book>,
+  // This asks main to save the book.
+  needs_saving: Bool = false,
+  is_quitting: Bool = false,
   // The cursor, which is 0 while there's nothing to be on.
   row: Size = 0,
   column: Size = 0,
@@ -22,7 +30,24 @@ pub data App {
   notice: Notice? = none,
 }
 
-pub fn App.new(take book: Book) -> App { App { book: Frozen.of(book) } }
+pub fn App.new(class_name: Str, take book: Book) -> App {
+  App { class_name, book: Frozen.of(book) }
+}
+
+// Every change that the teacher makes ends here.
+fn App.commit(edit self, take book: Book) {
+  if book == @book.value { return }
+  @book = Frozen.of(book)
+  @needs_saving = true
+}
+
+// Switches to a book that was changed elsewhere. The cursor may now be on another student, so any
+// points that were being typed are dropped.
+pub fn App.replace_book(edit self, take book: Book) {
+  @book = Frozen.of(book)
+  @typed.clear()
+  @move_to(@row, @column)
+}
 
 // Moves the cursor, which stops at the edges of the grid.
 pub fn App.move_to(edit self, row: Int, column: Int) {
@@ -40,7 +65,7 @@ pub fn App.change_mark(edit self, change: fn(Mark) -> Mark) {
   mark = change(@mark() else return)
   var book = copy @book.value
   book.set_mark(@row, @column, mark)
-  @book = Frozen.of(book)
+  @commit(book)
 }
 
 // Puts the typed points in the book. Returns false, and keeps them for correcting, if it can't.
@@ -108,7 +133,8 @@ fn App.apply_form(edit self) {
       (@row, @column) = (0, form.apply(edit book))
       @close_dialog()
     }
+    :alert(_) => return
   }
 
-  @book = Frozen.of(book)
+  @commit(book)
 }

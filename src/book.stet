@@ -1,4 +1,5 @@
 // Everything that the teacher has entered for one class, and the ways to change it.
+import json { Json }
 import unicode
 import ./marks { Mark, Points, Possible }
 
@@ -20,15 +21,17 @@ pub table Refusal   | message: Str {
 }
 
 pub type Book {
-  pub readonly categories: List<Category> = [],
+  pub readonly categories: List<Category>,
   // These are the grid's columns, so each category's assignments are together.
-  pub readonly assignments: List<Assignment> = [],
-  pub readonly students: List<Frozen<Student>> = [],
+  pub readonly assignments: List<Assignment>,
+  pub readonly students: List<Frozen<Student>>,
 }
   claim every assignment in @assignments { assignment.category < @categories.size }
   claim every student in @students { student.marks.size == @assignments.size }
 
-pub fn Book.new() -> Book { Book {} }
+pub Book is Json { is_saved = true }
+
+pub fn Book.new() -> Book { Book { categories: [], assignments: [], students: [] } }
 
 pub fn Book.add_category(edit self, category: Category) {
   if @categories.any(other => is_same_name(other.name, category.name)) {

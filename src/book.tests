@@ -48,3 +48,11 @@ test "marks stay put when students and assignments are added around them" {
   expect book.students[0].marks == [:ungraded, :ungraded]
   expect book.students[1].marks == [:ungraded, :on_time(91)]
 }
+
+test "a book reads back as it was saved" (mark: Mark, name: Name, possible: Possible) {
+  var book = two_categories()
+  _ = book.add_student(name)
+  _ = book.add_assignment(Assignment { name, category: 1, possible })
+  book.set_mark(0, 0, mark)
+  expect json.decode_saved<Book>(json.encode(book)) == book
+}

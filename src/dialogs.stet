@@ -17,12 +17,25 @@ pub fn show(edit app: App) {
     :student(form) => student_form(edit form, app.notice)
     :category(form) => category_form(edit form, app.notice)
     :assignment(form) => assignment_form(edit form, app.book, app.notice)
+    :alert(reason) => alert(reason)
   }
 
   match choice else return {
     :submit => app.submit()
     :close => app.close_dialog()
   }
+}
+
+// Only Esc closes this, so that it can't be typed past with the next mark.
+fn alert(reason: Str) -> Choice? {
+  var choice: Choice? = none
+  ui.dialog("alert", "Not saved", width: width, () => ui.column(gap: 1, padding: (1, 0), () => {
+    ui.text(reason, style: Style { color: :red, bold: true })
+    hint("Press Esc, and then make the change again.")
+    if ui.is_pressed(:escape) { choice = :close }
+  }))
+
+  choice
 }
 
 fn student_form(edit form: StudentForm, notice: Notice?) -> Choice? {

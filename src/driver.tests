@@ -19,7 +19,7 @@ pub const escape = "\x1b"
 pub data Driver { app: App, session: ui.Session }
 
 pub fn Driver.new(take book: Book = Book.new(), size: (Int, Int) = (80, 24)) -> Driver {
-  Driver { app: App.new(book), session: ui.Session.new(size) }
+  Driver { app: App.new("Maths", book), session: ui.Session.new(size) }
 }
 
 pub fn Driver.frame(edit self) -> Frame {

@@ -59,7 +59,7 @@ fn run_command(edit app: App, key: Key) {
     :char('a') => app.new_assignment()
     :char('c') => app.open(:category(CategoryForm {}))
     :char('s') => app.open(:student(StudentForm {}))
-    :char('q') => ui.quit()
+    :char('q') => app.is_quitting = true
     else => {}
   }
 }

@@ -1,28 +1,67 @@
-// gradebook
+// gradebook FILE
 //
-// Shows a class's marks on the terminal until the teacher quits.
+// Shows a class's marks on the terminal, and saves each change in FILE as it's made.
 import cli
 import io
+import json
 import screen_io { ScreenIo }
 import terminal
 import extra/term_ui as ui
 import ./app { App }
 import ./book { Book }
+import ./storage { BookFile }
 import ./view
 
-// Keeps the marks for one class.
-data Options is cli.Cli {}
+// Keeps one class's marks in FILE, which is created at the first change.
+data Options { file: cli.File }
+
+Options is cli.Cli { file as "FILE" }
 
 // How long the program has to finish after a signal such as SIGTERM.
 const time_to_stop = 5s
 
+type State { app: App, file: BookFile }
+
+// Runs the view, and saves what it changed before the screen can show that.
+fn step(edit state: State) {
+  before = state.app
+  view.show(edit state.app)
+  if replace(edit state.app.needs_saving, false) {
+    state.file.save(state.app.book) catch e {
+      state.app = before
+      explain_failed_save(edit state, e)
+    }
+  }
+}
+
+// The file may have been changed by another window, or by a save that failed after its write. In
+// either case the screen goes by the file.
+fn explain_failed_save(edit state: State, failure: io.Error) {
+  reason = if failure.reason is :changed {
+    "Something else has changed the file."
+  } else {
+    "{failure}."
+  }
+
+  newer = state.file.reload() catch e {
+    return state.app.open(:alert("{reason} It can't be read either: {e}."))
+  }
+
+  if newer is some(book) {
+    state.app.replace_book(book)
+    state.app.open(:alert("{reason} The grid now shows what the file holds."))
+  } else {
+    state.app.open(:alert("{reason} The grid is as it was before that change."))
+  }
+}
+
 // Takes over the terminal, runs the view until it ends, and then puts the terminal back.
-fn run_on_screen(edit app: App) -> ui.Ending {
+fn run_on_screen(edit state: State) -> ui.Ending {
   // Without Alt, a quick key after Esc is a key of its own.
   screen_options = ui.Options { uses_mouse: false, uses_alt: false }
   (ending, received) = terminal.full_screen(time_to_stop, screen => with ScreenIo = screen.io() {
-    ui.run(edit app, screen_options, (edit draft, edit provider) => with ui.View = edit provider {
-      view.show(edit draft)
+    ui.run(edit state, screen_options, (edit draft, edit provider) => with ui.View = edit provider {
+      step(edit draft)
     })
   })
 
@@ -31,10 +70,20 @@ fn run_on_screen(edit app: App) -> ui.Ending {
   ending
 }
 
+// A class is named after its file, so classes/Algebra 1.json is Algebra 1.
+fn class_name(path: Str) -> Str { (path.split('/').last() else path).trim_suffix(".json") }
+
 fn main() -> u8 {
-  _ = cli.read<Options>("gradebook") catch e { return cli.report(e) }
-  var app = App.new(Book.new())
-  ending = run_on_screen(edit app) catch e {
+  options = cli.read<Options>("gradebook") catch e { return cli.report(e) }
+  (file, book) = storage.open(options.file.path()) catch e {
+    return match e {
+      io.Error(problem) => io.report(1, "gradebook: {problem}")
+      json.Error(problem) => io.report(1, "gradebook: {options.file} isn't a gradebook: {problem}")
+    }
+  }
+
+  var state = State { app: App.new(class_name(options.file.text()), book else Book.new()), file }
+  ending = run_on_screen(edit state) catch e {
     return io.report(1, "gradebook: can't use the terminal: {e}")
   }
 

@@ -1,37 +1,152 @@
-// These tests run the real main on a fake terminal. Time is simulated, so waiting takes no time.
+// These tests run the real main on a simulated machine, with its own disk and terminals.
 import sockets { FakeSignals }
-import system { FakeEnv, FakeLog, FakeStdin, FakeStdout }
+import system { FakeDisk, FakeEnv, FakeLog, FakeStdin, FakeStdout }
 import unix { FakeTerminal }
+import extra/tui
+import server/scenarios {
+  HostProcess, becomes_true, power_loss, read_file, remove_file, run_command, set_disk_fault,
+  start_command, write_file,
+}
+import ./driver { down, escape }
+import ./marks { Mark }
 
-with Env = FakeEnv.new(),
-  Log = FakeLog.new(),
-  Signals = FakeSignals.new(),
-  Stdin = FakeStdin { input: [], stays_open: true },
-  Stdout, Console = FakeStdout.new(),
-  Terminal = FakeTerminal.new()
+fn screen(window: HostProcess) -> Text {
+  var pane = tui.Pane.new(80, 24, 0)
+  _ = pane.push(window.terminal_output().bytes)
+  pane.frame(0).text()
+}
 
-test "q quits, and the terminal is put back" {
-  // If the q were lost, the program would rightly keep running.
-  run_as_written()
-  Stdin.after(2s, "q")
+// Types the keys, and waits for the screen to show the text.
+fn press(window: HostProcess, keys: Str, expected: Str) {
+  window.type_text(keys)
+  expect becomes_true(5s, () => screen(window).contains(expected))
+}
+
+fn open_window() -> HostProcess {
+  window = start_command("Maths.json", has_terminal: true)
+  press(window, "", "Maths")
+  window
+}
+
+// Opens a new book, and gives it Ada, Bo and an essay. The cursor is on Ada's.
+fn start_class() -> HostProcess {
+  window = open_window()
+  press(window, "sAda\rBo\r{escape}cWork\t1\raEssay\t100\r", "/100")
+  window
+}
+
+fn saved_marks() -> List<Mark> {
+  text = read_file("Maths.json") else panic("nothing was saved")
+  json.decode_saved<Book>(text).students.map(student => student.marks[0])
+}
+
+test "a mark that's on the screen survives a power cut" with scenarios {
+  scenarios.run(main, autostart: false, () => {
+    press(start_class(), "87.5l", "87.5L")
+    power_loss()
+    window = open_window()
+    press(window, "", "87.5L")
+    window.type_text("{down}64q")
+    expect window.wait_for_exit(5s) == 0
+    expect saved_marks() == [:late(87.5), :on_time(64)]
+  })
+}
+
+test "a change that can't be saved is taken back, even on the way out" with scenarios {
+  scenarios.run(main, autostart: false, () => {
+    window = start_class()
+    set_disk_fault(:full)
+    press(window, "71q", "Not saved")
+    expect window.exit_code() is none and saved_marks() == [:ungraded, :ungraded]
+
+    set_disk_fault(:ok)
+    window.type_text("{escape}q")
+    expect window.wait_for_exit(5s) == 0
+    expect saved_marks() == [:on_time(71), :ungraded]
+  })
+}
+
+test "of two windows that change a book at once, one is saved and the other is told"
+    with scenarios {
+  order = each([0, 1], [1, 0])
+  scenarios.run(main, autostart: false, () => {
+    first = start_class()
+    second = open_window()
+    presses = [(first, "m"), (second, "{down}x")]
+    for at in order { presses[at].0.type_text(presses[at].1) }
+    expect becomes_true(
+      5s,
+      () => [first, second].any(window => screen(window).contains("Not saved")),
+    )
+
+    if screen(first).contains("Not saved") {
+      expect saved_marks() == [:ungraded, :excused]
+      press(first, "{escape}m", " M")
+    } else {
+      expect saved_marks() == [:missing, :ungraded]
+      press(second, "{escape}x", "EX")
+    }
+
+    expect becomes_true(5s, () => saved_marks() == [:missing, :excused])
+  })
+}
+
+test "a book whose file is deleted stays open, and is written again" with scenarios {
+  scenarios.run(main, autostart: false, () => {
+    window = start_class()
+    remove_file("Maths.json")
+    press(window, "x", "Not saved")
+    press(window, "{escape}x", "EX")
+    expect saved_marks() == [:excused, :ungraded]
+  })
+}
+
+test "a file that isn't a whole gradebook is left alone" with scenarios {
+  contents = each(
+    "shopping list",
+    "",
+    "\{}",
+    `{"categories":[],"assignments":[],"students":[],"from_the_future":1}`,
+    `{"categories":[],"assignments":[],"students":[{"name":"Ada","marks":["missing"]}]}`,
+    `{"categories":[],"assignments":[{"name":"A","category":0,"possible":1}],"students":[]}`,
+  )
+  scenarios.run(main, autostart: false, () => {
+    write_file("Maths.json", contents)
+    result = run_command("Maths.json", input: "sAda\r", has_terminal: true)
+    expect result.exit_code == 1 and read_file("Maths.json") == contents
+  })
+}
+
+test "Ctrl-C isn't a success" with scenarios {
+  scenarios.run(main, autostart: false, () => {
+    window = open_window()
+    window.type_text("\x03")
+    expect window.wait_for_exit(5s) == 130 and read_file("Maths.json") is none
+  })
+}
+
+test "it says so if there's no terminal" with scenarios {
+  scenarios.run(main, autostart: false, () => {
+    result = run_command("Maths.json")
+    expect result.exit_code == 1 and result.stderr.contains("can't use the terminal")
+  })
+}
+
+test "the terminal is put back after q, and after SIGTERM"
+    with Env = FakeEnv { vars: Map(), arguments: ["Maths.json"] },
+      Fs, Disk, FileInfo, FileControl = FakeDisk.new(),
+      Log = FakeLog.new(),
+      Signals = FakeSignals.new(),
+      Stdin = FakeStdin { input: [], stays_open: true },
+      Stdout, Console = FakeStdout.new(),
+      Terminal = FakeTerminal.new() {
+  run_as_written()  // If the key or the signal were lost, the program would rightly keep running.
+  Stdin.after(1s, "q")
   expect main() == 0 and Terminal.mode is :normal
-  expect Stdout.out.contains("Gradebook")
-}
 
-test "Ctrl-C isn't a success" {
-  run_as_written()
-  Stdin.after(1s, "\x03")
-  expect main() == 130
-}
-
-test "the terminal is put back after SIGTERM" {
-  run_as_written()  // If the signal were lost, the program would rightly keep running.
   Signals.after(1s, :term)
   _ = main()
   expect Terminal.mode is :normal and Signals.exit_signal == :term
 }
 
-test "it says so if there's no terminal" {
-  Terminal.attached = false
-  expect main() == 1 and Log.lines.any(line => line.contains("can't use the terminal"))
-}
+expect class_name("classes/Algebra 1.json") == "Algebra 1"

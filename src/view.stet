@@ -11,7 +11,10 @@ const key_hints = "0-9 points  m missing  l late  x excused  s a c add  q quit"
 
 // This runs several times for each key, so the state only changes inside a handler.
 pub fn show(edit app: App) {
-  ui.label(" Gradebook", style: Style { reverse: true, bold: true })
+  // Quitting takes a pass of its own, so that a last change that can't be saved can call it off.
+  if app.is_quitting { ui.quit() }
+
+  ui.label(" {app.class_name}", style: Style { reverse: true, bold: true })
   ui.canvas((edit frame) => grid.draw(edit frame, edit app))
   ui.separator()
   ui.column(padding: (1, 0), () => {
