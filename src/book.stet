@@ -1,12 +1,12 @@
 // Everything that the teacher has entered for one class, and the ways to change it.
 import json { Json }
 import unicode
-import ./marks { Mark, Points, Possible }
+import ./marks { LatePenalty, Mark, Points, Possible }
 
 pub type Name = Text where not it.is_blank() and it.bytes.all(byte => byte >= ' ')
 
 // A weight is relative to the other categories' weights, so they needn't add up to 100.
-pub data Category { name: Name, weight: Points }
+pub data Category { name: Name, weight: Points, late_penalty: LatePenalty = 0 }
 
 // `category` is a position in the book's categories.
 pub data Assignment { name: Name, category: Size, possible: Possible }

@@ -1,7 +1,7 @@
 // What has been typed into each form, and how it becomes a change to the book.
 import unicode
 import ./book { Assignment, Book, Category, Name }
-import ./marks { Number, Points, Possible, read_number }
+import ./marks { LatePenalty, Number, Points, Possible, read_number }
 
 // What's wrong with a form, in words for the teacher.
 pub data Invalid { message: Text }
@@ -11,13 +11,15 @@ pub data StudentForm { name: Text = "" }
 // Returns the student's row.
 pub fn StudentForm.apply(self, edit book: Book) -> Size { book.add_student(read_name(@name)) }
 
-pub data CategoryForm { name: Text = "", weight: Text = "" }
+pub data CategoryForm { name: Text = "", weight: Text = "", late_penalty: Text = "" }
 
 pub fn CategoryForm.apply(self, edit book: Book) {
   name = read_name(@name)
   weight = Points.of(read_field("The weight", @weight))
     else fail Invalid { message: "The weight can't be over 1,000,000." }
-  book.add_category(Category { name, weight })
+  late_penalty = LatePenalty.of(read_count("The late penalty", @late_penalty))
+    else fail Invalid { message: "The late penalty can't be over 100%." }
+  book.add_category(Category { name, weight, late_penalty })
 }
 
 pub data AssignmentForm { name: Text = "", possible: Text = "", category: Size }
@@ -32,6 +34,13 @@ pub fn AssignmentForm.apply(self, edit book: Book) -> Size {
 
 fn read_field(title: Str, typed: Str) -> Number {
   read_number(typed) else fail Invalid { message: "{title} must be a number, such as 20 or 12.75." }
+}
+
+// A field that's left blank is 0.
+fn read_count(title: Str, typed: Str) -> Size {
+  if typed.is_blank() { return 0 }
+  if typed.trim().to_int() is some(number) and Size.of(number) is some(count) { return count }
+  fail Invalid { message: "{title} must be a whole number, from 0 up." }
 }
 
 fn read_name(typed: Str) -> Name {

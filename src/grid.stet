@@ -4,11 +4,13 @@ import extra/tui { Color, Frame, Style }
 import ./app { App }
 import ./book { Book }
 import ./marks { Mark, number_text }
+import ./standing { Standing, standing_for }
 
 // The categories, the assignments' names and their points come before the first student.
 pub const heading_rows = 3
 
 const category_colors: [Color; 4] = [:cyan, :magenta, :green, :blue]
+const grade_width = 7
 const bold = Style { bold: true }
 const dim = Style { dim: true }
 
@@ -24,10 +26,13 @@ pub fn draw(edit frame: Frame, edit app: App) {
   longest_name = app.book.students.map(student => unicode.display_width(student.name)).max() else 0
   name_width = max(min(longest_name, frame.columns / 6), 7)
   marks_left = name_width + 3
-  marks_right = frame.columns - 2
+  summary_left = frame.columns - grade_width - 3
+  marks_right = summary_left - 1
   columns = place_columns(edit app, marks_left, marks_right)
 
   frame.put(1, 1, "Student", bold)
+  frame.put(summary_left + 2, 1, right_aligned("Grade", grade_width), bold)
+  for line in 0..frame.rows { frame.put(summary_left, line, "│", dim) }
   draw_headings(edit frame, app.book, columns)
   if columns.first() is some(first) and first.assignment > 0 {
     frame.put(marks_left - 1, 1, "‹", bold)
@@ -43,7 +48,14 @@ pub fn draw(edit frame: Frame, edit app: App) {
     name_style = Style { bold: is_current, reverse: is_current and columns.is_empty() }
     frame.put(1, line, unicode.fit(app.book.students[row].name, name_width), name_style)
     for column in columns { draw_cell(edit frame, app, row, column, line) }
+    standing = standing_for(app.book, app.book.students[row].marks)
+    draw_summary(edit frame, standing, summary_left + 2, line, Style { bold: is_current })
   }
+}
+
+fn draw_summary(edit frame: Frame, standing: Standing, left: Int, line: Int, style: Style) {
+  percent = standing.grade.map(grade => grade.percent_text()) else "–"
+  frame.put(left, line, right_aligned(percent, grade_width), style)
 }
 
 fn draw_cell(edit frame: Frame, app: App, row: Size, column: Column, line: Int) {

@@ -7,6 +7,9 @@ pub type Number = Decimal(2)
 pub type Points = Number where 0 <= it <= 1_000_000
 pub type Possible = Number where 0 < it <= 1_000_000
 
+// The percentage of its earned points that late work loses.
+pub type LatePenalty = Int where 0 <= it <= 100
+
 // Late work may be handed in before it's graded, so it needn't have points yet.
 pub type Mark = ungraded | on_time(Points) | late(Points?) | missing | excused
 

@@ -25,21 +25,24 @@ test "a new book says what to add next" {
   expect driver.press("cHomework\t40\r").contains("Press a")
 }
 
+fn before_summary(line: Str) -> Str { line.cut_text("│").0.trim() }
+
 test "assignments are shown under their categories" {
   var driver = Driver.new()
   _ = driver.press("cWork\t40\rcTests\t60\r")
   lines = driver.press("aMidterm 1\t100\t{right}\raEssay one\t12.5\t{right}\r")
     .lines()
     .map(line => Text(line))
-  expect lines[1].trim() == "Work ×40  Tests ×60"
-  expect lines[2].trim() == "Student  Essay one Midterm 1"
-  expect lines[3].trim() == "/12.5      /100"
+  expect before_summary(lines[1]) == "Work ×40  Tests ×60"
+  expect before_summary(lines[2]) == "Student  Essay one Midterm 1"
+  expect before_summary(lines[3]) == "/12.5      /100"
 }
 
 test "a form refuses a number that makes no sense" {
   var driver = Driver.new()
   expect driver.press("cWork\tlots\r").contains("The weight must be a number")
-  _ = driver.press("\x15 40\r")
+  expect driver.press("\x15 40\t101\r").contains("can't be over 100%")
+  _ = driver.press("\x15\r")
   expect driver.press("aEssay\t0\r").contains("must be above 0")
   expect driver.app.book.assignments.is_empty()
 }
@@ -56,4 +59,20 @@ test "the grid scrolls to keep the cursor in view" {
   far = driver.press("{end}{page_down.repeat(3)}")
   expect far.contains("Kid 39") and far.contains("Task 39") and far.contains("‹")
   expect not far.contains("Kid 10") and not far.contains("Task 10")
+}
+
+// Returns the line that has this text, with one space between its words.
+fn line_with(screen: Str, text: Str) -> Text {
+  line = screen.lines().first_where(line => line.contains(text)) else panic("{text} isn't shown")
+  line.words().list().join(" ")
+}
+
+test "a row's grade follows each mark" {
+  var driver = Driver.new()
+  empty = driver.press("sAda\r{escape}cWork\t1\t10\raEssay\t20\r")
+  expect line_with(empty, "Ada") == "Ada · │ –"
+  expect line_with(driver.press("15\r"), "Ada") == "Ada 15 │ 75.00%"
+  expect line_with(driver.press("l"), "Ada") == "Ada 15L │ 67.50%"
+  expect line_with(driver.press("m"), "Ada") == "Ada M │ 0.00%"
+  expect line_with(driver.press("x"), "Ada") == "Ada EX │ –"
 }
