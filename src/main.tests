@@ -5,7 +5,7 @@ import unix { FakeTerminal }
 import extra/tui
 import server/scenarios {
   HostProcess, becomes_true, power_loss, read_file, remove_file, run_command, set_disk_fault,
-  start_command, write_file,
+  start_command, wait, write_file,
 }
 import ./driver { down, escape }
 import ./marks { Mark }
@@ -72,7 +72,9 @@ test "of two windows that change a book at once, one is saved and the other is t
   scenarios.run(main, autostart: false, () => {
     first = start_class()
     second = open_window()
-    presses = [(first, "m"), (second, "{down}x")]
+    second.type_text(down)
+    wait(1s)
+    presses = [(first, "m"), (second, "x")]
     for at in order { presses[at].0.type_text(presses[at].1) }
     expect becomes_true(
       5s,
