@@ -1,12 +1,13 @@
 // The state of the interface, and what the teacher can do to it. Nothing here knows the screen.
 import ./book { Book, Refusal }
-import ./forms { AssignmentForm, CategoryForm, Invalid, StudentForm }
+import ./forms { AssignmentForm, CategoryForm, Invalid, ScaleForm, StudentForm }
 import ./marks { Mark, Points, number_text, read_number }
 
 pub type Dialog =
   | student(StudentForm)
   | category(CategoryForm)
   | assignment(AssignmentForm)
+  | scale(ScaleForm)
   | alert(Text)  // why a change wasn't saved
 
 pub type Notice = info(Text) | problem(Text)
@@ -131,6 +132,10 @@ fn App.apply_form(edit self) {
     }
     :assignment(form) => {
       (@row, @column) = (0, form.apply(edit book))
+      @close_dialog()
+    }
+    :scale(form) => {
+      form.apply(edit book)
       @close_dialog()
     }
     :alert(_) => return

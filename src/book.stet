@@ -2,6 +2,7 @@
 import json { Json }
 import unicode
 import ./marks { LatePenalty, Mark, Points, Possible }
+import ./scale { Scale, usual_scale }
 
 pub type Name = Text where not it.is_blank() and it.bytes.all(byte => byte >= ' ')
 
@@ -25,6 +26,7 @@ pub type Book {
   // These are the grid's columns, so each category's assignments are together.
   pub readonly assignments: List<Assignment>,
   pub readonly students: List<Frozen<Student>>,
+  pub scale: Scale = usual_scale,
 }
   claim every assignment in @assignments { assignment.category < @categories.size }
   claim every student in @students { student.marks.size == @assignments.size }

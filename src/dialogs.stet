@@ -3,7 +3,7 @@ import extra/term_ui as ui
 import extra/tui { Style }
 import ./app { App, Notice }
 import ./book { Book }
-import ./forms { AssignmentForm, CategoryForm, StudentForm }
+import ./forms { AssignmentForm, CategoryForm, ScaleForm, StudentForm }
 
 const width = ui.Length.fixed(64)
 const label_width = ui.Length.fixed(17)
@@ -17,6 +17,7 @@ pub fn show(edit app: App) {
     :student(form) => student_form(edit form, app.notice)
     :category(form) => category_form(edit form, app.notice)
     :assignment(form) => assignment_form(edit form, app.book, app.notice)
+    :scale(form) => scale_form(edit form, app.notice)
     :alert(reason) => alert(reason)
   }
 
@@ -56,6 +57,13 @@ fn assignment_form(edit form: AssignmentForm, book: Book, notice: Notice?) -> Ch
     field("Points possible", edit form.possible),
     category_field(edit form.category, book),
   ])
+}
+
+fn scale_form(edit form: ScaleForm, notice: Notice?) -> Choice? {
+  form_dialog("Letter boundaries", notice, () => {
+    hint("Each letter, and the percentage at which it begins:")
+    [ui.text_input("letters", edit form.letters, max_rows: 4)]
+  })
 }
 
 // Returns true when Enter is pressed.

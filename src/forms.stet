@@ -2,6 +2,7 @@
 import unicode
 import ./book { Assignment, Book, Category, Name }
 import ./marks { LatePenalty, Number, Points, Possible, read_number }
+import ./scale { read_scale }
 
 // What's wrong with a form, in words for the teacher.
 pub data Invalid { message: Text }
@@ -30,6 +31,12 @@ pub fn AssignmentForm.apply(self, edit book: Book) -> Size {
   possible = Possible.of(read_field("Points possible", @possible))
     else fail Invalid { message: "Points possible must be above 0, and at most 1,000,000." }
   book.add_assignment(Assignment { name, category: @category, possible })
+}
+
+pub data ScaleForm { letters: Text }
+
+pub fn ScaleForm.apply(self, edit book: Book) {
+  book.scale = read_scale(@letters) catch e { fail Invalid { message: e.message } }
 }
 
 fn read_field(title: Str, typed: Str) -> Number {

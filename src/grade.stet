@@ -1,15 +1,21 @@
 // Grades as exact fractions, and how categories are weighted into one.
 import big { Integer }
-import ./marks { Points }
+import ./marks { Number, Points }
 import ./scores { Total }
 
 // A grade of 1 is 100%. The denominator is a product over the categories, so it outgrows an Int.
 pub type Grade { pub readonly numerator: Integer, pub readonly denominator: Integer }
-  claim @denominator.value() > 0
+  claim @numerator.value() >= 0 and @denominator.value() > 0
 
 // Whether the grade is this many hundredths of a percent, or more.
 pub spec fn Grade.reaches(self, hundredths: Int) -> Bool {
   @numerator.value() * 10_000 >= hundredths * @denominator.value()
+}
+
+pub fn Grade.is_at_least(self, percent: Number) -> Bool {
+  claim result == @reaches(percent.units)
+
+  @numerator.mul_int(10_000).compare(@denominator.mul_int(percent.units)) >= 0
 }
 
 pub data Weighted { weight: Points, total: Total }
@@ -21,7 +27,7 @@ pub fn weighted_average(categories: [Weighted]) -> Grade? {
 
   var numerator = Integer.from_int(0), denominator = Integer.from_int(1), weights = 0
   for at, Weighted { weight, total } in categories {
-    invariant denominator.value() > 0 and weights >= 0
+    invariant numerator.value() >= 0 and denominator.value() > 0 and weights >= 0
     invariant (weights == 0)
       == categories[..at].all(each => each.weight == 0 or each.total.possible == 0)
 

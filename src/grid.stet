@@ -10,7 +10,6 @@ import ./standing { Standing, standing_for }
 pub const heading_rows = 3
 
 const category_colors: [Color; 4] = [:cyan, :magenta, :green, :blue]
-const grade_width = 7
 const bold = Style { bold: true }
 const dim = Style { dim: true }
 
@@ -26,13 +25,12 @@ pub fn draw(edit frame: Frame, edit app: App) {
   longest_name = app.book.students.map(student => unicode.display_width(student.name)).max() else 0
   name_width = max(min(longest_name, frame.columns / 6), 7)
   marks_left = name_width + 3
-  summary_left = frame.columns - grade_width - 3
-  marks_right = summary_left - 1
+  standings =
+    app.book.students[app.top_row..end_row].map(student => standing_for(app.book, student.marks))
+  marks_right = draw_summary(edit frame, app, standings) - 1
   columns = place_columns(edit app, marks_left, marks_right)
 
   frame.put(1, 1, "Student", bold)
-  frame.put(summary_left + 2, 1, right_aligned("Grade", grade_width), bold)
-  for line in 0..frame.rows { frame.put(summary_left, line, "│", dim) }
   draw_headings(edit frame, app.book, columns)
   if columns.first() is some(first) and first.assignment > 0 {
     frame.put(marks_left - 1, 1, "‹", bold)
@@ -48,14 +46,28 @@ pub fn draw(edit frame: Frame, edit app: App) {
     name_style = Style { bold: is_current, reverse: is_current and columns.is_empty() }
     frame.put(1, line, unicode.fit(app.book.students[row].name, name_width), name_style)
     for column in columns { draw_cell(edit frame, app, row, column, line) }
-    standing = standing_for(app.book, app.book.students[row].marks)
-    draw_summary(edit frame, standing, summary_left + 2, line, Style { bold: is_current })
   }
 }
 
-fn draw_summary(edit frame: Frame, standing: Standing, left: Int, line: Int, style: Style) {
-  percent = standing.grade.map(grade => grade.percent_text()) else "–"
-  frame.put(left, line, right_aligned(percent, grade_width), style)
+// Draws each student's standing against the right edge, and returns the column where that begins.
+fn draw_summary(edit frame: Frame, app: App, standings: [Standing]) -> Int {
+  summary = [("Grade", standings.map(standing => grade_text(standing)))]
+  var left = frame.columns
+  for (title, cells) in reverse summary {
+    left -= ((cells + [title]).map(cell => unicode.display_width(cell)).max() else 0) + 2
+    frame.put(left + 1, 1, title, bold)
+    for at, cell in cells {
+      frame.put(left + 1, heading_rows + at, cell, Style { bold: app.top_row + at == app.row })
+    }
+  }
+
+  for line in 0..frame.rows { frame.put(left - 1, line, "│", dim) }
+  left - 1
+}
+
+fn grade_text(standing: Standing) -> Text {
+  overall = standing.overall else return "–".pad_start(7)
+  "{overall.grade.percent_text().pad_start(7)} {overall.letter.name}"
 }
 
 fn draw_cell(edit frame: Frame, app: App, row: Size, column: Column, line: Int) {

@@ -2,7 +2,7 @@
 import extra/term_ui as ui
 import extra/tui { Key }
 import ./app { App }
-import ./forms { CategoryForm, StudentForm }
+import ./forms { CategoryForm, ScaleForm, StudentForm }
 import ./marks { Mark }
 
 const page_rows = 10
@@ -59,6 +59,7 @@ fn run_command(edit app: App, key: Key) {
     :char('a') => app.new_assignment()
     :char('c') => app.open(:category(CategoryForm {}))
     :char('s') => app.open(:student(StudentForm {}))
+    :char('g') => app.open(:scale(ScaleForm { letters: app.book.scale.text() }))
     :char('q') => app.is_quitting = true
     else => {}
   }

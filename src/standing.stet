@@ -2,18 +2,24 @@
 import ./book { Book }
 import ./grade { Grade, Weighted, weighted_average }
 import ./marks { Mark }
+import ./scale { Letter }
 import ./scores { Total, score_for }
 
 pub data Standing {
   // One for each of the book's categories.
   categories: List<Weighted>,
-  grade: Grade?,
+  // This is none until some work counts.
+  overall: Overall?,
 }
+
+pub data Overall { grade: Grade, letter: Letter }
 
 // `marks` is one student's.
 pub fn standing_for(book: Book, marks: [Mark]) -> Standing {
   categories = List.filled_by(book.categories.size, category => tally(book, marks, category))
-  Standing { categories, grade: weighted_average(categories) }
+  grade = weighted_average(categories) else return Standing { categories, overall: none }
+  letter = book.scale.letters[book.scale.position_for(grade)]
+  Standing { categories, overall: Overall { grade, letter } }
 }
 
 // Within a category, points are added up, so a longer assignment counts for more.

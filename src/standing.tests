@@ -24,7 +24,7 @@ fn standing_in(category: Category, work: List<(Mark, Possible)>) -> Standing {
   standing_for(book, book.students[0].marks)
 }
 
-fn Standing.percent(self) -> Text? { @grade.map(grade => grade.percent_text()) }
+fn Standing.percent(self) -> Text? { @overall.map(overall => overall.grade.percent_text()) }
 
 test "excused and ungraded work isn't a zero, and missing work is" {
   uncounted: Mark = each(:excused, :ungraded, :late(none))

@@ -71,8 +71,17 @@ test "a row's grade follows each mark" {
   var driver = Driver.new()
   empty = driver.press("sAda\r{escape}cWork\t1\t10\raEssay\t20\r")
   expect line_with(empty, "Ada") == "Ada · │ –"
-  expect line_with(driver.press("15\r"), "Ada") == "Ada 15 │ 75.00%"
-  expect line_with(driver.press("l"), "Ada") == "Ada 15L │ 67.50%"
-  expect line_with(driver.press("m"), "Ada") == "Ada M │ 0.00%"
+  expect line_with(driver.press("15\r"), "Ada") == "Ada 15 │ 75.00% C"
+  expect line_with(driver.press("l"), "Ada") == "Ada 15L │ 67.50% D"
+  expect line_with(driver.press("m"), "Ada") == "Ada M │ 0.00% F"
   expect line_with(driver.press("x"), "Ada") == "Ada EX │ –"
+}
+
+test "the letters can be changed" {
+  var driver = Driver.new()
+  _ = driver.press("sAda\r{escape}cWork\t1\raEssay\t200\r179\r")
+  expect line_with(driver.press(""), "Ada").contains("89.50% B")
+  expect driver.press("g").contains("A 90, B 80, C 70, D 60, F 0")
+  expect driver.press("\x15A- 89.5\r").contains("has to begin at 0")
+  expect line_with(driver.press(", F 0\r"), "Ada").contains("89.50% A-")
 }
