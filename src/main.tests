@@ -68,14 +68,15 @@ test "a change that can't be saved is taken back, even on the way out" with scen
 
 test "of two windows that change a book at once, one is saved and the other is told"
     with scenarios {
-  order = each([0, 1], [1, 0])
+  head_start = each(0ms, 1ms, 100ms)
   scenarios.run(main, autostart: false, () => {
     first = start_class()
     second = open_window()
     second.type_text(down)
     wait(1s)
-    presses = [(first, "m"), (second, "x")]
-    for at in order { presses[at].0.type_text(presses[at].1) }
+    first.type_text("m")
+    if head_start > 0ms { wait(head_start) }
+    second.type_text("x")
     expect becomes_true(
       5s,
       () => [first, second].any(window => screen(window).contains("Not saved")),
