@@ -7,7 +7,8 @@ import ./scale { Scale, usual_scale }
 pub type Name = Text where not it.is_blank() and it.bytes.all(byte => byte >= ' ')
 
 // A weight is relative to the other categories' weights, so they needn't add up to 100.
-pub data Category { name: Name, weight: Points, late_penalty: LatePenalty = 0 }
+// `drops` is how many of each student's scores are dropped.
+pub data Category { name: Name, weight: Points, drops: Size = 0, late_penalty: LatePenalty = 0 }
 
 // `category` is a position in the book's categories.
 pub data Assignment { name: Name, category: Size, possible: Possible }

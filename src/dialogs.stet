@@ -47,6 +47,7 @@ fn category_form(edit form: CategoryForm, notice: Notice?) -> Choice? {
   form_dialog("New category", notice, () => [
     field("Name", edit form.name, "such as Homework"),
     field("Weight", edit form.weight, "its share of the grade, such as 30"),
+    field("Scores to drop", edit form.drops, "0"),
     field("Late penalty %", edit form.late_penalty, "0"),
   ])
 }

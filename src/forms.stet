@@ -12,15 +12,21 @@ pub data StudentForm { name: Text = "" }
 // Returns the student's row.
 pub fn StudentForm.apply(self, edit book: Book) -> Size { book.add_student(read_name(@name)) }
 
-pub data CategoryForm { name: Text = "", weight: Text = "", late_penalty: Text = "" }
+pub data CategoryForm {
+  name: Text = "",
+  weight: Text = "",
+  drops: Text = "",
+  late_penalty: Text = "",
+}
 
 pub fn CategoryForm.apply(self, edit book: Book) {
   name = read_name(@name)
   weight = Points.of(read_field("The weight", @weight))
     else fail Invalid { message: "The weight can't be over 1,000,000." }
+  drops = read_count("Scores to drop", @drops)
   late_penalty = LatePenalty.of(read_count("The late penalty", @late_penalty))
     else fail Invalid { message: "The late penalty can't be over 100%." }
-  book.add_category(Category { name, weight, late_penalty })
+  book.add_category(Category { name, weight, drops, late_penalty })
 }
 
 pub data AssignmentForm { name: Text = "", possible: Text = "", category: Size }

@@ -45,13 +45,25 @@ pub fn draw(edit frame: Frame, edit app: App) {
     is_current = row == app.row
     name_style = Style { bold: is_current, reverse: is_current and columns.is_empty() }
     frame.put(1, line, unicode.fit(app.book.students[row].name, name_width), name_style)
-    for column in columns { draw_cell(edit frame, app, row, column, line) }
+    for column in columns {
+      is_dropped = standings[row - app.top_row].dropped.has(column.assignment)
+      draw_cell(edit frame, app, row, column, line, is_dropped)
+    }
   }
 }
 
 // Draws each student's standing against the right edge, and returns the column where that begins.
 fn draw_summary(edit frame: Frame, app: App, standings: [Standing]) -> Int {
-  summary = [("Grade", standings.map(standing => grade_text(standing)))]
+  var summary: List<(Str, List<Text>)> = [
+    ("Grade", standings.map(standing => grade_text(standing))),
+  ]
+
+  // A dropped score's own cell may be scrolled out of sight.
+  if app.book.categories.any(category => category.drops > 0) {
+    room = max(frame.columns / 7, 8)
+    summary.push(("Dropped", standings.map(standing => dropped_text(app.book, standing, room))))
+  }
+
   var left = frame.columns
   for (title, cells) in reverse summary {
     left -= ((cells + [title]).map(cell => unicode.display_width(cell)).max() else 0) + 2
@@ -70,7 +82,21 @@ fn grade_text(standing: Standing) -> Text {
   "{overall.grade.percent_text().pad_start(7)} {overall.letter.name}"
 }
 
-fn draw_cell(edit frame: Frame, app: App, row: Size, column: Column, line: Int) {
+// Names as many as there's room for, and counts the rest, as in "Quiz 2 +1".
+fn dropped_text(book: Book, standing: Standing, room: Int) -> Text {
+  names = standing.dropped.map(column => book.assignments[column].name)
+  for shown in reverse 1..=names.size {
+    listed = names[..shown].join(", ")
+    rest = if shown < names.size { " +{names.size - shown}" } else { "" }
+    if shown == 1 or unicode.display_width(listed) + rest.size <= room {
+      return unicode.truncate(listed, room - rest.size) + rest
+    }
+  }
+
+  ""
+}
+
+fn draw_cell(edit frame: Frame, app: App, row: Size, column: Column, line: Int, is_dropped: Bool) {
   is_current = row == app.row and column.assignment == app.column
   if is_current and not app.typed.is_empty() {
     typed = unicode.truncate_start(app.typed, column.width - 1) + " "
@@ -80,8 +106,9 @@ fn draw_cell(edit frame: Frame, app: App, row: Size, column: Column, line: Int) 
   }
 
   mark = app.book.students[row].marks[column.assignment]
-  style = Style { ..mark_style(mark), reverse: is_current }
-  frame.put(column.left, line, right_aligned(mark_text(mark) + " ", column.width), style)
+  text = if is_dropped { "({mark_text(mark)})" } else { mark_text(mark) + " " }
+  style = Style { ..if is_dropped { dim } else { mark_style(mark) }, reverse: is_current }
+  frame.put(column.left, line, right_aligned(text, column.width), style)
 }
 
 fn mark_text(mark: Mark) -> Text {
@@ -133,7 +160,7 @@ fn place_columns(edit app: App, left: Int, right: Int) -> List<Column> {
   columns
 }
 
-// A long name is cut, but a number never is. Each has a cell to spare on either side.
+// A long name is cut, but a number never is. Each has room for the brackets of a dropped score.
 fn column_width(book: Book, column: Size) -> Int {
   assignment = book.assignments[column]
   widest_mark = book.students.map(student => mark_text(student.marks[column]).char_count()).max()

@@ -37,3 +37,17 @@ test "only late work pays the category's penalty" {
   strict = Category { ..plain, late_penalty: 25 }
   expect standing_in(strict, [(:late(8), 10), (:on_time(8), 10)]).percent() == "70.00%"
 }
+
+const drops_one = Category { ..plain, drops: 1 }
+
+test "a drop isn't spent on excused or ungraded work, but can be on missing work" {
+  standing =
+    standing_in(drops_one, [(:excused, 10), (:ungraded, 10), (:on_time(6), 10), (:on_time(9), 10)])
+  expect standing.dropped == [2] and standing.percent() == "90.00%"
+  expect standing_in(drops_one, [(:on_time(6), 10), (:missing, 10)]).dropped == [1]
+}
+
+test "the drop is chosen after late penalties" {
+  strict = Category { ..drops_one, late_penalty: 50 }
+  expect standing_in(strict, [(:on_time(7), 10), (:late(10), 10)]).dropped == [1]
+}

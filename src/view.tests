@@ -41,7 +41,7 @@ test "assignments are shown under their categories" {
 test "a form refuses a number that makes no sense" {
   var driver = Driver.new()
   expect driver.press("cWork\tlots\r").contains("The weight must be a number")
-  expect driver.press("\x15 40\t101\r").contains("can't be over 100%")
+  expect driver.press("\x15 40\t\t101\r").contains("can't be over 100%")
   _ = driver.press("\x15\r")
   expect driver.press("aEssay\t0\r").contains("must be above 0")
   expect driver.app.book.assignments.is_empty()
@@ -69,7 +69,7 @@ fn line_with(screen: Str, text: Str) -> Text {
 
 test "a row's grade follows each mark" {
   var driver = Driver.new()
-  empty = driver.press("sAda\r{escape}cWork\t1\t10\raEssay\t20\r")
+  empty = driver.press("sAda\r{escape}cWork\t1\t\t10\raEssay\t20\r")
   expect line_with(empty, "Ada") == "Ada · │ –"
   expect line_with(driver.press("15\r"), "Ada") == "Ada 15 │ 75.00% C"
   expect line_with(driver.press("l"), "Ada") == "Ada 15L │ 67.50% D"
@@ -84,4 +84,13 @@ test "the letters can be changed" {
   expect driver.press("g").contains("A 90, B 80, C 70, D 60, F 0")
   expect driver.press("\x15A- 89.5\r").contains("has to begin at 0")
   expect line_with(driver.press(", F 0\r"), "Ada").contains("89.50% A-")
+}
+
+test "a row brackets its dropped scores, and names them" {
+  var driver = Driver.new()
+  _ = driver.press("sAda\r{escape}cQuizzes\t1\t3\r")
+  expect line_with(driver.press("aQ1\t10\r4\raQ2\t10\r9\r"), "Ada")
+    .starts_with("Ada (4) 9 │ 90.00% A")
+  expect line_with(driver.press("aQ3\t10\rm"), "Ada").ends_with(" Q1, Q3")
+  expect line_with(driver.press("aPop quiz\t10\r1\r"), "Ada").ends_with(" Q1, Q3 +1")
 }
