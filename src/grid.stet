@@ -4,6 +4,7 @@ import extra/tui { Color, Frame, Style }
 import ./app { App }
 import ./book { Book }
 import ./marks { Mark, number_text }
+import ./scores { average_text }
 import ./standing { Standing, standing_for }
 
 // The categories, the assignments' names and their points come before the first student.
@@ -56,6 +57,7 @@ pub fn draw(edit frame: Frame, edit app: App) {
 fn draw_summary(edit frame: Frame, app: App, standings: [Standing]) -> Int {
   var summary: List<(Str, List<Text>)> = [
     ("Grade", standings.map(standing => grade_text(standing))),
+    ("Needs", standings.map(standing => outlook_text(standing))),
   ]
 
   // A dropped score's own cell may be scrolled out of sight.
@@ -80,6 +82,15 @@ fn draw_summary(edit frame: Frame, app: App, standings: [Standing]) -> Int {
 fn grade_text(standing: Standing) -> Text {
   overall = standing.overall else return "–".pad_start(7)
   "{overall.grade.percent_text().pad_start(7)} {overall.letter.name}"
+}
+
+fn outlook_text(standing: Standing) -> Text {
+  match standing.overall?.outlook else return "" {
+    :at_top => "top letter"
+    :no_work_left => "no work left"
+    :needs(next, average) => "{average_text(average).pad_start(6)} for {next.name}"
+    :out_of_reach(next, _) => " >100% for {next.name}"
+  }
 }
 
 // Names as many as there's room for, and counts the rest, as in "Quiz 2 +1".

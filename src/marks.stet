@@ -28,6 +28,9 @@ pub fn Mark.with_late_toggled(self) -> Mark {
   }
 }
 
+// Whether the student can still earn points here.
+pub fn Mark.is_remaining(self) -> Bool { self is :ungraded | :late(none) }
+
 pub fn Mark.points(self) -> Points? {
   match self {
     :on_time(points) => points

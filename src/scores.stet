@@ -13,6 +13,10 @@ pub data Score { earned: Parts, possible: Parts } where possible > 0
 // The sum of some scores. If there are none, nothing is possible.
 pub data Total { earned: Int, possible: Int } where earned >= 0 and possible >= 0
 
+// An average on the remaining work, in tenths of a percent.
+pub const full_marks = 1000
+pub type Average = Int where 0 <= it <= full_marks
+
 // Returns none for work that doesn't count.
 pub fn score_for(mark: Mark, possible: Possible, penalty: LatePenalty) -> Score? {
   // Excused and ungraded work is left out, and nothing else is.
@@ -37,5 +41,29 @@ pub fn score_for(mark: Mark, possible: Possible, penalty: LatePenalty) -> Score?
 
   Score { earned, possible: in_parts(possible) }
 }
+
+// Returns what the mark would count for, if the student scored `average` on all remaining work.
+pub fn forecast_for(
+  mark: Mark,
+  possible: Possible,
+  penalty: LatePenalty,
+  average: Average,
+) -> Score? {
+  claim if not mark.is_remaining() { result == score_for(mark, possible, penalty) }
+
+  // Work that's already late pays its penalty.
+  claim if mark.is_remaining() {
+    result is some(score)
+      and score.possible * 100 == possible.units * parts_per_point
+      and score.earned * 100_000
+        == score.possible * average * if mark is :late(_) { 100 - penalty } else { 100 }
+  }
+
+  if not mark.is_remaining() { return score_for(mark, possible, penalty) }
+  percent_kept = if mark is :late(_) { 100 - penalty } else { 100 }
+  Score { earned: possible.units * average * percent_kept, possible: in_parts(possible) }
+}
+
+pub fn average_text(average: Average) -> Text { "{average / 10}.{average % 10}%" }
 
 fn in_parts(points: Points) -> Parts { points.units * parts_per_hundredth }

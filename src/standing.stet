@@ -3,8 +3,8 @@ import ./book { Book }
 import ./drops { choose_drops }
 import ./grade { Grade, Weighted, weighted_average }
 import ./marks { Mark }
-import ./scale { Letter }
-import ./scores { Score, score_for }
+import ./scale { Boundary, Letter }
+import ./scores { Average, Score, forecast_for, full_marks, score_for }
 
 pub data Standing {
   // One for each of the book's categories.
@@ -15,29 +15,89 @@ pub data Standing {
   overall: Overall?,
 }
 
-pub data Overall { grade: Grade, letter: Letter }
+pub data Overall { grade: Grade, letter: Letter, outlook: Outlook }
+
+// What it takes to reach the next letter.
+pub type Outlook =
+  | at_top
+  | no_work_left
+  | needs(next: Letter, average: Average)
+  | out_of_reach(next: Letter, at_best: Grade)
 
 // `marks` is one student's.
 pub fn standing_for(book: Book, marks: [Mark]) -> Standing {
-  Tally { categories, dropped } = tally(book, marks)
+  Tally { categories, dropped } = tally(book, marks, none)
   grade = weighted_average(categories) else return Standing { categories, dropped, overall: none }
-  letter = book.scale.letters[book.scale.position_for(grade)]
-  Standing { categories, dropped, overall: Overall { grade, letter } }
+  position = book.scale.position_for(grade)
+  outlook = if position == 0 {
+    Outlook.at_top
+  } else {
+    outlook_for(book, marks, book.scale.letters[position - 1])
+  }
+
+  Standing {
+    categories,
+    dropped,
+    overall: Overall { grade, letter: book.scale.letters[position], outlook },
+  }
+}
+
+fn outlook_for(book: Book, marks: [Mark], next: Letter) -> Outlook {
+  if not marks.any(mark => mark.is_remaining()) { return :no_work_left }
+  if needed_average(book, marks, next.from) is some(average) { return :needs(next, average) }
+  :out_of_reach(next, final_grade(book, marks, full_marks) else panic("there's a grade already"))
+}
+
+// Returns none if even full marks fall short. There's no formula for this, since the drops change
+// with the average. But a higher average never lowers the grade, so it can search by halves.
+fn needed_average(book: Book, marks: [Mark], boundary: Boundary) -> Average? {
+  claim if result is some(average) {
+    is_enough(book, marks, average, boundary)
+      and (average == 0 or not is_enough(book, marks, average - 1, boundary))
+  } else {
+    not is_enough(book, marks, full_marks, boundary)
+  }
+
+  if not is_enough(book, marks, full_marks, boundary) { return none }
+  var too_low = -1, enough = full_marks
+  while enough - too_low > 1 {
+    invariant -1 <= too_low < enough <= full_marks and is_enough(book, marks, enough, boundary)
+    invariant too_low == -1 or not is_enough(book, marks, too_low, boundary)
+
+    middle = (too_low + enough) / 2
+    if is_enough(book, marks, middle, boundary) { enough = middle } else { too_low = middle }
+  }
+
+  enough
+}
+
+fn is_enough(book: Book, marks: [Mark], average: Average, boundary: Boundary) -> Bool {
+  final_grade(book, marks, average) is some(grade) and grade.is_at_least(boundary)
+}
+
+// The grade at the end of term, if the student scores `average` on each remaining assignment.
+fn final_grade(book: Book, marks: [Mark], average: Average) -> Grade? {
+  weighted_average(tally(book, marks, average).categories)
 }
 
 data Tally { categories: List<Weighted> = [], dropped: List<Size> = [] }
 
 // Within a category, points are added up, so a longer assignment counts for more. Its drops don't
 // affect another's average, so the best drops for each are the best for the whole grade.
-fn tally(book: Book, marks: [Mark]) -> Tally {
+// Remaining work is left out, unless there's a `forecast` for it.
+fn tally(book: Book, marks: [Mark], forecast: Average?) -> Tally {
   var so_far = Tally {}
   for position, category in book.categories {
     var columns = List<Size>(), scores = List<Score>()
     for column, assignment in book.assignments {
       if assignment.category != position { continue }
-      scores.push(
-        score_for(marks[column], assignment.possible, category.late_penalty) else continue
-      )
+      score = match forecast {
+        some(average) =>
+          forecast_for(marks[column], assignment.possible, category.late_penalty, average)
+        none => score_for(marks[column], assignment.possible, category.late_penalty)
+      }
+
+      scores.push(score else continue)
       columns.push(column)
     }
 

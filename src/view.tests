@@ -71,9 +71,9 @@ test "a row's grade follows each mark" {
   var driver = Driver.new()
   empty = driver.press("sAda\r{escape}cWork\t1\t\t10\raEssay\t20\r")
   expect line_with(empty, "Ada") == "Ada · │ –"
-  expect line_with(driver.press("15\r"), "Ada") == "Ada 15 │ 75.00% C"
-  expect line_with(driver.press("l"), "Ada") == "Ada 15L │ 67.50% D"
-  expect line_with(driver.press("m"), "Ada") == "Ada M │ 0.00% F"
+  expect line_with(driver.press("15\r"), "Ada") == "Ada 15 │ 75.00% C no work left"
+  expect line_with(driver.press("l"), "Ada") == "Ada 15L │ 67.50% D no work left"
+  expect line_with(driver.press("m"), "Ada") == "Ada M │ 0.00% F no work left"
   expect line_with(driver.press("x"), "Ada") == "Ada EX │ –"
 }
 
@@ -93,4 +93,12 @@ test "a row brackets its dropped scores, and names them" {
     .starts_with("Ada (4) 9 │ 90.00% A")
   expect line_with(driver.press("aQ3\t10\rm"), "Ada").ends_with(" Q1, Q3")
   expect line_with(driver.press("aPop quiz\t10\r1\r"), "Ada").ends_with(" Q1, Q3 +1")
+}
+
+test "a row says what it takes to reach the next letter" {
+  var driver = Driver.new()
+  _ = driver.press("sAda\r{escape}cWork\t1\raFinal\t100\raEssay\t100\r")
+  expect line_with(driver.press("85\r"), "Ada") == "Ada · 85 │ 85.00% B 95.0% for A"
+  expect line_with(driver.press("m"), "Ada") == "Ada · M │ 0.00% F >100% for D"
+  expect line_with(driver.press("90\r"), "Ada") == "Ada · 90 │ 90.00% A top letter"
 }
