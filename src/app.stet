@@ -8,6 +8,7 @@ pub type Dialog =
   | category(CategoryForm)
   | assignment(AssignmentForm)
   | scale(ScaleForm)
+  | slip         // the slip of the student at the cursor
   | alert(Text)  // why a change wasn't saved
 
 pub type Notice = info(Text) | problem(Text)
@@ -138,7 +139,7 @@ fn App.apply_form(edit self) {
       form.apply(edit book)
       @close_dialog()
     }
-    :alert(_) => return
+    :slip | :alert(_) => return
   }
 
   @commit(book)

@@ -4,6 +4,7 @@ import extra/tui { Style }
 import ./app { App, Notice }
 import ./book { Book }
 import ./forms { AssignmentForm, CategoryForm, ScaleForm, StudentForm }
+import ./slip { slip_text }
 
 const width = ui.Length.fixed(64)
 const label_width = ui.Length.fixed(17)
@@ -18,6 +19,7 @@ pub fn show(edit app: App) {
     :category(form) => category_form(edit form, app.notice)
     :assignment(form) => assignment_form(edit form, app.book, app.notice)
     :scale(form) => scale_form(edit form, app.notice)
+    :slip => page("Slip", slip_text(app.class_name, app.book, app.book.students[app.row]))
     :alert(reason) => alert(reason)
   }
 
@@ -25,6 +27,24 @@ pub fn show(edit app: App) {
     :submit => app.submit()
     :close => app.close_dialog()
   }
+}
+
+// Shows text that may be longer than the screen.
+fn page(title: Str, text: Str) -> Choice? {
+  var choice: Choice? = none
+  ui.dialog(
+    title,
+    title,
+    width: :fixed(78),
+    height: :percent(100),
+    () => ui.column(padding: (1, 0), () => {
+      ui.scroll("page", () => ui.text(text.trim_end()))
+      hint("↑↓ scroll  Esc close")
+      if ui.is_pressed(:escape) or ui.is_pressed(:char('q')) { choice = :close }
+    }),
+  )
+
+  choice
 }
 
 // Only Esc closes this, so that it can't be typed past with the next mark.

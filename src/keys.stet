@@ -60,6 +60,7 @@ fn run_command(edit app: App, key: Key) {
     :char('c') => app.open(:category(CategoryForm {}))
     :char('s') => app.open(:student(StudentForm {}))
     :char('g') => app.open(:scale(ScaleForm { letters: app.book.scale.text() }))
+    :char('v') if not app.book.students.is_empty() => app.open(:slip)
     :char('q') => app.is_quitting = true
     else => {}
   }

@@ -6,6 +6,8 @@ import ./book { Book }
 import ./dialogs
 import ./grid
 import ./keys
+import ./standing { standing_for }
+import ./wording { average_phrase, mark_notes, outlook_sentence, points_phrase }
 
 const key_hints = "0-9 points  m missing  l late  x excused  s a c add  q quit"
 
@@ -18,6 +20,7 @@ pub fn show(edit app: App) {
   ui.canvas((edit frame) => grid.draw(edit frame, edit app))
   ui.separator()
   ui.column(padding: (1, 0), () => {
+    for line in detail_lines(app) { ui.label(line) }
     dialogs.notice_line(
       if app.dialog is none { app.notice else first_step(app.book) } else { none }
     )
@@ -25,6 +28,25 @@ pub fn show(edit app: App) {
   })
 
   if app.dialog is none { keys.listen(edit app) } else { dialogs.show(edit app) }
+}
+
+// Spells out the cell at the cursor, the student's average in each category and their outlook.
+fn detail_lines(app: App) -> List<Text> {
+  mark = app.mark() else return ["", "", ""]
+  book = app.book
+  student = book.students[app.row]
+  assignment = book.assignments[app.column]
+  standing = standing_for(book, student.marks)
+  notes = mark_notes(mark, book.categories[assignment.category], standing.dropped.has(app.column))
+  averages = List.filled_by(
+    book.categories.size,
+    at => "{book.categories[at].name} {average_phrase(standing.categories[at].total)}",
+  )
+  [
+    "{student.name} · {assignment.name}: {points_phrase(mark, assignment)}  {notes}",
+    averages.join(" · "),
+    standing.overall.map(overall => outlook_sentence(overall.outlook)) else "",
+  ]
 }
 
 // Says what a new book needs next.

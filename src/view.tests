@@ -102,3 +102,13 @@ test "a row says what it takes to reach the next letter" {
   expect line_with(driver.press("m"), "Ada") == "Ada · M │ 0.00% F >100% for D"
   expect line_with(driver.press("90\r"), "Ada") == "Ada · 90 │ 90.00% A top letter"
 }
+
+test "the student at the cursor is spelled out below the grid, and v shows their slip" {
+  var driver = Driver.new()
+  _ = driver.press("vsAda\rBo\r{escape}cWork\t1\raFinal\t10\raEssay\t100\r")
+  screen = driver.press("{down}41l")
+  expect screen.contains("Bo · Essay: 41 / 100  late") and screen.contains("Work 41.00%")
+  expect screen.contains("Full marks on all remaining work would give 46.36%, short of D.")
+  expect driver.press("v").contains("Progress slip for Bo")
+  expect not driver.press(escape).contains("Progress slip")
+}
