@@ -16,8 +16,9 @@ pub type Notice = info(Text) | problem(Text)
 pub data App {
   class_name: Text,
   book: Frozen<Book>,
-  // This asks main to save the book.
+  // These ask main to save the book, and to write the slips.
   needs_saving: Bool = false,
+  wants_slips: Bool = false,
   is_quitting: Bool = false,
   // The cursor, which is 0 while there's nothing to be on.
   row: Size = 0,
@@ -102,6 +103,14 @@ pub fn App.new_assignment(edit self) {
   }
 
   @open(:assignment(AssignmentForm { category: @book.assignments.get(@column)?.category else 0 }))
+}
+
+pub fn App.request_slips(edit self) {
+  if @book.students.is_empty() {
+    @notice = :problem("There are no students yet.")
+  } else {
+    @wants_slips = true
+  }
 }
 
 pub fn App.close_dialog(edit self) { (@dialog, @notice) = (none, none) }

@@ -61,6 +61,7 @@ fn run_command(edit app: App, key: Key) {
     :char('s') => app.open(:student(StudentForm {}))
     :char('g') => app.open(:scale(ScaleForm { letters: app.book.scale.text() }))
     :char('v') if not app.book.students.is_empty() => app.open(:slip)
+    :char('p') => app.request_slips()
     :char('q') => app.is_quitting = true
     else => {}
   }

@@ -5,22 +5,28 @@ import cli
 import io
 import json
 import screen_io { ScreenIo }
+import system
 import terminal
+import zone
 import extra/term_ui as ui
 import ./app { App }
 import ./book { Book }
+import ./export
 import ./storage { BookFile }
 import ./view
 
 // Keeps one class's marks in FILE, which is created at the first change.
-data Options { file: cli.File }
+data Options {
+  file: cli.File,
+  slips: cli.File?,  // where progress slips go, in place of ./slips
+}
 
-Options is cli.Cli { file as "FILE" }
+Options is cli.Cli { file as "FILE", slips as "--slips FOLDER" }
 
 // How long the program has to finish after a signal such as SIGTERM.
 const time_to_stop = 5s
 
-type State { app: App, file: BookFile }
+type State { app: App, file: BookFile, slips_folder: Path }
 
 // Runs the view, and saves what it changed before the screen can show that.
 fn step(edit state: State) {
@@ -32,6 +38,21 @@ fn step(edit state: State) {
       explain_failed_save(edit state, e)
     }
   }
+
+  if replace(edit state.app.wants_slips, false) { export_slips(edit state.app, state.slips_folder) }
+}
+
+fn export_slips(edit app: App, parent: Path) {
+  folder = {
+    today = zone.local(system.time_zone()).to_local(Clock.now()).date
+    export.write_slips(parent, app.class_name, today, app.book)
+  } catch e {
+    app.notice = :problem("Not all of the slips were written: {e}")
+    return
+  }
+
+  app.notice =
+    :info("Wrote {app.book.students.size.with_noun("slip", "slips")} in {folder.display()}")
 }
 
 // The file may have been changed by another window, or by a save that failed after its write. In
@@ -82,7 +103,12 @@ fn main() -> u8 {
     }
   }
 
-  var state = State { app: App.new(class_name(options.file.text()), book else Book.new()), file }
+  var state = State {
+    app: App.new(class_name(options.file.text()), book else Book.new()),
+    file,
+    slips_folder: if options.slips is some(folder) { folder.path() } else { "slips" },
+  }
+
   ending = run_on_screen(edit state) catch e {
     return io.report(1, "gradebook: can't use the terminal: {e}")
   }

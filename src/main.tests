@@ -1,6 +1,7 @@
 // These tests run the real main on a simulated machine, with its own disk and terminals.
 import sockets { FakeSignals }
 import system { FakeDisk, FakeEnv, FakeLog, FakeStdin, FakeStdout }
+import time
 import unix { FakeTerminal }
 import extra/tui
 import server/scenarios {
@@ -117,6 +118,23 @@ test "a file that isn't a whole gradebook is left alone" with scenarios {
     write_file("Maths.json", contents)
     result = run_command("Maths.json", input: "sAda\r", has_terminal: true)
     expect result.exit_code == 1 and read_file("Maths.json") == contents
+  })
+}
+
+test "p writes a slip for each student, with the points that were just typed" with scenarios {
+  scenarios.run(main, autostart: false, () => {
+    window = start_class()
+    folder = "slips/Maths {time.date(Clock.now())}"
+    press(window, "91\r55p", "Wrote 2 slips in {folder}")
+    expect read_file("{folder}/Ada.txt") is some(slip) and slip.contains("91.00% (A)")
+    expect read_file("{folder}/Bo.txt") is some(slip) and slip.contains("55.00% (F)")
+  })
+}
+
+test "slips that can't be written aren't reported as written" with scenarios {
+  scenarios.run(main, autostart: false, () => {
+    write_file("slips", "a file is in the way")
+    press(start_class(), "p", "Not all of the slips were written")
   })
 }
 

@@ -1,0 +1,54 @@
+// Writes each student's slip to a file of its own.
+import io
+import time
+import unicode
+import ./book { Book }
+import ./slip { slip_text }
+
+// File systems allow 255 bytes, and this leaves room for a number or a date after the name.
+const max_name_bytes = 200
+
+// Returns the folder that has the slips. Each class and day has its own, so that one class's Ada
+// doesn't replace another's, and the slips that were sent last month are kept.
+pub fn write_slips(parent: Path, class_name: Str, today: time.Date, book: Book) -> Path {
+  folder_name = "{safe_name(class_name)} {today}"
+  folder: Path = "{parent}/{folder_name}"
+  io.make_folders(folder)
+  for row, name in file_names(book.students.map(student => student.name)) {
+    // A slip can be made again, so it isn't worth two syncs for each student.
+    slip = slip_text("{class_name}, {today}", book, book.students[row])
+    io.save("{folder}/{name}", slip, durable: false)
+  }
+
+  folder
+}
+
+// Returns a different file name for each student, even on a disk that ignores case.
+fn file_names(students: [Text]) -> List<Text> {
+  var names = List<Text>(), taken = Set<Text>()
+  for student in students {
+    var name = "{safe_name(student)}.txt", number = 1
+    while taken.has(unicode.name_key(name)) {
+      number += 1
+      name = "{safe_name(student)} ({number}).txt"
+    }
+
+    taken.add(unicode.name_key(name))
+    names.push(name)
+  }
+
+  names
+}
+
+// Replaces what a file's name can't have on common systems, and a dot that would hide the file.
+fn safe_name(name: Str) -> Text {
+  var safe = ""
+  for char in name.first_bytes(max_name_bytes).chars {
+    is_unsafe = char is '/' | '\\' | ':' | '*' | '?' | '"' | '<' | '>' | '|'
+      or char.is_unsafe_to_print()
+      or (char == '.' and safe.is_empty())
+    safe.push_char(if is_unsafe { '_' } else { char })
+  }
+
+  safe
+}
