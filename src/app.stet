@@ -13,9 +13,15 @@ pub type Dialog =
 
 pub type Notice = info(Text) | problem(Text)
 
+// A book to go back or forward to, and where the cursor was when it changed.
+pub data Version { book: Frozen<Book>, row: Size, column: Size }
+
 pub data App {
   class_name: Text,
   book: Frozen<Book>,
+  // For undo and redo, with the nearest last. Versions share the students that didn't change.
+  earlier: List<Version> = [],
+  later: List<Version> = [],
   // These ask main to save the book, and to write the slips.
   needs_saving: Bool = false,
   wants_slips: Bool = false,
@@ -40,15 +46,40 @@ pub fn App.new(class_name: Str, take book: Book) -> App {
 // Every change that the teacher makes ends here.
 fn App.commit(edit self, take book: Book) {
   if book == @book.value { return }
+  @earlier.push(Version { book: @book, row: @row, column: @column })
+  @later.clear()
   @book = Frozen.of(book)
   @needs_saving = true
 }
 
+pub fn App.undo(edit self) {
+  version = @earlier.pop() else return @warn("There's nothing to undo.")
+  @later.push(Version { ..version, book: @book })
+  @restore(version)
+  @notice = :info("Undone. Press r to redo.")
+}
+
+pub fn App.redo(edit self) {
+  version = @later.pop() else return @warn("There's nothing to redo.")
+  @earlier.push(Version { ..version, book: @book })
+  @restore(version)
+  @notice = :info("Redone.")
+}
+
+fn App.restore(edit self, version: Version) {
+  @book = version.book
+  @needs_saving = true
+  @move_to(version.row, version.column)
+}
+
+pub fn App.warn(edit self, message: Str) { @notice = :problem(message) }
+
 // Switches to a book that was changed elsewhere. The cursor may now be on another student, so any
-// points that were being typed are dropped.
+// points that were being typed are dropped. So is the history, since undo would erase that change.
 pub fn App.replace_book(edit self, take book: Book) {
   @book = Frozen.of(book)
   @typed.clear()
+  (@earlier, @later) = ([], [])
   @move_to(@row, @column)
 }
 
@@ -75,7 +106,7 @@ pub fn App.change_mark(edit self, change: fn(Mark) -> Mark) {
 pub fn App.enter_typed(edit self) -> Bool {
   if @typed.is_empty() { return true }
   points = read_points(@typed) else {
-    @notice = :problem("Points go from 0 to 1,000,000, with two decimals at most. Esc cancels.")
+    @warn("Points go from 0 to 1,000,000, with two decimals at most. Esc cancels.")
     return false
   }
 
@@ -86,7 +117,7 @@ pub fn App.enter_typed(edit self) -> Bool {
   possible = @book.assignments[@column].possible
   if points > possible {
     name = @book.students[@row].name
-    @notice = :problem("{name} has {number_text(points)} of {number_text(possible)}: extra credit?")
+    @warn("{name} has {number_text(points)} of {number_text(possible)}: extra credit?")
   }
 
   true
@@ -98,19 +129,15 @@ pub fn App.open(edit self, take dialog: Dialog) { (@dialog, @notice) = (dialog, 
 
 pub fn App.new_assignment(edit self) {
   if @book.categories.is_empty() {
-    @notice = :problem("An assignment needs a category. Press c to add one.")
-    return
+    return @warn("An assignment needs a category. Press c to add one.")
   }
 
   @open(:assignment(AssignmentForm { category: @book.assignments.get(@column)?.category else 0 }))
 }
 
 pub fn App.request_slips(edit self) {
-  if @book.students.is_empty() {
-    @notice = :problem("There are no students yet.")
-  } else {
-    @wants_slips = true
-  }
+  if @book.students.is_empty() { return @warn("There are no students yet.") }
+  @wants_slips = true
 }
 
 pub fn App.close_dialog(edit self) { (@dialog, @notice) = (none, none) }
@@ -118,7 +145,7 @@ pub fn App.close_dialog(edit self) { (@dialog, @notice) = (none, none) }
 // Makes the change that the open form describes, or leaves it open and says what's wrong.
 pub fn App.submit(edit self) {
   @apply_form() catch e {
-    @notice = :problem(match e {
+    @warn(match e {
       Invalid(invalid) => invalid.message
       Refusal(refusal) => refusal.message
     })

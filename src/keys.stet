@@ -62,6 +62,8 @@ fn run_command(edit app: App, key: Key) {
     :char('g') => app.open(:scale(ScaleForm { letters: app.book.scale.text() }))
     :char('v') if not app.book.students.is_empty() => app.open(:slip)
     :char('p') => app.request_slips()
+    :char('u') => app.undo()
+    :char('r') => app.redo()
     :char('q') => app.is_quitting = true
     else => {}
   }

@@ -1,3 +1,4 @@
+import ./book { Book }
 import ./driver { Driver, backspace, delete, escape, left, right, up }
 
 // Ada, Bo and Cy, with two assignments of 10 points each. The cursor is on Ada's first.
@@ -52,4 +53,24 @@ test "marks do nothing in a grid that has no cells" {
   var driver = Driver.new()
   _ = driver.press("sAda\r{escape}5\rmxl{delete}")
   expect driver.app.book.students[0].marks.is_empty() and driver.app.typed.is_empty()
+}
+
+test "undo goes back one change at a time, and to its cell" {
+  expect column_after("9\r8\rmuu") == [:on_time(9), :ungraded, :ungraded]
+  expect column_after("9\r8\rmuur") == [:on_time(9), :on_time(8), :ungraded]
+  expect column_after("9\r8\rmuuu5\r") == [:on_time(5), :ungraded, :ungraded]
+}
+
+test "a new change ends redo, and one that changes nothing doesn't" {
+  expect column_after("9\ruxr")[0] == :excused
+  expect column_after("9\ru{delete}r")[0] == :on_time(9)
+}
+
+test "undo reaches the empty book, and redo comes all the way back" {
+  var driver = small_class()
+  _ = driver.press("9\rm")
+  full = driver.app.book
+  expect driver.press("u".repeat(9)).contains("nothing to undo")
+  expect driver.app.book.value == Book.new()
+  expect driver.press("r".repeat(9)).contains("nothing to redo") and driver.app.book == full
 }

@@ -47,8 +47,7 @@ fn export_slips(edit app: App, parent: Path) {
     today = zone.local(system.time_zone()).to_local(Clock.now()).date
     export.write_slips(parent, app.class_name, today, app.book)
   } catch e {
-    app.notice = :problem("Not all of the slips were written: {e}")
-    return
+    return app.warn("Not all of the slips were written: {e}")
   }
 
   app.notice =

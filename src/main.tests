@@ -95,6 +95,19 @@ test "of two windows that change a book at once, one is saved and the other is t
   })
 }
 
+test "undo is saved, and can't erase what another window saved" with scenarios {
+  scenarios.run(main, autostart: false, () => {
+    first = start_class()
+    press(first, "mu", "Undone")
+    expect saved_marks() == [:ungraded, :ungraded]
+
+    press(open_window(), "x", "EX")
+    press(first, "u", "Not saved")
+    press(first, "{escape}u", "nothing to undo")
+    expect saved_marks() == [:excused, :ungraded]
+  })
+}
+
 test "a book whose file is deleted stays open, and is written again" with scenarios {
   scenarios.run(main, autostart: false, () => {
     window = start_class()
