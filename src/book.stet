@@ -20,6 +20,7 @@ pub table Refusal   | message: Str {
   student_exists    | "There's already a student with that name."
   category_exists   | "There's already a category with that name."
   assignment_exists | "That category already has an assignment with that name."
+  category_in_use   | "Move or remove this category's assignments first."
 }
 
 pub type Book {
@@ -44,6 +45,39 @@ pub fn Book.add_category(edit self, category: Category) {
   @categories.push(category)
 }
 
+pub fn Book.change_category(edit self, position: Size, category: Category) {
+  require position < @categories.size
+
+  if has_other(@categories, position, other => is_same_name(other.name, category.name)) {
+    fail Refusal.category_exists
+  }
+
+  @categories[position] = category
+}
+
+// Only an empty category can be removed, so no marks go with it.
+pub fn Book.remove_category(edit self, position: Size) {
+  require position < @categories.size
+
+  // Every assignment is still in the category that it was in.
+  claim @assignments.size == (old @assignments).size
+  claim every column, before in old @assignments {
+    @categories[@assignments[column].category] == (old @categories)[before.category]
+  }
+
+  if @assignments.any(assignment => assignment.category == position) {
+    fail Refusal.category_in_use
+  }
+
+  @assignments = @assignments.map(assignment => if assignment.category > position {
+    Assignment { ..assignment, category: assignment.category - 1 }
+  } else {
+    assignment
+  })
+
+  _ = @categories.remove(position)
+}
+
 // Puts the assignment at the end of its category, and returns its column.
 pub fn Book.add_assignment(edit self, assignment: Assignment) -> Size {
   require assignment.category < @categories.size
@@ -61,7 +95,7 @@ pub fn Book.add_assignment(edit self, assignment: Assignment) -> Size {
   }
 
   if @assignments.any(other => other.clashes_with(assignment)) { fail Refusal.assignment_exists }
-  column = @column_for(assignment.category)
+  column = column_for(@assignments, assignment.category)
   @assignments.insert(column, assignment)
   @students = @students.map(student => student.with_new_column(column))
   column
@@ -73,8 +107,69 @@ fn Student.with_new_column(self, column: Size) -> Frozen<Student> {
   Frozen.of(Student { name: @name, marks })
 }
 
-fn Book.column_for(self, category: Size) -> Size {
-  @assignments.find_where(other => other.category > category) else @assignments.size
+// Returns the assignment's column, which is a new one if its category has changed.
+pub fn Book.change_assignment(edit self, column: Size, assignment: Assignment) -> Size {
+  require column < @assignments.size, assignment.category < @categories.size
+
+  // Everyone's mark for it moves with it, and the rest keep their order.
+  claim if succeeds { @assignments[result] == assignment }
+  claim if succeeds {
+    @assignments.without(result) == (old @assignments).without(column)
+  }
+
+  claim @students.size == (old @students).size
+  claim if succeeds {
+    every row, before in old @students {
+      @students[row].name == before.name
+        and @students[row].marks[result] == before.marks[column]
+        and @students[row].marks.without(result) == before.marks.without(column)
+    }
+  }
+
+  if has_other(@assignments, column, other => other.clashes_with(assignment)) {
+    fail Refusal.assignment_exists
+  }
+
+  previous = @assignments.remove(column)
+  moved_to = if previous.category == assignment.category {
+    column
+  } else {
+    column_for(@assignments, assignment.category)
+  }
+
+  @assignments.insert(moved_to, assignment)
+  @students = @students.map(student => student.with_column_moved(column, moved_to))
+  moved_to
+}
+
+fn Student.with_column_moved(self, from: Size, to: Size) -> Frozen<Student> {
+  var marks = copy @marks
+  mark = marks.remove(from)
+  marks.insert(to, mark)
+  Frozen.of(Student { name: @name, marks })
+}
+
+pub fn Book.remove_assignment(edit self, column: Size) {
+  require column < @assignments.size
+
+  claim @assignments == (old @assignments).without(column)
+  claim @students.size == (old @students).size
+  claim every row, before in old @students {
+    @students[row].name == before.name and @students[row].marks == before.marks.without(column)
+  }
+
+  _ = @assignments.remove(column)
+  @students = @students.map(student => student.without_column(column))
+}
+
+fn Student.without_column(self, column: Size) -> Frozen<Student> {
+  var marks = copy @marks
+  _ = marks.remove(column)
+  Frozen.of(Student { name: @name, marks })
+}
+
+fn column_for(assignments: [Assignment], category: Size) -> Size {
+  assignments.find_where(other => other.category > category) else assignments.size
 }
 
 fn Assignment.clashes_with(self, other: Assignment) -> Bool {
@@ -92,6 +187,35 @@ pub fn Book.add_student(edit self, name: Name) -> Size {
   marks = List.filled(@assignments.size, Mark.ungraded)
   @students.insert(row, Frozen.of(Student { name, marks }))
   row
+}
+
+// Returns the student's row, which follows their name.
+pub fn Book.rename_student(edit self, row: Size, name: Name) -> Size {
+  require row < @students.size
+
+  claim if succeeds {
+    @students[result].name == name and @students[result].marks == (old @students)[row].marks
+  }
+
+  claim if succeeds { @students.without(result) == (old @students).without(row) }
+  claim @assignments == old @assignments
+
+  if has_other(@students, row, other => is_same_name(other.name, name)) {
+    fail Refusal.student_exists
+  }
+
+  previous = @students.remove(row)
+  moved_to = @row_for(name)
+  @students.insert(moved_to, Frozen.of(Student { name, marks: previous.marks }))
+  moved_to
+}
+
+pub fn Book.remove_student(edit self, row: Size) {
+  require row < @students.size
+
+  claim @students == (old @students).without(row) and @assignments == old @assignments
+
+  _ = @students.remove(row)
 }
 
 pub fn Book.set_mark(edit self, row: Size, column: Size, mark: Mark) {
@@ -114,5 +238,10 @@ fn Book.row_for(self, name: Str) -> Size {
 
 // Splitting accents from their letters puts Émile among the Es.
 fn sort_key(name: Str) -> Text { unicode.lower(unicode.nfd(name)) }
+
+// Whether any item matches, apart from the one at `skipped`.
+fn has_other<T>(items: [T], skipped: Size, matches: fn(T) -> Bool) -> Bool {
+  items[..skipped].any(item => matches(item)) or items[skipped + 1..].any(item => matches(item))
+}
 
 fn is_same_name(a: Str, b: Str) -> Bool { unicode.name_key(a) == unicode.name_key(b) }
