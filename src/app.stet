@@ -7,6 +7,7 @@ pub type Dialog =
   | student(StudentForm)
   | category(CategoryForm)
   | assignment(AssignmentForm)
+  | categories(selected: Size)  // the list from which to choose one to edit
   | scale(ScaleForm)
   | slip         // the slip of the student at the cursor
   | alert(Text)  // why a change wasn't saved
@@ -132,8 +133,11 @@ pub fn App.new_assignment(edit self) {
     return @warn("An assignment needs a category. Press c to add one.")
   }
 
-  @open(:assignment(AssignmentForm { category: @book.assignments.get(@column)?.category else 0 }))
+  @open(:assignment(AssignmentForm { category: @current_category() }))
 }
+
+// Returns the category at the cursor, or the first if there are no assignments.
+pub fn App.current_category(self) -> Size { @book.assignments.get(@column)?.category else 0 }
 
 pub fn App.request_slips(edit self) {
   if @book.students.is_empty() { return @warn("There are no students yet.") }
@@ -153,30 +157,51 @@ pub fn App.submit(edit self) {
 }
 
 fn App.apply_form(edit self) {
-  var book = copy @book.value
-  match @dialog else return {
-    :student(form) => {
-      @row = form.apply(edit book)
-
-      // A roster is typed all at once, so the form stays open for the next name.
-      @open(:student(StudentForm {}))
-      @notice = :info("Added {book.students[@row].name}.")
-    }
-    :category(form) => {
-      form.apply(edit book)
-      @close_dialog()
-      @notice = :info("Added the category. Press a to give it an assignment.")
-    }
+  var book = copy @book.value, row = @row, column = @column
+  dialog = @dialog else return
+  match dialog {
+    :student(form) => row = form.apply(edit book)
+    :category(form) => form.apply(edit book)
     :assignment(form) => {
-      (@row, @column) = (0, form.apply(edit book))
-      @close_dialog()
+      column = form.apply(edit book)
+      if form.editing is none { row = 0 }
     }
-    :scale(form) => {
-      form.apply(edit book)
-      @close_dialog()
-    }
-    :slip | :alert(_) => return
+    :scale(form) => form.apply(edit book)
+    :categories(_) | :slip | :alert(_) => return
   }
 
   @commit(book)
+  @move_to(row, column)
+  @close_dialog()
+
+  // A roster is typed all at once, so that form stays open for the next name.
+  if dialog is :student(StudentForm { editing: none, .. }) {
+    @open(:student(StudentForm {}))
+    @notice = :info("Added {@book.students[row].name}.")
+  }
+}
+
+// Removes whatever the open form is editing.
+pub fn App.remove(edit self) {
+  var book = copy @book.value
+  name = match @dialog else return {
+    :student(StudentForm { editing: some(row), .. }) => {
+      book.remove_student(row)
+      @book.students[row].name
+    }
+    :assignment(AssignmentForm { editing: some(column), .. }) => {
+      book.remove_assignment(column)
+      @book.assignments[column].name
+    }
+    :category(CategoryForm { editing: some(position), .. }) => {
+      book.remove_category(position) catch refusal { return @warn(refusal.message) }
+      @book.categories[position].name
+    }
+    else => return
+  }
+
+  @commit(book)
+  @move_to(@row, @column)
+  @close_dialog()
+  @notice = :info("Removed {name}. Press u to undo.")
 }

@@ -5,12 +5,13 @@ import ./app { App, Notice }
 import ./book { Book }
 import ./forms { AssignmentForm, CategoryForm, ScaleForm, StudentForm }
 import ./slip { slip_text }
+import ./wording { policy_phrase }
 
 const width = ui.Length.fixed(64)
 const label_width = ui.Length.fixed(17)
 
 // What the teacher asked a dialog to do.
-type Choice = submit | close
+type Choice = submit | remove | edit_category(Size) | close
 
 pub fn show(edit app: App) {
   edit dialog = app.dialog else return
@@ -18,6 +19,7 @@ pub fn show(edit app: App) {
     :student(form) => student_form(edit form, app.notice)
     :category(form) => category_form(edit form, app.notice)
     :assignment(form) => assignment_form(edit form, app.book, app.notice)
+    :categories(selected) => category_list(edit selected, app.book)
     :scale(form) => scale_form(edit form, app.notice)
     :slip => page("Slip", slip_text(app.class_name, app.book, app.book.students[app.row]))
     :alert(reason) => alert(reason)
@@ -25,6 +27,8 @@ pub fn show(edit app: App) {
 
   match choice else return {
     :submit => app.submit()
+    :remove => app.remove()
+    :edit_category(position) => app.open(:category(CategoryForm.of(app.book, position)))
     :close => app.close_dialog()
   }
 }
@@ -59,12 +63,33 @@ fn alert(reason: Str) -> Choice? {
   choice
 }
 
+fn category_list(edit selected: Size, book: Book) -> Choice? {
+  var choice: Choice? = none
+  count = book.categories.size
+  ui.dialog(
+    "categories",
+    "Categories",
+    width: :fixed(72),
+    () => ui.column(gap: 1, padding: (1, 0), () => {
+      selected = ui.list("categories", count, selected, height: :fixed(min(count, 10)), at => {
+        ui.label("{book.categories[at].name}: {policy_phrase(book.categories[at])}")
+      })
+
+      hint("↑↓ choose  Enter edit  Esc close")
+      if ui.is_pressed(:enter) { choice = :edit_category(selected) }
+      if ui.is_pressed(:escape) { choice = :close }
+    }),
+  )
+
+  choice
+}
+
 fn student_form(edit form: StudentForm, notice: Notice?) -> Choice? {
-  form_dialog("New student", notice, () => [field("Name", edit form.name)])
+  item_form("student", form.editing, notice, () => [field("Name", edit form.name)])
 }
 
 fn category_form(edit form: CategoryForm, notice: Notice?) -> Choice? {
-  form_dialog("New category", notice, () => [
+  item_form("category", form.editing, notice, () => [
     field("Name", edit form.name, "such as Homework"),
     field("Weight", edit form.weight, "its share of the grade, such as 30"),
     field("Scores to drop", edit form.drops, "0"),
@@ -73,7 +98,7 @@ fn category_form(edit form: CategoryForm, notice: Notice?) -> Choice? {
 }
 
 fn assignment_form(edit form: AssignmentForm, book: Book, notice: Notice?) -> Choice? {
-  form_dialog("New assignment", notice, () => [
+  item_form("assignment", form.editing, notice, () => [
     field("Name", edit form.name),
     field("Points possible", edit form.possible),
     category_field(edit form.category, book),
@@ -100,6 +125,24 @@ fn category_field(edit chosen: Size, book: Book) -> Bool {
   }))
 
   is_entered
+}
+
+// A form that adds something, or that edits it and has a button to remove it.
+fn item_form(noun: Str, editing: Size?, notice: Notice?, fields: fn() -> List<Bool>) -> Choice? {
+  var is_removing = false
+  choice = form_dialog(if editing is none { "New {noun}" } else { "Edit {noun}" }, notice, () => {
+    entered = fields()
+    if editing is not none {
+      ui.row(() => {
+        ui.spacer()
+        is_removing = ui.button("remove", "Remove {noun}")
+      })
+    }
+
+    entered
+  })
+
+  if is_removing { :remove } else { choice }
 }
 
 // `fields` draws the form's fields, and says for each whether Enter was pressed in it.

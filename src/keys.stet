@@ -2,7 +2,7 @@
 import extra/term_ui as ui
 import extra/tui { Key }
 import ./app { App }
-import ./forms { CategoryForm, ScaleForm, StudentForm }
+import ./forms { AssignmentForm, CategoryForm, ScaleForm, StudentForm }
 import ./marks { Mark }
 
 const page_rows = 10
@@ -59,6 +59,12 @@ fn run_command(edit app: App, key: Key) {
     :char('a') => app.new_assignment()
     :char('c') => app.open(:category(CategoryForm {}))
     :char('s') => app.open(:student(StudentForm {}))
+    :char('S') if not app.book.students.is_empty() =>
+      app.open(:student(StudentForm.of(app.book, app.row)))
+    :char('A') if not app.book.assignments.is_empty() =>
+      app.open(:assignment(AssignmentForm.of(app.book, app.column)))
+    :char('C') if not app.book.categories.is_empty() =>
+      app.open(:categories(app.current_category()))
     :char('g') => app.open(:scale(ScaleForm { letters: app.book.scale.text() }))
     :char('v') if not app.book.students.is_empty() => app.open(:slip)
     :char('p') => app.request_slips()
