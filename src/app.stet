@@ -9,7 +9,8 @@ pub type Dialog =
   | assignment(AssignmentForm)
   | categories(selected: Size)  // the list from which to choose one to edit
   | scale(ScaleForm)
-  | slip         // the slip of the student at the cursor
+  | slip  // the slip of the student at the cursor
+  | help
   | alert(Text)  // why a change wasn't saved
 
 pub type Notice = info(Text) | problem(Text)
@@ -167,7 +168,7 @@ fn App.apply_form(edit self) {
       if form.editing is none { row = 0 }
     }
     :scale(form) => form.apply(edit book)
-    :categories(_) | :slip | :alert(_) => return
+    :categories(_) | :slip | :help | :alert(_) => return
   }
 
   @commit(book)

@@ -4,6 +4,7 @@ import extra/tui { Style }
 import ./app { App, Notice }
 import ./book { Book }
 import ./forms { AssignmentForm, CategoryForm, ScaleForm, StudentForm }
+import ./keys
 import ./slip { slip_text }
 import ./wording { policy_phrase }
 
@@ -22,6 +23,7 @@ pub fn show(edit app: App) {
     :categories(selected) => category_list(edit selected, app.book)
     :scale(form) => scale_form(edit form, app.notice)
     :slip => page("Slip", slip_text(app.class_name, app.book, app.book.students[app.row]))
+    :help => page("Keys", keys.help)
     :alert(reason) => alert(reason)
   }
 

@@ -8,7 +8,7 @@ import ./scores { average_text }
 import ./standing { Standing, standing_for }
 
 // The categories, the assignments' names and their points come before the first student.
-pub const heading_rows = 3
+const heading_rows = 3
 
 const category_colors: [Color; 4] = [:cyan, :magenta, :green, :blue]
 const bold = Style { bold: true }
@@ -28,7 +28,14 @@ pub fn draw(edit frame: Frame, edit app: App) {
   marks_left = name_width + 3
   standings =
     app.book.students[app.top_row..end_row].map(student => standing_for(app.book, student.marks))
-  marks_right = draw_summary(edit frame, app, standings) - 1
+  cursor_width = if app.book.assignments.is_empty() {
+    0
+  } else {
+    column_width(app.book, app.column)
+  }
+
+  room_for_summary = frame.columns - marks_left - cursor_width - 1
+  marks_right = draw_summary(edit frame, app, standings, room_for_summary) - 1
   columns = place_columns(edit app, marks_left, marks_right)
 
   frame.put(1, 1, "Student", bold)
@@ -53,30 +60,52 @@ pub fn draw(edit frame: Frame, edit app: App) {
   }
 }
 
-// Draws each student's standing against the right edge, and returns the column where that begins.
-fn draw_summary(edit frame: Frame, app: App, standings: [Standing]) -> Int {
-  var summary: List<(Str, List<Text>)> = [
-    ("Grade", standings.map(standing => grade_text(standing))),
-    ("Needs", standings.map(standing => outlook_text(standing))),
+// Draws each student's standing against the right edge, in at most `room` columns, and returns
+// where that begins. On a narrow screen, the parts that don't fit are left out.
+fn draw_summary(edit frame: Frame, app: App, standings: [Standing], room: Int) -> Int {
+  var summary = summary_columns(app.book, standings, frame.columns)
+  while not summary.is_empty() and summary.sum(column => column.width()) + 1 > room {
+    _ = summary.pop()
+  }
+
+  if summary.is_empty() { return frame.columns }
+
+  border = frame.columns - summary.sum(column => column.width()) - 1
+  for line in 0..frame.rows { frame.put(border, line, "│", dim) }
+  var left = border + 2
+  for column in summary {
+    frame.put(left, 1, column.title, bold)
+    for at, cell in column.cells {
+      frame.put(left, heading_rows + at, cell, Style { bold: app.top_row + at == app.row })
+    }
+
+    left += column.width()
+  }
+
+  border
+}
+
+data SummaryColumn { title: Text, cells: List<Text> }
+
+// This includes a space on each side.
+fn SummaryColumn.width(self) -> Int {
+  max(@cells.map(cell => unicode.display_width(cell)).max() else 0, @title.size) + 2
+}
+
+fn summary_columns(book: Book, standings: [Standing], screen_width: Int) -> List<SummaryColumn> {
+  var summary: List<SummaryColumn> = [
+    SummaryColumn { title: "Grade", cells: standings.map(standing => grade_text(standing)) },
+    SummaryColumn { title: "Needs", cells: standings.map(standing => outlook_text(standing)) },
   ]
 
   // A dropped score's own cell may be scrolled out of sight.
-  if app.book.categories.any(category => category.drops > 0) {
-    room = max(frame.columns / 7, 8)
-    summary.push(("Dropped", standings.map(standing => dropped_text(app.book, standing, room))))
+  if book.categories.any(category => category.drops > 0) {
+    room = max(screen_width / 6, 8)
+    cells = standings.map(standing => dropped_text(book, standing, room))
+    summary.push(SummaryColumn { title: "Dropped", cells })
   }
 
-  var left = frame.columns
-  for (title, cells) in reverse summary {
-    left -= ((cells + [title]).map(cell => unicode.display_width(cell)).max() else 0) + 2
-    frame.put(left + 1, 1, title, bold)
-    for at, cell in cells {
-      frame.put(left + 1, heading_rows + at, cell, Style { bold: app.top_row + at == app.row })
-    }
-  }
-
-  for line in 0..frame.rows { frame.put(left - 1, line, "│", dim) }
-  left - 1
+  summary
 }
 
 fn grade_text(standing: Standing) -> Text {

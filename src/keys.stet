@@ -7,6 +7,27 @@ import ./marks { Mark }
 
 const page_rows = 10
 
+pub const hints = "0-9 points  m missing  l late  x excused  u undo  p slips  ? help  q quit"
+
+pub const help = """
+  arrows   move; so do Tab, Home, End, Page Up and Page Down
+  0-9 .    type points; Enter or any move enters them, and Esc cancels
+  m        missing (M), which counts as zero
+  x        excused (EX), which doesn't count
+  l        late (L), on or off; it pays the category's penalty, if any
+  Delete   back to ungraded (·), which doesn't count
+
+  s a c    add a student, an assignment or a category
+  S A C    edit or remove one
+  g        set the letters and their boundaries
+  u r      undo, redo
+  v p      view this student's slip, export everyone's
+  q        quit; each change is saved as it's made
+
+  A score in (brackets) is dropped. Needs is the percentage to score on
+  each remaining assignment for the next letter. >100% is out of reach.
+  """
+
 pub fn listen(edit app: App) {
   ui.on_event(event => {
     // Ctrl-C, Ctrl-L and Ctrl-Z are left to the library.
@@ -70,6 +91,7 @@ fn run_command(edit app: App, key: Key) {
     :char('p') => app.request_slips()
     :char('u') => app.undo()
     :char('r') => app.redo()
+    :char('?') => app.open(:help)
     :char('q') => app.is_quitting = true
     else => {}
   }

@@ -9,8 +9,6 @@ import ./keys
 import ./standing { standing_for }
 import ./wording { average_phrase, mark_notes, outlook_sentence, points_phrase }
 
-const key_hints = "0-9 points  m missing  l late  x excused  s a c add  q quit"
-
 // This runs several times for each key, so the state only changes inside a handler.
 pub fn show(edit app: App) {
   // Quitting takes a pass of its own, so that a last change that can't be saved can call it off.
@@ -24,7 +22,7 @@ pub fn show(edit app: App) {
     dialogs.notice_line(
       if app.dialog is none { app.notice else first_step(app.book) } else { none }
     )
-    ui.label(key_hints, style: Style { dim: true })
+    ui.label(keys.hints, style: Style { dim: true })
   })
 
   if app.dialog is none { keys.listen(edit app) } else { dialogs.show(edit app) }

@@ -1,4 +1,4 @@
-import ./driver { Driver, down, end, escape, home, page_down, right, up }
+import ./driver { Driver, delete, down, end, escape, home, left, page_down, right, up }
 
 test "a roster is typed a name at a time, and the cursor stops at its ends" {
   var driver = Driver.new()
@@ -111,4 +111,43 @@ test "the student at the cursor is spelled out below the grid, and v shows their
   expect screen.contains("Full marks on all remaining work would give 46.36%, short of D.")
   expect driver.press("v").contains("Progress slip for Bo")
   expect not driver.press(escape).contains("Progress slip")
+}
+
+test "? lists the keys" {
+  var driver = Driver.new()
+  screen = driver.press("?")
+  expect screen.contains("arrows") and screen.contains("out of reach")
+}
+
+test "a narrow screen gives up the summary before the mark at the cursor" {
+  (columns, expected) = each((30, "Ada 15 │ 75.00% C"), (20, "Ada 15"))
+  var driver = Driver.new(size: (columns, 24))
+  expect line_with(driver.press("sAda\r{escape}cWork\t1\raEssay\t20\r15\r"), "Ada") == expected
+  driver.session.resize((1, 1))
+  _ = driver.frame()
+}
+
+// Whole commands are among these, since random keys would rarely finish a form.
+const presses: List<Text> = "m x l u r v p ? s a c g S A C 7 0.5 1000000 界é \r \t".split(' ')
+    .map(keys => Text(keys))
+  + [up, down, left, right, home, end, page_down, escape, delete]
+  + ["sAl\r{escape}", "cTests\t3\t1\t20\r", "aQuiz\t0.01\r", "A\t\t{right}\r"]
+  + ["S\t\r", "A\t\t\t\r", "C\r\t\t\t\t\r"]
+
+type Side = Int where 1 <= it <= 100
+
+test "no keys on any screen cause a panic, or leave the grid" (
+  choices: [u8; 24],
+  columns: Side,
+  rows: Side,
+) {
+  var driver = Driver.new(size: (columns, rows / 3 + 1))
+  _ = driver.press("sAda\rBo\r{escape}cWork\t1\t1\raOne\t10\raTwo\t5\r")
+  for choice in choices {
+    _ = driver.press(presses[choice % presses.size])
+    book = driver.app.book
+    expect driver.app.row < max(book.students.size, 1)
+    expect driver.app.column < max(book.assignments.size, 1)
+    expect book.assignments.map(assignment => assignment.category).is_sorted()
+  }
 }
