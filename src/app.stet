@@ -108,7 +108,7 @@ pub fn App.change_mark(edit self, change: fn(Mark) -> Mark) {
 pub fn App.enter_typed(edit self) -> Bool {
   if @typed.is_empty() { return true }
   points = read_points(@typed) else {
-    @warn("Points go from 0 to 1,000,000, with two decimals at most. Esc cancels.")
+    @warn("Type 0 to 1000000, with two decimals at most, as in 9.25. Esc cancels.")
     return false
   }
 

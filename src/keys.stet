@@ -15,7 +15,7 @@ pub const help = """
   m        missing (M), which counts as zero
   x        excused (EX), which doesn't count
   l        late (L), on or off; it pays the category's penalty, if any
-  Delete   back to ungraded (·), which doesn't count
+  d        back to ungraded (·), which doesn't count; so does Delete
 
   s a c    add a student, an assignment or a category
   S A C    edit or remove one
@@ -37,62 +37,108 @@ pub fn listen(edit app: App) {
   })
 }
 
+type Command =
+  | move(rows: Int, columns: Int)
+  | first_column
+  | last_column
+  | mark(Mark)
+  | toggle_late
+  | clear
+  | add_student
+  | add_assignment
+  | add_category
+  | edit_student
+  | edit_assignment
+  | edit_category
+  | edit_scale
+  | undo
+  | redo
+  | view_slip
+  | export_slips
+  | help
+  | quit
+
+table command_for(key: Key) -> Command? {
+  :up                   => :move(-1, 0)
+  :down or :enter       => :move(1, 0)
+  :left                 => :move(0, -1)
+  :right or :tab        => :move(0, 1)
+  :page_up              => :move(-page_rows, 0)
+  :page_down            => :move(page_rows, 0)
+  :home                 => :first_column
+  :end                  => :last_column
+  :char('m')            => :mark(:missing)
+  :char('x')            => :mark(:excused)
+  :char('l')            => :toggle_late
+  :char('d') or :delete => :clear
+  :char('s')            => :add_student
+  :char('a')            => :add_assignment
+  :char('c')            => :add_category
+  :char('S')            => :edit_student
+  :char('A')            => :edit_assignment
+  :char('C')            => :edit_category
+  :char('g')            => :edit_scale
+  :char('u')            => :undo
+  :char('r')            => :redo
+  :char('v')            => :view_slip
+  :char('p')            => :export_slips
+  :char('?')            => :help
+  :char('q')            => :quit
+  else                  => none
+}
+
 fn press(edit app: App, key: Key) {
   app.notice = none
-  if edit_points(edit app, key) { return }
+  command = command_for(key) else return edit_points(edit app, key)
 
-  // Any other key finishes the points first, as in a spreadsheet.
-  if app.enter_typed() { run_command(edit app, key) }
+  // A command finishes the points first, as in a spreadsheet.
+  if app.enter_typed() { run(edit app, command) }
 }
 
-// Returns false if the key has nothing to do with typing points.
-fn edit_points(edit app: App, key: Key) -> Bool {
+// A stray character is kept, so that 9,5 or -5 is refused, and isn't quietly read as 95 or 5.
+fn edit_points(edit app: App, key: Key) {
   match key {
-    :char(char) if char is '0'..='9' | '.' and app.mark() is not none => app.typed.push_char(char)
-    :backspace if not app.typed.is_empty() => _ = app.typed.pop()
+    :char(char) => {
+      begins_number = char is '0'..='9' | '.' | ',' | '-' | '+' and app.mark() is not none
+      if begins_number or not app.typed.is_empty() { app.typed.push_char(char) }
+    }
+    :backspace => _ = app.typed.pop()
     :escape => app.typed.clear()
-    else => return false
-  }
-
-  true
-}
-
-// Marks that take one key move down, as Enter does, since a pile of papers is entered in a column.
-fn mark_and_move_on(edit app: App, mark: Mark) {
-  app.change_mark(_ => mark)
-  app.move_to(app.row + 1, app.column)
-}
-
-fn run_command(edit app: App, key: Key) {
-  match key {
-    :up => app.move_to(app.row - 1, app.column)
-    :down | :enter => app.move_to(app.row + 1, app.column)
-    :left => app.move_to(app.row, app.column - 1)
-    :right | :tab => app.move_to(app.row, app.column + 1)
-    :page_up => app.move_to(app.row - page_rows, app.column)
-    :page_down => app.move_to(app.row + page_rows, app.column)
-    :home => app.move_to(app.row, 0)
-    :end => app.move_to(app.row, app.book.assignments.size)
-    :char('m') => mark_and_move_on(edit app, :missing)
-    :char('x') => mark_and_move_on(edit app, :excused)
-    :char('l') => app.change_mark(mark => mark.with_late_toggled())
-    :delete => app.change_mark(_ => :ungraded)
-    :char('a') => app.new_assignment()
-    :char('c') => app.open(:category(CategoryForm {}))
-    :char('s') => app.open(:student(StudentForm {}))
-    :char('S') if not app.book.students.is_empty() =>
-      app.open(:student(StudentForm.of(app.book, app.row)))
-    :char('A') if not app.book.assignments.is_empty() =>
-      app.open(:assignment(AssignmentForm.of(app.book, app.column)))
-    :char('C') if not app.book.categories.is_empty() =>
-      app.open(:categories(app.current_category()))
-    :char('g') => app.open(:scale(ScaleForm { letters: app.book.scale.text() }))
-    :char('v') if not app.book.students.is_empty() => app.open(:slip)
-    :char('p') => app.request_slips()
-    :char('u') => app.undo()
-    :char('r') => app.redo()
-    :char('?') => app.open(:help)
-    :char('q') => app.is_quitting = true
     else => {}
+  }
+}
+
+fn run(edit app: App, command: Command) {
+  book = app.book
+  match command {
+    :move(rows, columns) => app.move_to(app.row + rows, app.column + columns)
+    :first_column => app.move_to(app.row, 0)
+    :last_column => app.move_to(app.row, book.assignments.size - 1)
+    :mark(mark) => {
+      // This moves down, as Enter does, since a pile of papers is entered in a column.
+      app.change_mark(_ => mark)
+      app.move_to(app.row + 1, app.column)
+    }
+    :toggle_late => app.change_mark(mark => mark.with_late_toggled())
+    :clear => app.change_mark(_ => :ungraded)
+    :add_student => app.open(:student(StudentForm {}))
+    :add_assignment => app.new_assignment()
+    :add_category => app.open(:category(CategoryForm {}))
+    :edit_student => if not book.students.is_empty() {
+      app.open(:student(StudentForm.of(book, app.row)))
+    }
+    :edit_assignment => if not book.assignments.is_empty() {
+      app.open(:assignment(AssignmentForm.of(book, app.column)))
+    }
+    :edit_category => if not book.categories.is_empty() {
+      app.open(:categories(app.current_category()))
+    }
+    :edit_scale => app.open(:scale(ScaleForm { letters: book.scale.text() }))
+    :undo => app.undo()
+    :redo => app.redo()
+    :view_slip => if not book.students.is_empty() { app.open(:slip) }
+    :export_slips => app.request_slips()
+    :help => app.open(:help)
+    :quit => app.is_quitting = true
   }
 }

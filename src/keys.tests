@@ -27,7 +27,7 @@ test "moving away enters the points where they were typed" {
 test "typing can be corrected or abandoned, and a mark cleared" {
   expect column_after("85{backspace}\r")[0] == :on_time(8)
   expect column_after("8\r{up}3{escape}\r")[0] == :on_time(8)
-  expect column_after("8\r{up}{delete}")[0] == :ungraded
+  expect column_after("8\r{up}{each(delete, "d")}")[0] == :ungraded
 }
 
 test "missing work can be handed in late, and graded afterward" {
@@ -37,7 +37,7 @@ test "missing work can be handed in late, and graded afterward" {
 
 test "points that can't be read stay on the screen, and hold the cursor there" {
   var driver = small_class()
-  screen = driver.press(each("1.234", "1..2", "1000001") + "\rq")
+  screen = driver.press(each("1.234", "1..2", "1000001", "9,5", "-5", "9/10", "1o") + "\rq")
   expect screen.contains("two decimals at most") and not driver.session.has_quit()
   expect driver.app.row == 0 and driver.app.mark() == :ungraded and not driver.app.typed.is_empty()
 }
