@@ -54,25 +54,17 @@ fn export_slips(edit app: App, parent: Path) {
     :info("Wrote {app.book.students.size.with_noun("slip", "slips")} in {folder.display()}")
 }
 
-// The file may have been changed by another window, or by a save that failed after its write. In
-// either case the screen goes by the file.
+// If another window has changed the file, this one catches up with it.
 fn explain_failed_save(edit state: State, failure: io.Error) {
-  reason = if failure.reason is :changed {
-    "Something else has changed the file."
-  } else {
-    "{failure}."
-  }
-
+  if failure.reason is not :changed { return state.app.open(:alert("{failure}.")) }
   newer = state.file.reload() catch e {
-    return state.app.open(:alert("{reason} It can't be read either: {e}."))
+    return state.app.open(:alert("Something else has changed the file, and it can't be read: {e}."))
   }
 
-  if newer is some(book) {
-    state.app.replace_book(book)
-    state.app.open(:alert("{reason} The grid now shows what the file holds."))
-  } else {
-    state.app.open(:alert("{reason} The grid is as it was before that change."))
-  }
+  book =
+    newer else return state.app.open(:alert("The file is gone. The next change writes it again."))
+  state.app.replace_book(book)
+  state.app.open(:alert("Something else has changed the file. The grid now shows what it holds."))
 }
 
 // Takes over the terminal, runs the view until it ends, and then puts the terminal back.

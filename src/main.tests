@@ -53,6 +53,23 @@ test "a mark that's on the screen survives a power cut" with scenarios {
   })
 }
 
+test "a crash or a failing disk during a save leaves the old book or the new one" with scenarios {
+  scenarios.run(main, autostart: false, () => {
+    window = start_class()
+    press(window, "87\r", "87.00%")
+    simulate(() => {
+      window.type_text("64\r")
+      wait(1s)
+    })
+
+    was_shown = screen(window).contains("64.00%")
+    power_loss()
+    marks = saved_marks()
+    expect marks == [:on_time(87), :on_time(64)] or marks == [:on_time(87), :ungraded]
+    if was_shown { expect marks[1] == :on_time(64) }
+  })
+}
+
 test "a change that can't be saved is taken back, even on the way out" with scenarios {
   scenarios.run(main, autostart: false, () => {
     window = start_class()
@@ -141,6 +158,15 @@ test "p writes a slip for each student, with the points that were just typed" wi
     press(window, "91\r55p", "Wrote 2 slips in {folder}")
     expect read_file("{folder}/Ada.txt") is some(slip) and slip.contains("91.00% (A)")
     expect read_file("{folder}/Bo.txt") is some(slip) and slip.contains("55.00% (F)")
+  })
+}
+
+test "--slips chooses the folder" with scenarios {
+  scenarios.run(main, autostart: false, () => {
+    window = start_command("Maths.json --slips reports", has_terminal: true)
+    press(window, "", "Maths")
+    press(window, "sAda\r{escape}p", "Wrote 1 slip in reports/Maths")
+    expect read_file("reports/Maths {time.date(Clock.now())}/Ada.txt") is not none
   })
 }
 

@@ -3,8 +3,14 @@ import file_changes { Snapshot }
 import json
 import ./book { Book }
 
-// `snapshot` is what the file held when this program last read or wrote it.
-pub type BookFile { path: Path, snapshot: Frozen<Snapshot> }
+pub type BookFile {
+  path: Path,
+  // What the file held when this program last read or wrote it.
+  snapshot: Frozen<Snapshot>,
+  // What a save that failed was writing. If only its sync failed, the file has these bytes, and the
+  // next save mustn't take them for someone else's.
+  unconfirmed: Frozen<Snapshot>? = none,
+}
 
 // Returns the file and its book, which is none if the file doesn't exist yet.
 pub fn open(path: Path) -> (BookFile, Book?) {
@@ -15,15 +21,20 @@ pub fn open(path: Path) -> (BookFile, Book?) {
 
 // Fails with `changed`, and writes nothing, if something else has changed the file.
 pub fn BookFile.save(edit self, book: Book) {
+  if @unconfirmed is some(failed) and file_changes.snapshot(@path).bytes == failed.bytes {
+    @snapshot = failed
+  }
+
   bytes = json.encode(book).into_bytes()
+  attempt = Frozen.of(Snapshot { bytes })
+  @unconfirmed = attempt
   @snapshot.value.replace_if_unchanged(@path, bytes)
-  @snapshot = Frozen.of(Snapshot { bytes })
+  (@snapshot, @unconfirmed) = (attempt, none)
 }
 
-// Reads the file again, and returns its book if that isn't the one that was last read or written.
+// Reads the file again, and returns its book, or none if it no longer exists.
 pub fn BookFile.reload(edit self) -> Book? {
   (file, book) = open(@path)
-  is_same = file.snapshot.bytes == @snapshot.bytes
   self = file
-  if is_same { none } else { book }
+  book
 }

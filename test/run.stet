@@ -1,7 +1,6 @@
 // Types into the built program, PROGRAM, on a terminal of its own, and checks what it draws.
-//
-// Keep this to starting, a key or two and quitting. Test whole screens with a ui.Session.
 import exec
+import io
 import net
 import settings
 import tasks
@@ -15,7 +14,9 @@ fn wait_for(terminal: net.Conn, edit screen: tui.Pane, text: Str) {
   }
 }
 
-fn main() {
+// Runs the program on Class.json. Each step types some keys, and waits for the screen to show a
+// text.
+fn session(steps: [(Str, Str)]) {
   program = settings.program("PROGRAM") else panic("PROGRAM isn't set")
   options = exec.Start {
     input: :terminal,
@@ -25,15 +26,55 @@ fn main() {
     input_permit: exec.any_input(),
   }
 
-  :started(child) = exec.start("{program} Maths.json", options) else panic("it didn't start")
+  :started(child) = exec.start("{program} Class.json", options) else panic("it didn't start")
   terminal = Exec.stream(child, :input) else panic("it has no terminal")
   var screen = tui.Pane.new(80, 24, 0)
-  wait_for(terminal, edit screen, "Maths")
-  terminal.add("sAda\r".bytes)
-  wait_for(terminal, edit screen, "Added Ada.")
-  terminal.add("\x1bq".bytes)
+  wait_for(terminal, edit screen, "q quit")
+  for (keys, expected) in steps {
+    terminal.add(keys.bytes)
+    wait_for(terminal, edit screen, expected)
+  }
+
+  terminal.add("q".bytes)
 
   // Read to the end, since it can't end while the terminal's buffer is full.
   while tasks.limit_waits(10s, () => terminal.next()) is not none {}
   if not exec.wait_for_end(child) is :exited(0) { panic("it didn't end cleanly") }
+}
+
+// Dropping the 50 out of 100 helps Ada more than dropping the 0 out of 10.
+fn new_class() {
+  session([
+    ("sAda\r", "Added Ada."),
+    ("\x1bcQuizzes\t100\t1\raQuiz 1\t10\r0\raQuiz 2\t100\r50\r", "50.00% F"),
+    ("aQuiz 3\t100\r100\r", "90.90% A"),
+  ])
+  session([("", "90.90% A")])
+}
+
+// 2,000 students with 600 assignments each, which is far more than any class has.
+fn huge_class() {
+  assignments =
+    List.filled_by(600, at => "\{\"name\":\"Task {at}\",\"category\":0,\"possible\":10}")
+  marks = List
+    .filled_by(600, at => if at < 300 { "\{\"on_time\":{7 + at % 3}}" } else { "\"ungraded\"" })
+    .join(",")
+  students =
+    List.filled_by(2000, at => "\{\"name\":\"Student {at.zero_pad(4)}\",\"marks\":[{marks}]}")
+  io.save(
+    "Class.json",
+    """
+      \{"categories":[\{"name":"Work","weight":1,"drops":10}],
+      "assignments":[{assignments.join(",")}],"students":[{students.join(",")}]}
+      """,
+  )
+
+  session([("", "80.34% B"), ("m", "(M)"), ("u", "Undone"), ("p", "Wrote 2,000 slips")])
+  folder = io.list_names("slips")[0]
+  if io.list_names("slips/{folder}").size != 2000 { panic("a slip is missing") }
+}
+
+fn main() {
+  new_class()
+  huge_class()
 }
