@@ -14,3 +14,18 @@
 5. A mark stays with the student and the assignment that it was entered for.
 6. A change that the screen has accepted is in the file, and nothing that's in the file is overwritten unseen.
 7. A slip has one student's marks, and nobody else's.
+
+## Other rules
+- Within a category, points are added up, so a 100-point test counts ten times as much as a 10-point one.
+- Weights are relative, and needn't add up to 100. A category in which nothing counts yet is left out, and one with a weight of 0 never affects the grade.
+- Drops apply from the start of term, to the scores so far. Between equal choices, the same marks always give the same one.
+- The needed average supposes the same percentage on every remaining assignment, with the drops chosen afresh and any late penalty paid. It's rounded up to a tenth of a percent.
+- Points and weights go up to 1,000,000, with two decimals, which keeps the arithmetic exact. Anything else is refused, and never rounded.
+- Points above what's possible are extra credit, and get a warning as they're entered.
+- Work can be marked late before it's graded, and stays late when its points are entered. Points for missing work aren't late until it's marked so.
+- The letters begin as A 90, B 80, C 70, D 60 and F 0. The lowest always begins at 0.
+- Students are listed alphabetically. Two students, two categories or two assignments in one category can't share a name, whatever its case.
+- A category can only be removed when it's empty.
+- Undo goes back to when the file was opened. Ctrl-C drops points that are half typed, and `q` enters them.
+- A change that can't be saved is taken back, with a message that only Esc closes. If another window has changed the file, the grid then shows that version, and undo starts again from it.
+- Exporting twice in a day replaces that day's slips, and doesn't delete the slip of a student who has since been removed or renamed. Classes whose files have the same name need different `--slips` folders.
