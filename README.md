@@ -3,12 +3,13 @@
 A teacher's grid of marks, in the terminal. Each row shows a student's running grade and letter, which scores were dropped, and the average they need on the remaining work to reach the next letter.
 
 ```text
-                Homework ×30 ──── Quizz…   │
- Student         HW 1  HW 2  HW 3 Quiz 1  ›│ Grade      Needs         Dropped
-                 /10   /10   /10    /20    │
- Haddad, Layla   9.5  (10L)    ·     20    │  95.30% A  top letter    HW 2, Quiz 2
- Ito, Haruki       8    EX     ·  (11.5)   │  67.80% D   72.6% for C  Quiz 1
- Nguyen, Linh     (M)  8.5     ·    (13)   │  75.70% C   86.1% for B  HW 1, Quiz 1
+                Homework ×30 ────       │
+ Student         HW 1  HW 2  HW 3      ›│ Grade      Needs         Dropped
+                 /10   /10   /10        │
+ Bergström, E…    (7)    9     ·        │  82.65% B   >100% for A  HW 1, Quiz 2
+ Haddad, Layla   9.5  (10L)    ·        │  95.30% A  top letter    HW 2, Quiz 2
+ Ito, Haruki       8    EX     ·        │  67.80% D   72.6% for C  Quiz 1
+ Nguyen, Linh     (M)  8.5     ·        │  75.70% C   86.1% for B  HW 1, Quiz 1
 ```
 
 ## Running it
@@ -45,7 +46,7 @@ A score in brackets is dropped, and `>100%` means that the next letter is out of
 - That the search for the best drops ends.
 - Saving, including full and failing disks, power cuts and two windows on one file.
 - The slips, including that nothing about a classmate reaches one.
-- The keys, the forms, undo and everything that's drawn. test/run.stet types into the built program, with a class of up to 2,000 students and 600 assignments.
+- The keys, the forms and undo, and that the screen and the slips show what the proved code works out. test/run.stet types into the built program, with a class of up to 2,000 students and 600 assignments.
 
 A file is checked as it's read, and one that isn't a whole gradebook is left alone.
 

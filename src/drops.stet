@@ -43,8 +43,6 @@ pub fn choose_drops(scores: [Score], allowed: Size) -> Drops {
 
   // Each exchange raises the average, so no choice comes round twice and the loop ends.
   loop {
-    invariant is_dropped.size == scores.size and is_dropped.count_of(true) == count
-
     kept = add_up(scores, is_dropped)
     (worst_kept, best_dropped) = best_exchange(scores, is_dropped, kept)
       else return Drops { is_dropped, kept }
@@ -61,9 +59,6 @@ fn add_up(scores: [Score], is_dropped: [Bool]) -> Total {
 
   var points = 0, out_of = 0
   for at, score in scores {
-    invariant points == earned(scores, is_dropped, at) and points >= 0
-    invariant out_of == possible(scores, is_dropped, at) and out_of >= 0
-
     if not is_dropped[at] {
       (points, out_of) = (points + score.earned, out_of + score.possible)
     }
@@ -194,8 +189,8 @@ spec fn kept_surplus(scores: [Score], is_dropped: [Bool], total: Total, n: Int) 
   earned(scores, is_dropped, n) * total.possible - total.earned * possible(scores, is_dropped, n)
 }
 
-// The kept surpluses add up to 0, so the cutoff is at most 0. Any other choice keeps smaller ones
-// in their place, or as well, so its own add up to 0 or less, and its average is no higher.
+// Any other choice keeps smaller surpluses in place of the chosen ones, or keeps some that aren't
+// above 0 as well. So its own add up to 0 or less, and its average is no higher.
 proof fn cutoff_is_best(scores: [Score], chosen: [Bool], other: [Bool], kept: Total, cutoff: Int) {
   require is_split(scores, chosen, kept, cutoff), chosen.count_of(true) < scores.size
   require kept.earned == earned(scores, chosen, scores.size)
@@ -207,8 +202,9 @@ proof fn cutoff_is_best(scores: [Score], chosen: [Bool], other: [Bool], kept: To
 
   if other.size == scores.size {
     compare_choices(scores, chosen, other, kept, cutoff, scores.size)
-    prove kept_surplus(scores, chosen, kept, scores.size) == 0
-    prove cutoff <= 0
+
+    // The kept surpluses add up to 0, so the least of them can't be above 0.
+    prove kept_surplus(scores, chosen, kept, scores.size) == 0 and cutoff <= 0
   }
 }
 

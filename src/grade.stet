@@ -26,10 +26,8 @@ pub fn weighted_average(categories: [Weighted]) -> Grade? {
   claim (result is none) == categories.all(each => each.weight == 0 or each.total.possible == 0)
 
   var numerator = Integer.from_int(0), denominator = Integer.from_int(1), weights = 0
-  for at, Weighted { weight, total } in categories {
+  for Weighted { weight, total } in categories {
     invariant numerator.value() >= 0 and denominator.value() > 0 and weights >= 0
-    invariant (weights == 0)
-      == categories[..at].all(each => each.weight == 0 or each.total.possible == 0)
 
     if total.possible == 0 { continue }
     share = denominator.mul_int(total.earned).mul_int(weight.units)

@@ -62,6 +62,8 @@ fn needed_average(book: Book, marks: [Mark], boundary: Boundary) -> Average? {
   var too_low = -1, enough = full_marks
   while enough - too_low > 1 {
     invariant -1 <= too_low < enough <= full_marks and is_enough(book, marks, enough, boundary)
+
+    // No average is below 0, so -1 stands for one that hasn't been tried.
     invariant too_low == -1 or not is_enough(book, marks, too_low, boundary)
 
     middle = (too_low + enough) / 2
