@@ -1,11 +1,16 @@
 // Grades as exact fractions, and how categories are weighted into one.
 import big { Integer }
+import ./fractions { Fraction, Share, total_weight, weighted_mean, weighted_sum }
 import ./marks { Number, Points }
 import ./scores { Total }
 
 // A grade of 1 is 100%. The denominator is a product over the categories, so it outgrows an Int.
 pub type Grade { pub readonly numerator: Integer, pub readonly denominator: Integer }
   claim @numerator.value() >= 0 and @denominator.value() > 0
+
+pub spec fn Grade.fraction(self) -> Fraction {
+  Fraction { top: @numerator.value(), bottom: @denominator.value() }
+}
 
 // Whether the grade is this many hundredths of a percent, or more.
 pub spec fn Grade.reaches(self, hundredths: Int) -> Bool {
@@ -20,14 +25,28 @@ pub fn Grade.is_at_least(self, percent: Number) -> Bool {
 
 pub data Weighted { weight: Points, total: Total }
 
+pub spec fn shares_of(categories: [Weighted]) -> [Share] {
+  categories.map(each => Share {
+    weight: each.weight.units,
+    average: Fraction { top: each.total.earned, bottom: each.total.possible },
+  })
+}
+
 // Returns none if nothing counts yet. A category with nothing in it is left out, and the others
 // share its weight.
 pub fn weighted_average(categories: [Weighted]) -> Grade? {
   claim (result is none) == categories.all(each => each.weight == 0 or each.total.possible == 0)
 
+  // The grade is exactly the weighted mean of the categories' averages.
+  claim (result is none) == (weighted_mean(shares_of(categories)).bottom == 0)
+  claim if result is some(grade) { grade.fraction() == weighted_mean(shares_of(categories)) }
+
   var numerator = Integer.from_int(0), denominator = Integer.from_int(1), weights = 0
-  for Weighted { weight, total } in categories {
+  for at, Weighted { weight, total } in categories {
     invariant numerator.value() >= 0 and denominator.value() > 0 and weights >= 0
+    invariant weighted_sum(shares_of(categories), at)
+      == Fraction { top: numerator.value(), bottom: denominator.value() }
+    invariant weights == total_weight(shares_of(categories), at)
 
     if total.possible == 0 { continue }
     share = denominator.mul_int(total.earned).mul_int(weight.units)
