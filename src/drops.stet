@@ -8,18 +8,18 @@ import ./scores { Score, Total }
 pub data Drops { is_dropped: List<Bool>, kept: Total }
 
 // These add up the first `n` scores, for a choice of which to drop.
-spec fn earned(scores: [Score], is_dropped: [Bool], n: Int) -> Int {
+pub spec fn earned(scores: [Score], is_dropped: [Bool], n: Int) -> Int {
   if not 0 < n <= min(scores.size, is_dropped.size) { return 0 }
   earned(scores, is_dropped, n - 1) + if is_dropped[n - 1] { 0 } else { scores[n - 1].earned }
 }
 
-spec fn possible(scores: [Score], is_dropped: [Bool], n: Int) -> Int {
+pub spec fn possible(scores: [Score], is_dropped: [Bool], n: Int) -> Int {
   if not 0 < n <= min(scores.size, is_dropped.size) { return 0 }
   possible(scores, is_dropped, n - 1) + if is_dropped[n - 1] { 0 } else { scores[n - 1].possible }
 }
 
 // Whether this choice gives a higher average than `total` does.
-spec fn beats(scores: [Score], is_dropped: [Bool], total: Total) -> Bool {
+pub spec fn beats(scores: [Score], is_dropped: [Bool], total: Total) -> Bool {
   earned(scores, is_dropped, scores.size) * total.possible
     > total.earned * possible(scores, is_dropped, scores.size)
 }

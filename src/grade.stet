@@ -26,10 +26,7 @@ pub fn Grade.is_at_least(self, percent: Number) -> Bool {
 pub data Weighted { weight: Points, total: Total }
 
 pub spec fn shares_of(categories: [Weighted]) -> [Share] {
-  categories.map(each => Share {
-    weight: each.weight.units,
-    average: Fraction { top: each.total.earned, bottom: each.total.possible },
-  })
+  categories.map(each => Share { weight: each.weight.units, average: each.total.fraction() })
 }
 
 // Returns none if nothing counts yet. A category with nothing in it is left out, and the others

@@ -1,4 +1,5 @@
 // What a mark counts for.
+import ./fractions { Fraction }
 import ./marks { LatePenalty, Mark, Points, Possible }
 
 // Scores are counted in ten-millionths of a point. Taking a whole percentage of a number with two
@@ -12,6 +13,8 @@ pub data Score { earned: Parts, possible: Parts } where possible > 0
 
 // The sum of some scores. If there are none, nothing is possible.
 pub data Total { earned: Int, possible: Int } where earned >= 0 and possible >= 0
+
+pub spec fn Total.fraction(self) -> Fraction { Fraction { top: @earned, bottom: @possible } }
 
 // An average on the remaining work, in tenths of a percent.
 pub const full_marks = 1000

@@ -1,10 +1,10 @@
 // Works out where a student stands. Nothing here is stored, so it can't fall behind the marks.
 import ./book { Book }
-import ./drops { choose_drops }
 import ./grade { Grade, Weighted, weighted_average }
 import ./marks { Mark }
 import ./scale { Boundary, Letter }
-import ./scores { Average, Score, forecast_for, full_marks, score_for }
+import ./scores { Average, full_marks }
+import ./tally { Tally, tally }
 
 pub data Standing {
   // One for each of the book's categories.
@@ -80,35 +80,4 @@ fn is_enough(book: Book, marks: [Mark], average: Average, boundary: Boundary) ->
 // The grade at the end of term, if the student scores `average` on each remaining assignment.
 fn final_grade(book: Book, marks: [Mark], average: Average) -> Grade? {
   weighted_average(tally(book, marks, average).categories)
-}
-
-data Tally { categories: List<Weighted> = [], dropped: List<Size> = [] }
-
-// Within a category, points are added up, so a longer assignment counts for more. Its drops don't
-// affect another's average, so the best drops for each are the best for the whole grade.
-// Remaining work is left out, unless there's a `forecast` for it.
-fn tally(book: Book, marks: [Mark], forecast: Average?) -> Tally {
-  var so_far = Tally {}
-  for position, category in book.categories {
-    var columns = List<Size>(), scores = List<Score>()
-    for column, assignment in book.assignments {
-      if assignment.category != position { continue }
-      score = match forecast {
-        some(average) =>
-          forecast_for(marks[column], assignment.possible, category.late_penalty, average)
-        none => score_for(marks[column], assignment.possible, category.late_penalty)
-      }
-
-      scores.push(score else continue)
-      columns.push(column)
-    }
-
-    drops = choose_drops(scores, category.drops)
-    so_far.categories.push(Weighted { weight: category.weight, total: drops.kept })
-    for at, column in columns {
-      if drops.is_dropped[at] { so_far.dropped.push(column) }
-    }
-  }
-
-  so_far
 }

@@ -1,0 +1,76 @@
+// What a student's grade is, by the spec. Claims use these definitions, and none of them runs.
+//
+// They don't call the code that they judge. Keep it that way, or one slip would change both.
+import ./book { Book }
+import ./fractions { Fraction }
+import ./marks { Mark }
+
+// One assignment, as it stands for one student. Points are counted in ten-millionths.
+pub spec data Work { column: Int, category: Int, counts: Bool, earned: Int, possible: Int }
+
+// A student's work, in the book's order. With a `forecast`, it's as if they had scored that many
+// tenths of a percent on each remaining assignment.
+pub spec fn work_of(book: Book, marks: [Mark], forecast: Int?) -> [Work] {
+  range_list(0, book.assignments.size).map(column => work_at(book, marks, forecast, column))
+}
+
+pub spec fn work_at(book: Book, marks: [Mark], forecast: Int?, column: Int) -> Work {
+  require 0 <= column < book.assignments.size
+
+  assignment = book.assignments[column]
+  mark = marks.get(column) else :ungraded
+  penalty = if mark is :late(_) { book.categories[assignment.category].late_penalty } else { 0 }
+
+  // These are thousandths of a hundredth, and taking a percentage makes them ten-millionths.
+  before_penalty: Int? = match mark {
+    :on_time(points) | :late(some(points)) => points.units * 1000
+    :missing => 0
+    :excused => none
+    :ungraded | :late(none) => if forecast is some(average) {
+      assignment.possible.units * average
+    } else {
+      none
+    }
+  }
+
+  Work {
+    column,
+    category: assignment.category,
+    counts: before_penalty is not none,
+    earned: (before_penalty else 0) * (100 - penalty),
+    possible: assignment.possible.units * 100_000,
+  }
+}
+
+// The work that has a score in this category, whether or not it's dropped.
+pub spec fn scored_in(work: [Work], category: Int) -> [Work] {
+  work.filter(each => each.counts and each.category == category)
+}
+
+// The points earned over the points possible, without the columns that are `dropped`.
+pub spec fn average_of(scored: [Work], dropped: [Size]) -> Fraction {
+  Fraction {
+    top: scored.sum(each => if is_dropped(each, dropped) { 0 } else { each.earned }),
+    bottom: scored.sum(each => if is_dropped(each, dropped) { 0 } else { each.possible }),
+  }
+}
+
+pub spec fn is_dropped(work: Work, dropped: [Size]) -> Bool {
+  any column in dropped { column == work.column }
+}
+
+pub spec fn drop_count(scored: [Work], dropped: [Size]) -> Int {
+  scored.count(each => is_dropped(each, dropped))
+}
+
+// A policy never takes a category's last score.
+pub spec fn drop_limit(scored: [Work], policy: Int) -> Int { min(policy, max(scored.size - 1, 0)) }
+
+// Whether no drops that the policy allows give a higher average.
+pub spec fn is_unbeaten(average: Fraction, scored: [Work], policy: Int) -> Bool {
+  every other: List<Size> {
+    if drop_count(scored, other) <= drop_limit(scored, policy) {
+      average_of(scored, other).is_at_most(average)
+    }
+  }
+}
