@@ -98,3 +98,58 @@ proof fn adding_keeps_bound(bound: Fraction, sum: Fraction, weights: Int, share:
   prove after.top * bottom - top * (weights + share.weight) * after.bottom
     == sum_gap * share.average.bottom + share_gap * share.weight * sum.bottom
 }
+
+// Whether the same shares have an average, with the same weights, and none is higher in `lower`.
+pub spec fn is_each_at_most(lower: [Share], higher: [Share]) -> Bool {
+  lower.size == higher.size and every at, share in lower {
+    share.weight == higher[at].weight
+      and (share.average.bottom == 0) == (higher[at].average.bottom == 0)
+      and share.average.is_at_most(higher[at].average)
+  }
+}
+
+// A higher average in a category never lowers the mean.
+pub proof fn mean_keeps_order(lower: [Share], higher: [Share]) {
+  require are_proper(lower), are_proper(higher), is_each_at_most(lower, higher)
+
+  claim weighted_mean(lower).is_at_most(weighted_mean(higher))
+  claim (weighted_mean(lower).bottom > 0) == (weighted_mean(higher).bottom > 0)
+
+  sum_keeps_order(lower, higher, lower.size)
+}
+
+proof fn sum_keeps_order(lower: [Share], higher: [Share], n: Int) {
+  require are_proper(lower),
+    are_proper(higher),
+    is_each_at_most(lower, higher),
+    0 <= n <= lower.size
+
+  claim weighted_sum(lower, n).bottom > 0 and weighted_sum(higher, n).bottom > 0
+  claim total_weight(lower, n) == total_weight(higher, n) >= 0
+  claim weighted_sum(lower, n).is_at_most(weighted_sum(higher, n))
+
+  if n > 0 {
+    sum_keeps_order(lower, higher, n - 1)
+    if lower[n - 1].average.bottom > 0 {
+      adding_keeps_order(
+        weighted_sum(lower, n - 1),
+        weighted_sum(higher, n - 1),
+        lower[n - 1].average,
+        higher[n - 1].average,
+        lower[n - 1].weight,
+      )
+    }
+  }
+}
+
+proof fn adding_keeps_order(a: Fraction, b: Fraction, c: Fraction, d: Fraction, weight: Int) {
+  require a.bottom > 0, b.bottom > 0, c.bottom > 0, d.bottom > 0, weight >= 0
+  require a.is_at_most(b), c.is_at_most(d)
+
+  claim a.plus(c.times(weight)).is_at_most(b.plus(d.times(weight)))
+
+  (low, high) = (a.plus(c.times(weight)), b.plus(d.times(weight)))
+  prove high.top * low.bottom - low.top * high.bottom
+    == (b.top * a.bottom - a.top * b.bottom) * c.bottom * d.bottom
+      + (d.top * c.bottom - c.top * d.bottom) * a.bottom * b.bottom * weight
+}

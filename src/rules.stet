@@ -2,7 +2,7 @@
 //
 // They don't call the code that they judge. Keep it that way, or one slip would change both.
 import ./book { Book }
-import ./fractions { Fraction }
+import ./fractions { Fraction, Share, weighted_mean }
 import ./marks { Mark }
 
 // One assignment, as it stands for one student. Points are counted in ten-millionths.
@@ -72,5 +72,40 @@ pub spec fn is_unbeaten(average: Fraction, scored: [Work], policy: Int) -> Bool 
     if drop_count(scored, other) <= drop_limit(scored, policy) {
       average_of(scored, other).is_at_most(average)
     }
+  }
+}
+
+// The weighted mean of the categories' averages. Its bottom is 0 if there's no grade.
+pub spec fn grade_with(book: Book, work: [Work], dropped: [Size]) -> Fraction {
+  weighted_mean(shares_with(book, work, dropped))
+}
+
+pub spec fn shares_with(book: Book, work: [Work], dropped: [Size]) -> [Share] {
+  range_list(0, book.categories.size).map(position => Share {
+    weight: book.categories[position].weight.units,
+    average: average_of(scored_in(work, position), dropped),
+  })
+}
+
+pub spec fn is_allowed(book: Book, work: [Work], dropped: [Size]) -> Bool {
+  every position, category in book.categories {
+    drop_count(scored_in(work, position), dropped)
+      <= drop_limit(scored_in(work, position), category.drops)
+  }
+}
+
+// Whether this is the student's grade, which is the best that any allowed drops give.
+pub spec fn is_grade(book: Book, work: [Work], grade: Fraction) -> Bool {
+  (any dropped: List<Size> {
+    is_allowed(book, work, dropped) and grade_with(book, work, dropped) == grade
+  })
+    and every other: List<Size> {
+      if is_allowed(book, work, other) { grade_with(book, work, other).is_at_most(grade) }
+    }
+}
+
+pub spec fn has_grade(book: Book, work: [Work]) -> Bool {
+  any position, category in book.categories {
+    category.weight > 0 and scored_in(work, position).size > 0
   }
 }

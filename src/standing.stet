@@ -1,10 +1,17 @@
 // Works out where a student stands. Nothing here is stored, so it can't fall behind the marks.
+part proofs/standing
+
 import ./book { Book }
-import ./grade { Grade, Weighted, weighted_average }
+import ./fractions { are_proper, is_each_at_most, mean_keeps_order, weighted_mean }
+import ./grade { Grade, Weighted, shares_of, weighted_average }
 import ./marks { Mark }
+import ./rules {
+  Work, average_of, drop_count, drop_limit, grade_with, has_grade, is_allowed, is_grade, scored_in,
+  shares_with, work_of,
+}
 import ./scale { Boundary, Letter }
 import ./scores { Average, full_marks }
-import ./tally { Tally, tally }
+import ./tally { Tally, are_best_totals, has_no_repeats, tally }
 
 pub data Standing {
   // One for each of the book's categories.
@@ -26,7 +33,29 @@ pub type Outlook =
 
 // `marks` is one student's.
 pub fn standing_for(book: Book, marks: [Mark]) -> Standing {
+  require marks.size == book.assignments.size
+
+  // Each category's total is of its scores that count, less the best drops that its policy allows.
+  spec work = work_of(book, marks, none)
+  claim are_best_totals(book, work, result.categories, result.dropped)
+  claim every column in result.dropped { column < work.size and work[column].counts }
+  claim has_no_repeats(result.dropped)
+
+  // The grade is the one that those drops give, and no others give a better one.
+  claim (result.overall is not none) == has_grade(book, work)
+  claim if result.overall is some(overall) {
+    overall.grade.fraction() == grade_with(book, work, result.dropped)
+      and is_grade(book, work, overall.grade.fraction())
+  }
+
+  // A drop never lowers a grade.
+  claim if result.overall is some(overall) {
+    grade_with(book, work, []).is_at_most(overall.grade.fraction())
+  }
+
   Tally { categories, dropped } = tally(book, marks, none)
+  proof best_totals_give_grade(book, work, categories, dropped)
+  proof no_drops_are_allowed(book, work)
   grade = weighted_average(categories) else return Standing { categories, dropped, overall: none }
   position = book.scale.position_for(grade)
   outlook = if position == 0 {

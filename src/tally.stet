@@ -12,6 +12,13 @@ import ./scores { Average, Score, Total, forecast_for, score_for }
 
 pub data Tally { categories: List<Weighted> = [], dropped: List<Size> = [] }
 
+pub spec fn are_best_totals(book: Book, work: [Work], totals: [Weighted], dropped: [Size]) -> Bool {
+  totals.size == book.categories.size and every position, category in book.categories {
+    totals[position].weight == category.weight
+      and is_best_total(totals[position].total, scored_in(work, position), category.drops, dropped)
+  }
+}
+
 // Whether `total` adds up the scores that aren't dropped, the policy's drops are all used, and no
 // other choice of them does better.
 pub spec fn is_best_total(total: Total, scored: [Work], policy: Int, dropped: [Size]) -> Bool {
@@ -33,16 +40,7 @@ pub fn tally(book: Book, marks: [Mark], forecast: Average?) -> Tally {
   require marks.size == book.assignments.size
 
   spec work = work_of(book, marks, forecast)
-  claim result.categories.size == book.categories.size
-  claim every position, category in book.categories {
-    result.categories[position].weight == category.weight
-      and is_best_total(
-        result.categories[position].total,
-        scored_in(work, position),
-        category.drops,
-        result.dropped,
-      )
-  }
+  claim are_best_totals(book, work, result.categories, result.dropped)
 
   // Only work that counts is dropped, and it's listed once.
   claim every column in result.dropped { column < work.size and work[column].counts }
