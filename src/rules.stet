@@ -109,3 +109,7 @@ pub spec fn has_grade(book: Book, work: [Work]) -> Bool {
     category.weight > 0 and scored_in(work, position).size > 0
   }
 }
+
+pub spec fn has_work_left(marks: [Mark]) -> Bool {
+  any mark in marks { mark is :ungraded | :late(none) }
+}

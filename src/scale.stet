@@ -33,12 +33,36 @@ pub table BadScale  | message: Str {
   no_lowest_letter  | "The lowest letter has to begin at 0."
 }
 
+// Whether this is the highest of the letters whose boundaries the grade has reached.
+pub spec fn Scale.is_letter_for(self, letter: Letter, grade: Grade) -> Bool {
+  @letters.has(letter) and grade.reaches(letter.from.units) and every other in @letters {
+    if grade.reaches(other.from.units) { other.from <= letter.from }
+  }
+}
+
+pub spec fn Scale.is_top(self, letter: Letter) -> Bool {
+  every other in @letters { other.from <= letter.from }
+}
+
+// Whether `next` is one of the letters above `letter`, with none between them.
+pub spec fn Scale.is_just_above(self, next: Letter, letter: Letter) -> Bool {
+  @letters.has(next)
+    and next.from > letter.from
+    and every other in @letters { other.from <= letter.from or other.from >= next.from }
+}
+
 // Returns the position of the best letter whose boundary the exact grade has reached.
 pub fn Scale.position_for(self, grade: Grade) -> Size {
   claim result < @letters.size and grade.reaches(@letters[result].from.units)
   claim every better in 0..result { not grade.reaches(@letters[better].from.units) }
 
   @letters.find_where(letter => grade.is_at_least(letter.from)) else panic("no grade is below 0")
+}
+
+pub proof fn letters_descend(scale: Scale) {
+  claim every later in 0..scale.letters.size {
+    every earlier in 0..later { scale.letters[later].from < scale.letters[earlier].from }
+  }
 }
 
 // Reads text such as "A 90, B 80, F 0", whose letters may be in any order.

@@ -6,10 +6,10 @@ import ./fractions { are_proper, is_each_at_most, mean_keeps_order, weighted_mea
 import ./grade { Grade, Weighted, shares_of, weighted_average }
 import ./marks { Mark }
 import ./rules {
-  Work, average_of, drop_count, drop_limit, grade_with, has_grade, is_allowed, is_grade, scored_in,
-  shares_with, work_of,
+  Work, average_of, drop_count, drop_limit, grade_with, has_grade, has_work_left, is_allowed,
+  is_grade, scored_in, shares_with, work_of,
 }
-import ./scale { Boundary, Letter }
+import ./scale { Boundary, Letter, letters_descend }
 import ./scores { Average, full_marks }
 import ./tally { Tally, are_best_totals, has_no_repeats, tally }
 
@@ -53,6 +53,17 @@ pub fn standing_for(book: Book, marks: [Mark]) -> Standing {
     grade_with(book, work, []).is_at_most(overall.grade.fraction())
   }
 
+  // The letter is that grade's, and the one that's aimed for is just above it.
+  claim if result.overall is some(Overall { grade, letter, outlook }) {
+    book.scale.is_letter_for(letter, grade) and match outlook {
+      :at_top => book.scale.is_top(letter)
+      :no_work_left => not book.scale.is_top(letter) and not has_work_left(marks)
+      :needs(next, _) | :out_of_reach(next, _) =>
+        book.scale.is_just_above(next, letter) and has_work_left(marks)
+    }
+  }
+
+  proof letters_descend(book.scale)
   Tally { categories, dropped } = tally(book, marks, none)
   proof best_totals_give_grade(book, work, categories, dropped)
   proof no_drops_are_allowed(book, work)
@@ -72,6 +83,12 @@ pub fn standing_for(book: Book, marks: [Mark]) -> Standing {
 }
 
 fn outlook_for(book: Book, marks: [Mark], next: Letter) -> Outlook {
+  claim match result {
+    :at_top => false
+    :no_work_left => not has_work_left(marks)
+    :needs(aim, _) | :out_of_reach(aim, _) => aim == next and has_work_left(marks)
+  }
+
   if not marks.any(mark => mark.is_remaining()) { return :no_work_left }
   if needed_average(book, marks, next.from) is some(average) { return :needs(next, average) }
   :out_of_reach(next, final_grade(book, marks, full_marks) else panic("there's a grade already"))
