@@ -15,6 +15,12 @@ pub spec fn Fraction.is_at_most(self, other: Fraction) -> Bool {
   @top * other.bottom <= other.top * @bottom
 }
 
+pub proof fn order_is_transitive(a: Fraction, b: Fraction, c: Fraction) {
+  require a.bottom > 0, b.bottom > 0, c.bottom > 0
+
+  claim if a.is_at_most(b) and b.is_at_most(c) { a.is_at_most(c) }
+}
+
 // One category's part in a grade.
 pub spec data Share { weight: Int, average: Fraction }
 
@@ -152,4 +158,17 @@ proof fn adding_keeps_order(a: Fraction, b: Fraction, c: Fraction, d: Fraction, 
   prove high.top * low.bottom - low.top * high.bottom
     == (b.top * a.bottom - a.top * b.bottom) * c.bottom * d.bottom
       + (d.top * c.bottom - c.top * d.bottom) * a.bottom * b.bottom * weight
+}
+
+pub proof fn mean_has_value(shares: [Share]) {
+  require are_proper(shares), any share in shares { share.weight > 0 and share.average.bottom > 0 }
+
+  claim weighted_mean(shares).bottom > 0
+
+  sum_keeps_order(shares, shares, shares.size)
+  prove every n in 0..=shares.size {
+    total_weight(shares, n) >= 0 and every at in 0..n {
+      shares[at].average.bottom == 0 or total_weight(shares, n) >= shares[at].weight
+    }
+  }
 }

@@ -4,6 +4,7 @@
 import ./book { Book }
 import ./fractions { Fraction, Share, weighted_mean }
 import ./marks { Mark }
+import ./scale { Boundary }
 
 // One assignment, as it stands for one student. Points are counted in ten-millionths.
 pub spec data Work { column: Int, category: Int, counts: Bool, earned: Int, possible: Int }
@@ -104,6 +105,16 @@ pub spec fn is_grade(book: Book, work: [Work], grade: Fraction) -> Bool {
     }
 }
 
+// Whether the student's grade is this percentage or more, as it is if any allowed drops get there.
+pub spec fn reaches(book: Book, work: [Work], percent: Boundary) -> Bool {
+  has_grade(book, work) and any dropped: List<Size> {
+    is_allowed(book, work, dropped)
+      and Fraction { top: percent.units, bottom: 10_000 }.is_at_most(
+        grade_with(book, work, dropped)
+      )
+  }
+}
+
 pub spec fn has_grade(book: Book, work: [Work]) -> Bool {
   any position, category in book.categories {
     category.weight > 0 and scored_in(work, position).size > 0
@@ -112,4 +123,19 @@ pub spec fn has_grade(book: Book, work: [Work]) -> Bool {
 
 pub spec fn has_work_left(marks: [Mark]) -> Bool {
   any mark in marks { mark is :ungraded | :late(none) }
+}
+
+// Whether `finished` is `marks` with points entered for all remaining work, each of them from `low`
+// to `high` tenths of a percent of what's possible. Work that was late is still late.
+pub spec fn is_finished(book: Book, marks: [Mark], finished: [Mark], low: Int, high: Int?) -> Bool {
+  marks.size == finished.size == book.assignments.size
+    and every column, assignment in book.assignments {
+      match (marks[column], finished[column]) {
+        (:ungraded, :on_time(points)) | (:late(none), :late(some(points))) => points.units * 1000
+            >= assignment.possible.units * low
+          and if high is some(most) { points.units * 1000 <= assignment.possible.units * most }
+        (:ungraded | :late(none), _) => false
+        (before, after) => after == before
+      }
+    }
 }

@@ -2,12 +2,15 @@
 part proofs/standing
 
 import ./book { Book }
-import ./fractions { are_proper, is_each_at_most, mean_keeps_order, weighted_mean }
+import ./fractions {
+  Fraction, are_proper, is_each_at_most, mean_has_value, mean_keeps_order, order_is_transitive,
+  weighted_mean,
+}
 import ./grade { Grade, Weighted, shares_of, weighted_average }
 import ./marks { Mark }
 import ./rules {
   Work, average_of, drop_count, drop_limit, grade_with, has_grade, has_work_left, is_allowed,
-  is_grade, scored_in, shares_with, work_of,
+  is_finished, is_grade, reaches, scored_in, shares_with, work_of,
 }
 import ./scale { Boundary, Letter, letters_descend }
 import ./scores { Average, full_marks }
@@ -63,6 +66,8 @@ pub fn standing_for(book: Book, marks: [Mark]) -> Standing {
     }
   }
 
+  claim if result.overall is some(overall) { is_forecast_right(book, marks, overall.outlook) }
+
   proof letters_descend(book.scale)
   Tally { categories, dropped } = tally(book, marks, none)
   proof best_totals_give_grade(book, work, categories, dropped)
@@ -82,7 +87,20 @@ pub fn standing_for(book: Book, marks: [Mark]) -> Standing {
   }
 }
 
+// Whether the needed average is the least that reaches the next letter, or else none does and
+// `at_best` is the grade that full marks give.
+pub spec fn is_forecast_right(book: Book, marks: [Mark], outlook: Outlook) -> Bool {
+  match outlook {
+    :at_top | :no_work_left => true
+    :needs(next, average) => reaches(book, work_of(book, marks, average), next.from)
+      and (average == 0 or not reaches(book, work_of(book, marks, average - 1), next.from))
+    :out_of_reach(next, at_best) => not reaches(book, work_of(book, marks, 1000), next.from)
+      and is_grade(book, work_of(book, marks, 1000), at_best.fraction())
+  }
+}
+
 fn outlook_for(book: Book, marks: [Mark], next: Letter) -> Outlook {
+  claim is_forecast_right(book, marks, result)
   claim match result {
     :at_top => false
     :no_work_left => not has_work_left(marks)
@@ -98,19 +116,20 @@ fn outlook_for(book: Book, marks: [Mark], next: Letter) -> Outlook {
 // with the average. But a higher average never lowers the grade, so it can search by halves.
 fn needed_average(book: Book, marks: [Mark], boundary: Boundary) -> Average? {
   claim if result is some(average) {
-    is_enough(book, marks, average, boundary)
-      and (average == 0 or not is_enough(book, marks, average - 1, boundary))
+    reaches(book, work_of(book, marks, average), boundary)
+      and (average == 0 or not reaches(book, work_of(book, marks, average - 1), boundary))
   } else {
-    not is_enough(book, marks, full_marks, boundary)
+    not reaches(book, work_of(book, marks, full_marks), boundary)
   }
 
   if not is_enough(book, marks, full_marks, boundary) { return none }
   var too_low = -1, enough = full_marks
   while enough - too_low > 1 {
-    invariant -1 <= too_low < enough <= full_marks and is_enough(book, marks, enough, boundary)
+    invariant -1 <= too_low < enough <= full_marks
+    invariant reaches(book, work_of(book, marks, enough), boundary)
 
     // No average is below 0, so -1 stands for one that hasn't been tried.
-    invariant too_low == -1 or not is_enough(book, marks, too_low, boundary)
+    invariant too_low == -1 or not reaches(book, work_of(book, marks, too_low), boundary)
 
     middle = (too_low + enough) / 2
     if is_enough(book, marks, middle, boundary) { enough = middle } else { too_low = middle }
@@ -120,10 +139,67 @@ fn needed_average(book: Book, marks: [Mark], boundary: Boundary) -> Average? {
 }
 
 fn is_enough(book: Book, marks: [Mark], average: Average, boundary: Boundary) -> Bool {
-  final_grade(book, marks, average) is some(grade) and grade.is_at_least(boundary)
+  claim result == reaches(book, work_of(book, marks, average), boundary)
+
+  grade = final_grade(book, marks, average) else return false
+  proof grade_reaches(book, work_of(book, marks, average), grade.fraction(), boundary)
+  grade.is_at_least(boundary)
 }
 
 // The grade at the end of term, if the student scores `average` on each remaining assignment.
 fn final_grade(book: Book, marks: [Mark], average: Average) -> Grade? {
-  weighted_average(tally(book, marks, average).categories)
+  spec work = work_of(book, marks, average)
+  claim (result is not none) == has_grade(book, work)
+  claim if result is some(grade) { is_grade(book, work, grade.fraction()) }
+
+  Tally { categories, dropped } = tally(book, marks, average)
+  proof best_totals_give_grade(book, work, categories, dropped)
+  weighted_average(categories)
+}
+
+// A student who goes on to score the needed average or more on each remaining assignment then has
+// the next letter, or a better one.
+pub proof fn needed_average_is_enough(book: Book, marks: [Mark], finished: [Mark]) {
+  require marks.size == finished.size == book.assignments.size
+
+  claim if standing_for(book, marks) returns now and standing_for(book, finished) returns then {
+    if now.overall?.outlook is some(:needs(next, average))
+        and is_finished(book, marks, finished, average, none) {
+      then.overall is some(overall) and overall.letter.from >= next.from
+    }
+  }
+
+  if standing_for(book, marks) returns now and now.overall?.outlook is some(:needs(next, average)) {
+    finishing_higher(book, marks, finished, average, next.from)
+    every_grade_reaches(book, work_of(book, finished, none), next.from)
+  }
+}
+
+// One who scores a tenth of a percent less on each, or lower still, doesn't get it. Nor, without
+// extra credit, does one for whom it's out of reach.
+pub proof fn less_is_not_enough(book: Book, marks: [Mark], finished: [Mark]) {
+  require marks.size == finished.size == book.assignments.size
+
+  claim if standing_for(book, marks) returns now and standing_for(book, finished) returns then {
+    if then.overall is some(overall) {
+      match now.overall?.outlook {
+        some(:needs(next, average)) => if average > 0
+            and is_finished(book, marks, finished, 0, average - 1) {
+          overall.letter.from < next.from
+        }
+        some(:out_of_reach(next, _)) => if is_finished(book, marks, finished, 0, 1000) {
+          overall.letter.from < next.from
+        }
+        else => true
+      }
+    }
+  }
+
+  if standing_for(book, marks) returns now
+      and now.overall is some(Overall { outlook, .. })
+      and outlook is :needs(next, _) | :out_of_reach(next, _) {
+    most = if outlook is :needs(_, average) { average - 1 } else { 1000 }
+    finishing_lower(book, marks, finished, most, next.from)
+    every_grade_reaches(book, work_of(book, finished, none), next.from)
+  }
 }
