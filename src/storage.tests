@@ -1,3 +1,4 @@
+import io
 import system { FakeDisk }
 
 with Fs, Disk, FileInfo, FileControl = FakeDisk.new()
@@ -13,4 +14,42 @@ test "a save that failed at any step can be made again, and then survives a powe
   file.save(book)
   Disk.restart(each(0..4))
   expect open("Maths.json").1 == book
+}
+
+test "a change that failed here, and that another window then saved, isn't overwritten" {
+  var here = open("Maths.json").0, book = Book.new()
+  here.save(book)
+  var elsewhere = open("Maths.json").0, with_ada = copy book
+  _ = with_ada.add_student("Ada")
+
+  room = replace(edit Disk.free_bytes, 0)
+  expect here.save(with_ada) fails io.Error { reason: :full, .. }
+  Disk.free_bytes = room
+  elsewhere.save(with_ada)
+
+  _ = book.add_student("Bo")
+  expect here.save(book) fails io.Error { reason: :changed, .. }
+  expect open("Maths.json").1 == with_ada
+}
+
+test "a save that failed after it reached the file can be repeated, but not replaced unseen" {
+  var file = open("Maths.json").0, book = Book.new()
+  file.save(book)
+  var with_ada = copy book
+  _ = with_ada.add_student("Ada")
+
+  // The second sync is the folder's, by when the file has been replaced.
+  Disk.syncs_before_failure = 1
+  expect file.save(with_ada) fails io.Error { .. }
+  Disk.syncs_before_failure = none
+  expect open("Maths.json").1 == with_ada
+
+  if each(true, false) {
+    expect file.save(with_ada) succeeds
+  } else {
+    _ = book.add_student("Bo")
+    expect file.save(book) fails io.Error { reason: :changed, .. }
+  }
+
+  expect file.reload() == with_ada
 }
