@@ -1,4 +1,5 @@
 // These tests run the real main on a simulated machine, with its own disk and terminals.
+import random
 import sockets { FakeSignals }
 import system { FakeDisk, FakeEnv, FakeLog, FakeStdin, FakeStdout }
 import time
@@ -10,6 +11,7 @@ import server/scenarios {
 }
 import ./driver { down, escape }
 import ./marks { Mark }
+import ./teacher { Contents, Register, Teacher }
 
 fn screen(window: HostProcess) -> Text {
   var pane = tui.Pane.new(80, 24, 0)
@@ -123,6 +125,26 @@ test "undo is saved, and can't erase what another window saved" with scenarios {
     press(first, "{escape}u", "nothing to undo")
     expect saved_marks() == [:excused, :ungraded]
   })
+}
+
+test "after each of a long run of changes, the file holds what the teacher did" (seed: u64)
+    with scenarios {
+  scenarios.run(main, autostart: false, () => {
+    var rng = random.new(seed), teacher = Teacher.new(Register.new())
+    window = open_window()
+    for _ in 0..150 {
+      window.type_text(teacher.act(edit rng) + escape)
+      wait(1s)
+      expect saved_contents(read_file("Maths.json")) == teacher.register.contents()
+    }
+
+    power_loss()
+    expect saved_contents(read_file("Maths.json")) == teacher.register.contents()
+  })
+}
+
+fn saved_contents(text: Str?) -> Contents {
+  Contents.of(if text is some(saved) { json.decode_saved<Book>(saved) } else { Book.new() })
 }
 
 test "a book whose file is deleted stays open, and is written again" with scenarios {

@@ -1,0 +1,305 @@
+// A plain model of a teacher at work, for long runs of keys. Each action gives the keys to type,
+// and says what the book should then hold.
+//
+// A mark is filed under the ids of its student and its assignment, so unlike a book's it can't slip
+// when rows or columns move. Nothing here calls the code that changes a book.
+import random { Rng }
+import ./book { Assignment, Book, Category }
+import ./driver { delete, down, end, home, left, right, up }
+import ./marks { Mark, Number }
+
+// All that a book holds, in a form that can be compared.
+pub data Contents {
+  categories: List<Category>,
+  assignments: List<Assignment>,
+  students: List<(Text, List<Mark>)>,
+  letters: Text,
+}
+
+pub fn Contents.of(book: Book) -> Contents {
+  Contents {
+    categories: book.categories,
+    assignments: book.assignments,
+    students: book.students.map(student => (student.name, student.marks)),
+    letters: book.scale.text(),
+  }
+}
+
+data Pupil { id: Int, name: Text }
+data Group { id: Int, category: Category }
+data Task { id: Int, name: Text, group: Int, possible: Number }
+
+const scales = ["A 90, B 80, C 70, D 60, F 0", "Merit 72.5, Pass 40, Fail 0"]
+
+// The lists are in the order in which their items arrived.
+pub type Register {
+  pupils: List<Pupil> = [],
+  groups: List<Group> = [],
+  tasks: List<Task> = [],
+  marks: Map<(Int, Int), Mark> = Map(),
+  letters: Text = scales[0],
+  last_id: Int = 0,
+}
+
+pub fn Register.new() -> Register { Register {} }
+
+fn Register.new_id(edit self) -> Int {
+  @last_id += 1
+  @last_id
+}
+
+fn Register.rows(self) -> List<Pupil> { @pupils.sorted_by(pupil => pupil.name.lower_ascii()) }
+
+fn Register.columns(self) -> List<Task> { @tasks.sorted_by(task => @position_of(task.group)) }
+
+fn Register.position_of(self, group: Int) -> Size {
+  @groups.find_where(each => each.id == group) else panic("a task is in a group")
+}
+
+pub fn Register.contents(self) -> Contents {
+  columns = @columns()
+  Contents {
+    categories: @groups.map(group => group.category),
+    assignments: columns.map(task => Assignment {
+      name: task.name,
+      category: @position_of(task.group),
+      possible: task.possible,
+    }),
+    students: @rows().map(
+      pupil => (pupil.name, columns.map(task => @marks.get((pupil.id, task.id)) else :ungraded))
+    ),
+    letters: @letters,
+  }
+}
+
+data Past { register: Register, row: Int, column: Int }
+
+// What one window should be showing. `has_saved` says whether the last action had to be saved.
+pub type Teacher {
+  pub readonly register: Register,
+  pub readonly row: Int = 0,
+  pub readonly column: Int = 0,
+  pub readonly has_saved: Bool = false,
+  earlier: List<Past> = [],
+  later: List<Past> = [],
+}
+
+pub fn Teacher.new(register: Register) -> Teacher { Teacher { register } }
+
+// The window has found that another one changed the file.
+pub fn Teacher.catch_up(edit self, register: Register) {
+  self = Teacher { register, row: @row, column: @column }
+  @go_to(@row, @column)
+}
+
+fn Teacher.go_to(edit self, row: Int, column: Int) {
+  @row = row.clamp(0, max(@register.pupils.size - 1, 0))
+  @column = column.clamp(0, max(@register.tasks.size - 1, 0))
+}
+
+fn Teacher.change_to(edit self, register: Register) {
+  if register.contents() == @register.contents() { return }
+  @earlier.push(Past { register: @register, row: @row, column: @column })
+  (@register, @later, @has_saved) = (register, [], true)
+}
+
+fn Teacher.change_mark(edit self, change: fn(Mark) -> Mark) {
+  pupil = @register.rows().get(@row) else return
+  task = @register.columns().get(@column) else return
+  var register = copy @register
+  register.marks[(pupil.id, task.id)] =
+    change(register.marks.get((pupil.id, task.id)) else :ungraded)
+  @change_to(register)
+}
+
+// Does something that needs one save at most, and returns its keys. A form that's refused stays
+// open, so they should be followed by Esc.
+pub fn Teacher.act(edit self, edit rng: Rng) -> Text {
+  @has_saved = false
+  match rng.below(20) {
+    0..=1 => @use_student_form(edit rng)
+    2..=4 => @use_assignment_form(edit rng)
+    5..=6 => @use_category_form(edit rng)
+    7 => @use_scale_form(edit rng)
+    8..=12 => @type_points(edit rng) + @press_key(edit rng)
+    else => @press_key(edit rng)
+  }
+}
+
+fn pick<T: Copy>(edit rng: Rng, items: [T]) -> T { items[rng.below(items.size)] }
+
+fn some_number(edit rng: Rng) -> (Text, Number) {
+  (text, hundredths) = pick(edit rng, [("7", 700), ("9.5", 950), (".25", 25), ("20", 2000)])
+  (text, Number.units(hundredths))
+}
+
+// The key after these enters them, whichever it is.
+fn Teacher.type_points(edit self, edit rng: Rng) -> Text {
+  (text, points) = some_number(edit rng)
+  @change_mark(mark => if mark is :late(_) { :late(points) } else { :on_time(points) })
+  text
+}
+
+fn Teacher.press_key(edit self, edit rng: Rng) -> Text {
+  key = pick(edit rng, [
+    up,
+    up,
+    down,
+    left,
+    right,
+    home,
+    end,
+    "\r",
+    "\t",
+    delete,
+    "m",
+    "x",
+    "l",
+    "l",
+    "u",
+    "u",
+    "u",
+    "r",
+    "r",
+  ])
+  match key {
+    driver.up => @go_to(@row - 1, @column)
+    driver.down | "\r" => @go_to(@row + 1, @column)
+    driver.left => @go_to(@row, @column - 1)
+    driver.right | "\t" => @go_to(@row, @column + 1)
+    driver.home => @go_to(@row, 0)
+    driver.end => @go_to(@row, @register.tasks.size)
+    driver.delete => @change_mark(_ => :ungraded)
+    "m" | "x" => {
+      @change_mark(_ => if key == "m" { :missing } else { :excused })
+      @go_to(@row + 1, @column)
+    }
+    "l" => @change_mark(mark => match mark {
+      :on_time(points) => :late(points)
+      :late(some(points)) => :on_time(points)
+      :late(none) => :ungraded
+      else => :late(none)
+    })
+    "u" => if @earlier.pop() is some(past) {
+      @later.push(Past { ..past, register: @register })
+      @return_to(past)
+    }
+    else => if @later.pop() is some(past) {
+      @earlier.push(Past { ..past, register: @register })
+      @return_to(past)
+    }
+  }
+
+  key
+}
+
+fn Teacher.return_to(edit self, past: Past) {
+  (@register, @has_saved) = (past.register, true)
+  @go_to(past.row, past.column)
+}
+
+const erase = "\x15"
+
+type Intent = add | change | remove
+
+// Adding is likelier than removing, so that the class grows.
+fn some_intent(edit rng: Rng, count: Size) -> Intent {
+  if count == 0 {
+    :add
+  } else {
+    pick(edit rng, [Intent.add, :add, :add, :change, :change, :remove])
+  }
+}
+
+fn Teacher.use_student_form(edit self, edit rng: Rng) -> Text {
+  var register = copy @register
+  intent = some_intent(edit rng, register.pupils.size)
+  id = if intent is :add { register.new_id() } else { register.rows()[@row].id }
+  register.pupils.retain(pupil => pupil.id != id)
+  if intent is :remove {
+    @change_to(register)
+    @go_to(@row, @column)
+    return "S\t\r"
+  }
+
+  name = pick(edit rng, ["Ada", "ADA", "bo", "Cy", "Di", "Zoe"])
+  if not register.pupils.any(other => other.name.lower_ascii() == name.lower_ascii()) {
+    register.pupils.push(Pupil { id, name })
+    @change_to(register)
+    @go_to(register.rows().find_where(pupil => pupil.id == id) else panic("it was added"), @column)
+  }
+
+  if intent is :add { "s{name}\r" } else { "S{erase}{name}\r" }
+}
+
+fn Teacher.use_assignment_form(edit self, edit rng: Rng) -> Text {
+  var register = copy @register
+  if register.groups.is_empty() { return "a" }
+  intent = some_intent(edit rng, register.tasks.size)
+  current = register.columns().get(@column).map(task => task)
+  id = if intent is not :add and current is some(task) { task.id } else { register.new_id() }
+  if intent is :remove {
+    register.tasks.retain(task => task.id != id)
+    @change_to(register)
+    @go_to(@row, @column)
+    return "A\t\t\t\r"
+  }
+
+  // The form begins at the cursor's category, and each Right chooses the next.
+  turns = rng.below(3)
+  first = current.map(task => register.position_of(task.group)) else 0
+  group = register.groups[(first + turns) % register.groups.size].id
+  (text, possible) = some_number(edit rng)
+  task = Task { id, name: pick(edit rng, ["Essay", "Lab", "Quiz"]), group, possible }
+  if not register.tasks.any(
+    other => other.id != id and other.group == group and other.name == task.name
+  ) {
+    if register.tasks.find_where(other => other.id == id and other.group == group) is some(at) {
+      register.tasks[at] = task
+    } else {
+      register.tasks.retain(other => other.id != id)
+      register.tasks.push(task)
+    }
+
+    @change_to(register)
+    column = register.columns().find_where(other => other.id == id) else panic("it was added")
+    @go_to(if intent is :add { 0 } else { @row }, column)
+  }
+
+  "{if intent is :add { "a" } else { "A" }}{erase}{task.name}\t{erase}{text}\t{right.repeat(turns)}\r"
+}
+
+fn Teacher.use_category_form(edit self, edit rng: Rng) -> Text {
+  var register = copy @register
+  count = register.groups.size
+  intent = some_intent(edit rng, count)
+  at = if intent is :add { count } else { rng.below(count) }
+  id = register.groups.get(at)?.id else register.new_id()
+  opening = if intent is :add { "c" } else { "C{home}{down.repeat(at)}\r" }
+  if intent is :remove {
+    register.groups.retain(group => group.id != id)
+    if not register.tasks.any(task => task.group == id) { @change_to(register) }
+    return "{opening}\t\t\t\t\r"
+  }
+
+  (text, weight) = some_number(edit rng)
+  name = pick(edit rng, ["Work", "Tests", "Labs", "Oral"])
+  category = Category { name, weight, drops: rng.below(3), late_penalty: rng.below(101) }
+  if not register.groups.any(other => other.id != id and other.category.name == name) {
+    if intent is :add {
+      register.groups.push(Group { id, category })
+    } else {
+      register.groups[at].category = category
+    }
+
+    @change_to(register)
+  }
+
+  "{opening}{erase}{name}\t{erase}{text}\t{erase}{category.drops}\t{erase}{category.late_penalty}\r"
+}
+
+fn Teacher.use_scale_form(edit self, edit rng: Rng) -> Text {
+  letters = pick(edit rng, scales)
+  @change_to(Register { ..@register, letters })
+  "g{erase}{letters}\r"
+}
