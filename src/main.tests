@@ -147,6 +147,82 @@ fn saved_contents(text: Str?) -> Contents {
   Contents.of(if text is some(saved) { json.decode_saved<Book>(saved) } else { Book.new() })
 }
 
+// A window with no terminal, so that its book can be seen, beside a model of it.
+data Desk {
+  state: State,
+  session: ui.Session,
+  teacher: Teacher,
+  // What it last read or saved, which is none if there was no file.
+  seen: Contents?,
+  // What its last save was writing, if that met a full disk.
+  unsaved: Contents? = none,
+}
+
+fn contents_of(saved: Register?) -> Contents? { saved.map(register => register.contents()) }
+
+fn Desk.open(saved: Register?) -> Desk {
+  (file, book) = storage.open("Maths.json")
+  Desk {
+    state: State { app: App.new("Maths", book else Book.new()), file, slips_folder: "slips" },
+    session: ui.Session.new((80, 24)),
+    teacher: Teacher.new(saved else Register.new()),
+    seen: contents_of(saved),
+  }
+}
+
+fn Desk.press(edit self, keys: Str) {
+  @session.send_keys(keys, uses_alt: false)
+  _ = @session.render((edit provider) => with ui.View = edit provider { step(edit @state) })
+}
+
+// Takes one action in the window and in its model. `saved` is the model of the file.
+fn Desk.act(edit self, edit rng: random.Rng, edit saved: Register?, is_disk_full: Bool) {
+  before = @teacher
+  @press(@teacher.act(edit rng))
+
+  // Repeating a failed change overwrites nothing, if the other window has made it meanwhile.
+  (held, wanted) = (contents_of(saved), @teacher.register.contents())
+  is_behind = @seen != held and not (@unsaved == wanted and held == wanted)
+  expect (@state.app.dialog is some(:alert(_)))
+    == (@teacher.has_saved and (is_behind or is_disk_full))
+  if @teacher.has_saved {
+    if is_behind {
+      (@teacher, @seen, @unsaved) = (before, held, none)
+      @teacher.catch_up(saved else panic("the other window saved"))
+    } else if is_disk_full {
+      (@teacher, @unsaved) = (before, wanted)
+    } else {
+      saved = copy @teacher.register
+      (@seen, @unsaved) = (wanted, none)
+    }
+  }
+
+  // One closes a form or the alert, and one drops points that weren't saved.
+  @press(escape + escape)
+  expect Contents.of(@state.app.book) == @teacher.register.contents()
+  expect (@state.app.row, @state.app.column) == (@teacher.row, @teacher.column)
+}
+
+test "two windows and their file agree with the model, through full disks and power cuts" (
+  seed: u64,
+) with Fs, Disk, FileInfo, FileControl = FakeDisk.new() {
+  run_as_written()  // The model has to know which saves fail.
+  var rng = random.new(seed), saved: Register? = none, at = 0
+  var desks = [Desk.open(saved), Desk.open(saved)]
+  for _ in 0..150 {
+    if rng.chance(0.1) { at = 1 - at }
+    is_disk_full = rng.chance(0.1)
+    Disk.free_bytes = if is_disk_full { 0 } else { 1_000_000 }
+    desks[at].act(edit rng, edit saved, is_disk_full)
+    if rng.chance(0.02) {
+      Disk.restart(rng.below(9))
+      desks = [Desk.open(saved), Desk.open(saved)]
+    }
+
+    expect storage.open("Maths.json").1.map(book => Contents.of(book)) == contents_of(saved)
+  }
+}
+
 test "a book whose file is deleted stays open, and is written again" with scenarios {
   scenarios.run(main, autostart: false, () => {
     window = start_class()
