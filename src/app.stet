@@ -18,32 +18,39 @@ pub type Notice = info(Text) | problem(Text)
 // A book to go back or forward to, and where the cursor was when it changed.
 pub data Version { book: Frozen<Book>, row: Size, column: Size }
 
-pub data App {
-  class_name: Text,
-  book: Frozen<Book>,
+pub type App {
+  pub class_name: Text,
+  pub readonly book: Frozen<Book>,
   // For undo and redo, with the nearest last. Versions share the students that didn't change.
   earlier: List<Version> = [],
   later: List<Version> = [],
   // These ask main to save the book, and to write the slips.
   needs_saving: Bool = false,
-  wants_slips: Bool = false,
-  is_quitting: Bool = false,
+  pub wants_slips: Bool = false,
+  pub is_quitting: Bool = false,
   // The cursor, which is 0 while there's nothing to be on.
-  row: Size = 0,
-  column: Size = 0,
+  pub row: Size = 0,
+  pub column: Size = 0,
   // How far the grid is scrolled.
-  top_row: Size = 0,
-  left_column: Size = 0,
+  pub top_row: Size = 0,
+  pub left_column: Size = 0,
   // Points that are being typed at the cursor, and aren't in the book yet.
-  typed: Text = "",
-  dialog: Dialog? = none,
+  pub typed: Text = "",
+  pub dialog: Dialog? = none,
   // What the last key did, or why it did nothing.
-  notice: Notice? = none,
+  pub notice: Notice? = none,
 }
+  // Whatever changes the book asks for a save, and only main's taking that request clears it.
+  claim every method except [replace_book, take_save_request] {
+    @needs_saving or (@book == old @book and not old @needs_saving)
+  }
 
 pub fn App.new(class_name: Str, take book: Book) -> App {
   App { class_name, book: Frozen.of(book) }
 }
+
+// Returns whether the book has changed since this was last called.
+pub fn App.take_save_request(edit self) -> Bool { replace(edit @needs_saving, false) }
 
 // Every change that the teacher makes ends here.
 fn App.commit(edit self, take book: Book) {

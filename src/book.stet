@@ -32,12 +32,23 @@ pub type Book {
 }
   claim every assignment in @assignments { assignment.category < @categories.size }
   claim every student in @students { student.marks.size == @assignments.size }
+  // A change that's refused loses nothing.
+  claim every method {
+    if fails {
+      @categories == old @categories
+        and @assignments == old @assignments
+        and @students == old @students
+    }
+  }
 
 pub Book is Json { is_saved = true }
 
 pub fn Book.new() -> Book { Book { categories: [], assignments: [], students: [] } }
 
 pub fn Book.add_category(edit self, category: Category) {
+  claim if succeeds { @categories == old @categories + [category] }
+  claim @assignments == old @assignments and @students == old @students
+
   if @categories.any(other => is_same_name(other.name, category.name)) {
     fail Refusal.category_exists
   }
@@ -47,6 +58,12 @@ pub fn Book.add_category(edit self, category: Category) {
 
 pub fn Book.change_category(edit self, position: Size, category: Category) {
   require position < @categories.size
+
+  claim if succeeds {
+    @categories == (old @categories).with_item_at(position, category)
+  }
+
+  claim @assignments == old @assignments and @students == old @students
 
   if has_other(@categories, position, other => is_same_name(other.name, category.name)) {
     fail Refusal.category_exists
@@ -63,7 +80,11 @@ pub fn Book.remove_category(edit self, position: Size) {
   claim @assignments.size == (old @assignments).size
   claim every column, before in old @assignments {
     @categories[@assignments[column].category] == (old @categories)[before.category]
+      and @assignments[column].name == before.name
+      and @assignments[column].possible == before.possible
   }
+
+  claim @students == old @students
 
   if @assignments.any(assignment => assignment.category == position) {
     fail Refusal.category_in_use

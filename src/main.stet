@@ -23,6 +23,9 @@ data Options {
 
 Options is cli.Cli { file as "FILE", slips as "--slips FOLDER" }
 
+// The book's file is only written by a save, which checks that nothing else has changed it.
+claim never uses files except [files.read, BookFile.save, export.write_slips]
+
 // How long the program has to finish after a signal such as SIGTERM.
 const time_to_stop = 5s
 
@@ -32,7 +35,7 @@ type State { app: App, file: BookFile, slips_folder: Path }
 fn step(edit state: State) {
   before = state.app
   view.show(edit state.app)
-  if replace(edit state.app.needs_saving, false) {
+  if state.app.take_save_request() {
     state.file.save(state.app.book) catch e {
       state.app = before
       explain_failed_save(edit state, e)
