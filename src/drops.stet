@@ -2,6 +2,8 @@
 //
 // The best one to drop isn't always the lowest percentage. Beside 50/100 and 100/100, dropping the
 // 50/100 helps more than dropping a 0/1. Nor is the best pair found by choosing one at a time.
+part proofs/drops
+
 import ./scores { Score, Total }
 
 // `kept` adds up the scores that aren't dropped.
@@ -38,14 +40,20 @@ pub fn choose_drops(scores: [Score], allowed: Size) -> Drops {
     }
   }
 
+  claim terminates
+
   count = min(allowed, max(scores.size - 1, 0))
   var is_dropped = List.filled(count, true) + List.filled(scores.size - count, false)
 
-  // Each exchange raises the average, so no choice comes round twice and the loop ends.
+  // Each exchange raises the average, so the loop ends.
   loop {
+    invariant is_dropped.size == scores.size and is_dropped.count_of(true) == count
+    decreases room_to_rise(scores, is_dropped)
+
     kept = add_up(scores, is_dropped)
     (worst_kept, best_dropped) = best_exchange(scores, is_dropped, kept)
       else return Drops { is_dropped, kept }
+    proof exchange_leaves_less_room(scores, is_dropped, kept, worst_kept, best_dropped)
     is_dropped[worst_kept] = true
     is_dropped[best_dropped] = false
   }
@@ -82,7 +90,11 @@ fn best_exchange(scores: [Score], is_dropped: [Bool], kept: Total) -> (Size, Siz
   proved require scores.size == 0 or is_dropped.count_of(true) < scores.size
 
   claim if result is some((worst, best)) {
-    worst < scores.size and best < scores.size and not is_dropped[worst] and is_dropped[best]
+    worst < scores.size
+      and best < scores.size
+      and not is_dropped[worst]
+      and is_dropped[best]
+      and exact_surplus(scores[best], kept) > exact_surplus(scores[worst], kept)
   }
 
   claim if result is none {
@@ -150,7 +162,7 @@ fn find_best_dropped(scores: [Score], is_dropped: [Bool], kept: Total, cutoff: i
   require is_dropped.size == scores.size
 
   claim if result is some(best) {
-    best < scores.size and is_dropped[best]
+    best < scores.size and is_dropped[best] and exact_surplus(scores[best], kept) > cutoff
   } else {
     every at in 0..scores.size {
       not is_dropped[at] or exact_surplus(scores[at], kept) <= cutoff
@@ -160,7 +172,7 @@ fn find_best_dropped(scores: [Score], is_dropped: [Bool], kept: Total, cutoff: i
   var found: Size? = none, most = cutoff
   for at, score in scores {
     invariant if found is some(best) {
-      best < at and is_dropped[best]
+      best < at and is_dropped[best] and exact_surplus(scores[best], kept) == most > cutoff
     } else {
       most == cutoff and every done in 0..at {
         not is_dropped[done] or exact_surplus(scores[done], kept) <= cutoff
