@@ -1,4 +1,6 @@
+import random
 import ./driver { Driver, delete, down, end, escape, home, left, page_down, right, up }
+import ./marks { Mark, Number, Points, number_text }
 
 test "a roster is typed a name at a time, and the cursor stops at its ends" {
   var driver = Driver.new()
@@ -111,6 +113,77 @@ test "the student at the cursor is spelled out below the grid, and v shows their
   expect screen.contains("Full marks on all remaining work would give 46.36%, short of D.")
   expect driver.press("v").contains("Progress slip for Bo")
   expect not driver.press(escape).contains("Progress slip")
+}
+
+// The student's row, as it should read when every column fits.
+fn expected_row(book: Book, row: Size) -> Text {
+  student = book.students[row]
+  standing = standing_for(book, student.marks)
+  var words: List<Text> = [student.name]
+  for column, mark in student.marks {
+    cell = match mark {
+      :on_time(points) => number_text(points)
+      :late(some(points)) => number_text(points) + "L"
+      :late(none) => "·L"
+      :ungraded => "·"
+      :missing => "M"
+      :excused => "EX"
+    }
+
+    words.push(if standing.dropped.has(column) { "({cell})" } else { cell })
+  }
+
+  overall = standing.overall else return words.join(" ") + " │ –"
+  words.push("│ {overall.grade.percent_text()} {overall.letter.name}")
+  words.push(match overall.outlook {
+    :at_top => "top letter"
+    :no_work_left => "no work left"
+    :needs(next, average) => "{average / 10}.{average % 10}% for {next.name}"
+    :out_of_reach(next, _) => ">100% for {next.name}"
+  })
+
+  if not standing.dropped.is_empty() {
+    words.push(standing.dropped.map(column => book.assignments[column].name).join(", "))
+  }
+
+  words.join(" ")
+}
+
+test "each row shows its own student's marks and standing, however far the grid is scrolled" (
+  seed: u64,
+) {
+  var driver = Driver.new(), rng = random.new(seed)
+  _ = driver.press(
+    "cWork\t3\t1\t10\rcTests\t2\t1\raW1\t10\raW2\t12.5\raW3\t10\raT1\t10\t{right}\raT2\t8\r"
+  )
+  var book = copy driver.app.book.value
+  for number in 10..22 {
+    row = book.add_student("Kid{number}")
+    for column in 0..5 {
+      points: Points = Number.units(400 + rng.below(601))
+      marks = [
+        Mark.on_time(points),
+        :on_time(points),
+        :late(points),
+        :late(none),
+        :ungraded,
+        :missing,
+        :excused,
+      ]
+      book.set_mark(row, column, marks[rng.below(marks.size)])
+    }
+  }
+
+  // Ten lines go to the headings and the details, which leaves five for students.
+  driver = Driver.new(book, size: (120, 15))
+  for keys in ["", down.repeat(7), page_down, up.repeat(8)] {
+    screen = driver.press(keys)
+    rows = screen.lines().filter(line => line.contains("Kid") and line.contains("│"))
+    expect rows.size == 5 and driver.app.top_row <= driver.app.row < driver.app.top_row + 5
+    for at, line in rows {
+      expect line.words().list().join(" ") == expected_row(book, driver.app.top_row + at)
+    }
+  }
 }
 
 test "? lists the keys" {
