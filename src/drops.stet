@@ -47,7 +47,6 @@ pub fn choose_drops(scores: [Score], allowed: Size) -> Drops {
 
   // Each exchange raises the average, so the loop ends.
   loop {
-    invariant is_dropped.size == scores.size and is_dropped.count_of(true) == count
     decreases room_to_rise(scores, is_dropped)
 
     kept = add_up(scores, is_dropped)

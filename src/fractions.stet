@@ -153,11 +153,6 @@ proof fn adding_keeps_order(a: Fraction, b: Fraction, c: Fraction, d: Fraction, 
   require a.is_at_most(b), c.is_at_most(d)
 
   claim a.plus(c.times(weight)).is_at_most(b.plus(d.times(weight)))
-
-  (low, high) = (a.plus(c.times(weight)), b.plus(d.times(weight)))
-  prove high.top * low.bottom - low.top * high.bottom
-    == (b.top * a.bottom - a.top * b.bottom) * c.bottom * d.bottom
-      + (d.top * c.bottom - c.top * d.bottom) * a.bottom * b.bottom * weight
 }
 
 pub proof fn mean_has_value(shares: [Share]) {
@@ -166,9 +161,4 @@ pub proof fn mean_has_value(shares: [Share]) {
   claim weighted_mean(shares).bottom > 0
 
   sum_keeps_order(shares, shares, shares.size)
-  prove every n in 0..=shares.size {
-    total_weight(shares, n) >= 0 and every at in 0..n {
-      shares[at].average.bottom == 0 or total_weight(shares, n) >= shares[at].weight
-    }
-  }
 }

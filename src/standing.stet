@@ -66,6 +66,7 @@ pub fn standing_for(book: Book, marks: [Mark]) -> Standing {
     }
   }
 
+  // The lemmas at the end of this file say what the forecast means for scores that are entered.
   claim if result.overall is some(overall) { is_forecast_right(book, marks, overall.outlook) }
 
   proof letters_descend(book.scale)
@@ -125,9 +126,6 @@ fn needed_average(book: Book, marks: [Mark], boundary: Boundary) -> Average? {
   if not is_enough(book, marks, full_marks, boundary) { return none }
   var too_low = -1, enough = full_marks
   while enough - too_low > 1 {
-    invariant -1 <= too_low < enough <= full_marks
-    invariant reaches(book, work_of(book, marks, enough), boundary)
-
     // No average is below 0, so -1 stands for one that hasn't been tried.
     invariant too_low == -1 or not reaches(book, work_of(book, marks, too_low), boundary)
 

@@ -53,6 +53,7 @@ pub fn tally(book: Book, marks: [Mark], forecast: Average?) -> Tally {
       column < work.size and work[column].counts and work[column].category < position
     }
 
+    // A category that's done stays right, since later drops are all in other categories.
     invariant every done in 0..position {
       so_far.categories[done].weight == book.categories[done].weight
         and is_best_total(
@@ -65,14 +66,11 @@ pub fn tally(book: Book, marks: [Mark], forecast: Average?) -> Tally {
 
     (total, dropped) = tally_category(book, marks, forecast, position)
     prove every other in 0..=position {
-      average_of(scored_in(work, other), so_far.dropped + dropped) == average_of(
+      drop_alike(
         scored_in(work, other),
+        so_far.dropped + dropped,
         if other == position { dropped } else { so_far.dropped },
       )
-        and drop_count(scored_in(work, other), so_far.dropped + dropped) == drop_count(
-          scored_in(work, other),
-          if other == position { dropped } else { so_far.dropped },
-        )
     } by {
       other_drops_are_ignored(work, other, so_far.dropped, dropped)
     }
@@ -109,7 +107,6 @@ fn tally_category(
   drops = choose_drops(scores, book.categories[position].drops)
   var dropped = List<Size>()
   for at, column in columns {
-    invariant has_no_repeats(dropped)
     invariant every each in dropped {
       any done in 0..at { columns[done] == each }
     }
@@ -147,12 +144,8 @@ fn gather(
     invariant are_scores_of(scored_in(work[..column], position), scores)
     invariant are_columns_of(scored_in(work[..column], position), columns)
       and has_no_repeats(columns)
-    invariant every done in columns {
-      done < column and work[done].counts and work[done].category == position
-    }
 
     prove work[column] == work_at(book, marks, forecast, column)
-    proof one_more_column(work, position, column)
     if assignment.category != position { continue }
     score = match forecast {
       some(average) => forecast_for(marks[column], assignment.possible, penalty, average)
@@ -160,9 +153,6 @@ fn gather(
     }
 
     prove work[column].counts == (score is not none)
-    prove if score is some(each) {
-      each.earned == work[column].earned and each.possible == work[column].possible
-    }
 
     scores.push(score else continue)
     columns.push(column)

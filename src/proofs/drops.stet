@@ -71,6 +71,7 @@ proof fn totals_are_bounded(scores: [Score], is_dropped: [Bool], kept_at: Int, n
   if n > 0 { totals_are_bounded(scores, is_dropped, kept_at, n - 1) }
 }
 
+// If a / b is below c / d, it's by 1 / (b * d) or more, which is at least a step.
 proof fn higher_average_is_a_step_higher(
   a: Int,
   b: Int,
@@ -84,10 +85,6 @@ proof fn higher_average_is_a_step_higher(
   claim a * most * most / b < c * most * most / d <= all_earned * most * most
 
   steps = a * most * most / b
-  prove b * d <= most * most
-  prove steps * b <= a * most * most
   prove steps * b * d <= a * d * most * most
-  prove (a * d + 1) * most * most <= c * b * most * most
   prove (steps + 1) * d * b <= c * most * most * b
-  prove (steps + 1) * d <= c * most * most
 }

@@ -17,7 +17,6 @@ proof fn best_totals_give_grade(book: Book, work: [Work], totals: [Weighted], dr
     == not totals.all(each => each.weight == 0 or each.total.possible == 0)
 
   prove shares_of(totals) == shares_with(book, work, dropped)
-  prove is_allowed(book, work, dropped)
 
   a_score_is_kept(book, work, dropped)
   prove every other: List<Size> {
@@ -42,15 +41,7 @@ proof fn a_score_is_kept(book: Book, work: [Work], dropped: [Size]) {
   prove every position in 0..book.categories.size {
     average_of(scored_in(work, position), dropped).bottom
       >= scored_in(work, position).size - drop_count(scored_in(work, position), dropped)
-  } by {
-    kept_scores_have_points(scored_in(work, position), dropped)
   }
-}
-
-proof fn kept_scores_have_points(scored: [Work], dropped: [Size]) {
-  require has_points(scored)
-
-  claim average_of(scored, dropped).bottom >= scored.size - drop_count(scored, dropped)
 }
 
 proof fn no_drops_are_allowed(book: Book, work: [Work]) { claim is_allowed(book, work, []) }
@@ -69,7 +60,6 @@ proof fn grade_reaches(book: Book, work: [Work], grade: Fraction, percent: Bound
     mean_has_value(shares_with(book, work, dropped))
   }
 
-  prove grade.bottom > 0
   prove every dropped: List<Size> {
     if is_allowed(book, work, dropped) and boundary.is_at_most(grade_with(book, work, dropped)) {
       boundary.is_at_most(grade)
@@ -109,13 +99,7 @@ proof fn more_points_never_hurt(book: Book, lower: [Work], higher: [Work], perce
   claim if reaches(book, lower, percent) { reaches(book, higher, percent) }
 
   spec boundary = Fraction { top: percent.units, bottom: 10_000 }
-  prove every position in 0..book.categories.size {
-    earns_at_most(scored_in(lower, position), scored_in(higher, position))
-  } by {
-    same_work_is_scored(lower, higher, position)
-  }
 
-  prove has_grade(book, lower) == has_grade(book, higher)
   prove every dropped: List<Size> {
     if has_grade(book, lower)
         and is_allowed(book, lower, dropped)
@@ -179,6 +163,7 @@ proof fn more_points_add_up(lower: [Work], higher: [Work], dropped: [Size]) {
   }
 }
 
+// Real points that are at least a forecast's reach whatever it does.
 proof fn finishing_higher(
   book: Book,
   marks: [Mark],
@@ -197,6 +182,7 @@ proof fn finishing_higher(
   }
 }
 
+// Real points that are at most a forecast's only reach what it does.
 proof fn finishing_lower(
   book: Book,
   marks: [Mark],

@@ -12,18 +12,6 @@ spec fn are_columns_of(scored: [Work], columns: [Size]) -> Bool {
   columns.size == scored.size and every at, column in columns { column == scored[at].column }
 }
 
-proof fn one_more_column(work: [Work], category: Int, column: Int) {
-  require 0 <= column < work.size
-
-  spec before = scored_in(work[..column], category)
-  claim scored_in(work[..column + 1], category)
-    == if work[column].counts and work[column].category == category {
-      before + [work[column]]
-    } else {
-      before
-    }
-}
-
 // A list of columns and a list of flags that drop the same scores give the same total.
 proof fn same_choice(scored: [Work], scores: [Score], dropped: [Size], flags: [Bool], n: Int) {
   require are_scores_of(scored, scores), flags.size == scored.size, 0 <= n <= scored.size
@@ -53,8 +41,12 @@ proof fn no_columns_do_better(scored: [Work], scores: [Score], total: Total, pol
   } by {
     flags = scored.map(each => is_dropped(each, other))
     same_choice(scored, scores, other, flags, scored.size)
-    prove not beats(scores, flags, total)
   }
+}
+
+spec fn drop_alike(scored: [Work], some_drops: [Size], others: [Size]) -> Bool {
+  average_of(scored, some_drops) == average_of(scored, others)
+    and drop_count(scored, some_drops) == drop_count(scored, others)
 }
 
 // A category isn't affected by drops that are all in other categories.
@@ -63,12 +55,10 @@ proof fn other_drops_are_ignored(work: [Work], category: Int, first: [Size], sec
 
   spec scored = scored_in(work, category)
   claim if every column in first { column < work.size and work[column].category != category } {
-    average_of(scored, first + second) == average_of(scored, second)
-      and drop_count(scored, first + second) == drop_count(scored, second)
+    drop_alike(scored, first + second, second)
   }
 
   claim if every column in second { column < work.size and work[column].category != category } {
-    average_of(scored, first + second) == average_of(scored, first)
-      and drop_count(scored, first + second) == drop_count(scored, first)
+    drop_alike(scored, first + second, first)
   }
 }
