@@ -116,13 +116,16 @@ fn Teacher.change_mark(edit self, change: fn(Mark) -> Mark) {
 // open, so they should be followed by Esc.
 pub fn Teacher.act(edit self, edit rng: Rng) -> Text {
   @has_saved = false
+
+  // While there's something to redo, a teacher often goes on back and forth.
+  if not @later.is_empty() and rng.chance(0.6) { return @press(pick(edit rng, ["u", "r"])) }
   match rng.below(20) {
     0..=1 => @use_student_form(edit rng)
     2..=4 => @use_assignment_form(edit rng)
     5..=6 => @use_category_form(edit rng)
     7 => @use_scale_form(edit rng)
-    8..=12 => @type_points(edit rng) + @press_key(edit rng)
-    else => @press_key(edit rng)
+    8..=12 => @type_points(edit rng) + @press(pick(edit rng, grid_keys))
+    else => @press(pick(edit rng, grid_keys))
   }
 }
 
@@ -140,28 +143,27 @@ fn Teacher.type_points(edit self, edit rng: Rng) -> Text {
   text
 }
 
-fn Teacher.press_key(edit self, edit rng: Rng) -> Text {
-  key = pick(edit rng, [
-    up,
-    up,
-    down,
-    left,
-    right,
-    home,
-    end,
-    "\r",
-    "\t",
-    delete,
-    "m",
-    "x",
-    "l",
-    "l",
-    "u",
-    "u",
-    "u",
-    "r",
-    "r",
-  ])
+const grid_keys = [
+  up,
+  up,
+  down,
+  left,
+  right,
+  home,
+  end,
+  "\r",
+  "\t",
+  delete,
+  "m",
+  "x",
+  "l",
+  "l",
+  "u",
+  "u",
+  "r",
+]
+
+fn Teacher.press(edit self, key: Str) -> Text {
   match key {
     driver.up => @go_to(@row - 1, @column)
     driver.down | "\r" => @go_to(@row + 1, @column)
