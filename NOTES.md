@@ -5,6 +5,7 @@
 - **What if more than one score may be dropped?** The spec only describes one. A category may drop any number, and the set that helps most is chosen as a whole.
 - **Can missing work be dropped?** It's a zero like any other, so it can.
 - **What is "the remaining work"?** It's every assignment in the book that the student has no points for, and that isn't missing or excused. Work that hasn't been added yet isn't counted.
+- **Is the needed average enough if the scores are uneven?** Not always, since assignments count for different amounts. It's the percentage to score on each one.
 
 ## Rules that must always hold
 1. Excused and ungraded work never counts as zero. Missing work does.

@@ -35,27 +35,43 @@ A file holds one class. It's created at the first change, and each change is sav
 A score in brackets is dropped, and `>100%` means that the next letter is out of reach. NOTES.md has the finer rules.
 
 ## What's proved
-- Excused and ungraded work gives no score. Missing work gives zero out of its full points, and late work loses exactly its penalty.
-- Of a category's scores, as many are dropped as the policy allows, but never the last. No other choice gives a higher average, and nor does dropping fewer.
-- A grade's letter is the best one whose boundary its exact fraction reaches. Rounded down to the two decimals that are shown, the grade is on the same side of every boundary.
-- By the program's own forecast of the final grade, the needed average reaches the next boundary and a tenth of a percent less doesn't. It's only out of reach if full marks fall short.
-- Setting a mark in the book changes that cell alone. When a student or an assignment is added, renamed, moved or removed, all other marks stay with their students and assignments.
+These hold for any book and any student's marks. src/rules.stet defines a grade from the marks, without calling the code that works one out.
+
+- Excused and ungraded work is left out of a student's grade. Missing work counts as zero out of its full points, and late work loses exactly its penalty.
+- A category's average is the points earned over the points possible, without the scores that are listed as dropped. The grade is exactly the weighted mean of those averages, so it lies between the lowest and the highest. There's a grade just when some work counts in a category that has a weight.
+- In each category, as many scores are dropped as the policy allows, but never the last. No other drops that it allows give a higher grade, and nor does dropping none. The search for them ends.
+- A student's letter is the best one whose boundary their exact grade reaches. Rounded down to two decimals, the grade is on the same side of every boundary.
+- The letter that's aimed for is the one just above theirs. There's one unless they have the top letter, or no work left.
+- If points of at least the needed average are then entered on each remaining assignment, the student has that letter or a better one. At a tenth of a percent less on each, or lower, they don't. If it's out of reach, no points up to full marks get there. Nothing is claimed of scores that are above the needed average on some assignments and below it on others.
+
+Those proofs stop at the numbers, letters and columns that `standing_for` returns. These are about changes:
+
+- Setting a mark in the book changes that cell alone. When a student, an assignment or a category is added, edited, moved or removed, all other marks stay with their students and assignments. A change that's refused leaves them as they were.
+- Each entry, edit, undo and redo that changes the book asks for a save, and a save that succeeds has written the book that it was given.
+- A save only asks to replace the bytes that this window last read or saved, or the very ones that it's writing. Only saves and the export of slips write to files.
+
+The proofs cover calls that return. They don't rule out a panic, as from an overflow, which is checked for at run time.
 
 ## What's only tested
-- Gathering a student's scores by category, weighting the categories and forecasting the final grade. These are compared with a plain model on generated terms, which also tests that any higher average is enough, and no lower one.
-- That the search for the best drops ends.
-- Saving, including full and failing disks, power cuts and two windows on one file.
+- That the screen and the slips show what the proved code works out, in the right student's row, and how a percentage is written.
+- Which cell or item a key changes, what the forms accept and refuse, and where undo and redo go. Runs of 150 actions are compared with a plain model after each one.
+- That the save which is asked for is made before the screen shows the change, and that a change which can't be saved is taken back. The same model follows two windows on one file, through full disks and power cuts. Other tests have failing disks, and two windows that save at the same moment.
 - The slips, including that nothing about a classmate reaches one.
-- The keys, the forms and undo, and that the screen and the slips show what the proved code works out. test/run.stet types into the built program, with a class of up to 2,000 students and 600 assignments.
+- That the rules in src/rules.stet are the ones that were meant. Standings are also compared with a separate model, on terms with up to five categories, decimal points and weights, and their own letters.
+- The built program. test/run.stet types into it, with a class of up to 2,000 students and 600 assignments.
 
-A file is checked as it's read, and one that isn't a whole gradebook is left alone.
+## What's checked at run time
+- A file is checked as it's read, and one that isn't a whole gradebook is left alone.
+- Each save checks that the file hasn't changed. Windows of this program take turns at that, but another program's write could be lost if it came between the check and the save.
 
 ## The code
 | In src/ | What it has |
 |-|-|
 | marks, book | what the teacher has entered, and the ways to change it |
-| scores, drops, grade, scale, standing | from marks to a grade, a letter and a needed average |
+| scores, drops, tally, grade, scale, standing | from marks to a grade, a letter and a needed average |
+| rules, fractions, proofs/ | what the claims mean by a grade, and their lemmas. None of it runs |
 | wording, slip, export | the slips |
 | app, forms | the state of the interface |
 | view, grid, dialogs, keys | the screen |
 | storage, main | the file and the terminal |
+| model.tests, teacher.tests | the plain models of a standing, and of a teacher's keys |
