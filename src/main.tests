@@ -86,6 +86,17 @@ test "a change that can't be saved is taken back, even on the way out" with scen
   })
 }
 
+test "points that weren't saved can be typed again, as the alert says" with scenarios {
+  scenarios.run(main, autostart: false, () => {
+    window = start_class()
+    set_disk_fault(:full)
+    press(window, "7\r", "make the change again")
+    set_disk_fault(:ok)
+    press(window, "{escape}7\r", "no work left")
+    expect saved_marks() == [:on_time(7), :ungraded]
+  })
+}
+
 test "of two windows that change a book at once, one is saved and the other is told"
     with scenarios {
   head_start = each(0ms, 1ms, 100ms)
