@@ -208,8 +208,9 @@ fn Desk.act(edit self, edit rng: random.Rng, edit saved: Register?, is_disk_full
     }
   }
 
-  // One closes a form or the alert, and one drops points that weren't saved.
-  @press(escape + escape)
+  // Once a form or the alert is closed, nothing of this action is left to join the next one.
+  @press(escape)
+  expect @state.app.dialog is none and @state.app.typed.is_empty()
   expect Contents.of(@state.app.book) == @teacher.register.contents()
   expect (@state.app.row, @state.app.column) == (@teacher.row, @teacher.column)
 }
