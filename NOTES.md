@@ -28,6 +28,6 @@
 - Students are listed alphabetically. Two students, two categories or two assignments in one category can't share a name, whatever its case.
 - A category can only be removed when it's empty.
 - Undo goes back to when the file was opened. Ctrl-C drops points that are half typed, and `q` enters them.
-- A change that can't be saved is taken back, with a message that only Esc closes. If another window has changed the file, the grid then shows that version, and undo starts again from it.
+- A change that can't be saved is taken back, along with any points typed for it, with a message that only Esc closes. If another window has changed the file, the grid then shows that version, and undo starts again from it.
 - If a save reached the file and then failed to sync, the same change can be made again. Any other finds the file changed, since that can't be told from another window's save.
 - Exporting twice in a day replaces that day's slips, and doesn't delete the slip of a student who has since been removed or renamed. Classes whose files have the same name need different `--slips` folders.

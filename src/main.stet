@@ -37,7 +37,9 @@ fn step(edit state: State) {
   view.show(edit state.app)
   if state.app.take_save_request() {
     state.file.save(state.app.book) catch e {
+      // The teacher is told to make the change again, so any points mustn't be there already.
       state.app = before
+      state.app.typed.clear()
       explain_failed_save(edit state, e)
     }
   }

@@ -80,7 +80,7 @@ test "a change that can't be saved is taken back, even on the way out" with scen
     expect window.exit_code() is none and saved_marks() == [:ungraded, :ungraded]
 
     set_disk_fault(:ok)
-    window.type_text("{escape}q")
+    window.type_text("{escape}71q")
     expect window.wait_for_exit(5s) == 0
     expect saved_marks() == [:on_time(71), :ungraded]
   })
