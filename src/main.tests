@@ -9,7 +9,7 @@ import server/scenarios {
   HostProcess, becomes_true, power_loss, read_file, remove_file, run_command, set_disk_fault,
   start_command, wait, write_file,
 }
-import ./driver { down, escape }
+import ./driver { down, escape, up }
 import ./marks { Mark }
 import ./teacher { Contents, Register, Teacher }
 
@@ -122,6 +122,17 @@ test "of two windows that change a book at once, one is saved and the other is t
     }
 
     expect becomes_true(5s, () => saved_marks() == [:missing, :excused])
+  })
+}
+
+test "entering the mark that's shown isn't accepted if the file has another" with scenarios {
+  scenarios.run(main, autostart: false, () => {
+    first = start_class()
+    press(first, "80\r{up}", "80.00%")
+    press(open_window(), "50\r", "50.00%")
+    press(first, "80\r", "Not saved")
+    press(first, "{escape}80\r", "80.00%")
+    expect saved_marks() == [:on_time(80), :ungraded]
   })
 }
 
