@@ -54,6 +54,8 @@ pub fn App.take_save_request(edit self) -> Bool { replace(edit @needs_saving, fa
 
 // Every change that the teacher makes ends here.
 fn App.commit(edit self, take book: Book) {
+  claim @needs_saving and @book.value == book
+
   if book == @book.value { return }
   @earlier.push(Version { book: @book, row: @row, column: @column })
   @later.clear()

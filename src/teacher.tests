@@ -97,10 +97,12 @@ fn Teacher.go_to(edit self, row: Int, column: Int) {
   @column = column.clamp(0, max(@register.tasks.size - 1, 0))
 }
 
+// Whatever is accepted has to be in the file, even if it's what this window was showing already.
 fn Teacher.change_to(edit self, register: Register) {
+  @has_saved = true
   if register.contents() == @register.contents() { return }
   @earlier.push(Past { register: @register, row: @row, column: @column })
-  (@register, @later, @has_saved) = (register, [], true)
+  (@register, @later) = (register, [])
 }
 
 fn Teacher.change_mark(edit self, change: fn(Mark) -> Mark) {
