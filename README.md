@@ -47,7 +47,7 @@ These hold for any book and any student's marks. src/rules.stet defines a grade 
 Those proofs stop at the numbers, letters and columns that `standing_for` returns. These are about changes:
 
 - Setting a mark in the book changes that cell alone. When a student, an assignment or a category is added, edited, moved or removed, all other marks stay with their students and assignments. A change that's refused leaves them as they were.
-- Each entry, edit, undo and redo that changes the book asks for a save, and a save that succeeds has written the book that it was given.
+- Each entry, edit, undo and redo that's accepted asks for a save, and a save that succeeds has written the book that it was given.
 - A save only asks to replace the bytes that this window last read or saved, or the very ones that it's writing. Only saves and the export of slips write to files.
 
 The proofs cover calls that return. They don't rule out a panic, as from an overflow, which is checked for at run time.

@@ -49,18 +49,19 @@ pub fn App.new(class_name: Str, take book: Book) -> App {
   App { class_name, book: Frozen.of(book) }
 }
 
-// Returns whether the book has changed since this was last called.
+// Returns whether anything has asked for a save since this was last called.
 pub fn App.take_save_request(edit self) -> Bool { replace(edit @needs_saving, false) }
 
 // Every change that the teacher makes ends here.
 fn App.commit(edit self, take book: Book) {
   claim @needs_saving and @book.value == book
 
+  // Even an entry that changes nothing here is saved, since the file may now hold something else.
+  @needs_saving = true
   if book == @book.value { return }
   @earlier.push(Version { book: @book, row: @row, column: @column })
   @later.clear()
   @book = Frozen.of(book)
-  @needs_saving = true
 }
 
 pub fn App.undo(edit self) {
