@@ -282,6 +282,18 @@ test "p writes a slip for each student, with the points that were just typed" wi
   })
 }
 
+test "a window that's behind the file doesn't replace the slips with old grades" with scenarios {
+  scenarios.run(main, autostart: false, () => {
+    first = start_class()
+    slip = "slips/Maths {time.date(Clock.now())}/Ada.txt"
+    press(first, "80\r", "80.00%")
+    press(open_window(), "50p", "Wrote 2 slips")
+    first.type_text("p")
+    wait(1s)
+    expect read_file(slip) is some(text) and text.contains("50.00% (F)")
+  })
+}
+
 test "--slips chooses the folder" with scenarios {
   scenarios.run(main, autostart: false, () => {
     window = start_command("Maths.json --slips reports", has_terminal: true)
