@@ -11,6 +11,7 @@ import server/scenarios {
 }
 import ./driver { down, escape, up }
 import ./marks { Mark }
+import ./slip { slip_text }
 import ./teacher { Contents, Register, Teacher }
 
 fn screen(window: HostProcess) -> Text {
@@ -226,9 +227,36 @@ fn Desk.act(edit self, edit rng: random.Rng, edit saved: Register?, is_disk_full
   expect (@state.app.row, @state.app.column) == (@teacher.row, @teacher.column)
 }
 
-test "two windows and their file agree with the model, through full disks and power cuts" (
+// Presses p. Either each slip is of what the file holds, or none is written and the teacher is
+// told.
+fn Desk.export(edit self, saved: Register?) {
+  if @state.app.book.students.is_empty() { return }
+  io.remove_tree("slips")
+  @press("p")
+
+  is_behind = @seen != contents_of(saved)
+  expect (@state.app.dialog is some(:alert(_))) == is_behind
+  if is_behind {
+    expect not io.exists("slips")
+    (@seen, @unsaved) = (contents_of(saved), none)
+    @teacher.catch_up(saved else panic("the other window saved"))
+    return @press(escape)
+  }
+
+  book = storage.open("Maths.json").1 else panic("the students were saved")
+  today = time.date(Clock.now())
+  folder = "Maths {today}"
+  for student in book.students {
+    name = "{student.name}.txt"
+    expect io.read_text("slips/{folder}/{name}") == slip_text("Maths, {today}", book, student)
+  }
+}
+
+test "two windows, their file and slips agree with the model, through full disks and power cuts" (
   seed: u64,
-) with Fs, Disk, FileInfo, FileControl = FakeDisk.new() {
+)
+    with Env = FakeEnv { vars: Map(), arguments: [] },
+      Fs, Disk, FileInfo, FileControl = FakeDisk.new() {
   run_as_written()  // The model has to know which saves fail.
   var rng = random.new(seed), saved: Register? = none, at = 0
   var desks = [Desk.open(saved), Desk.open(saved)]
@@ -237,6 +265,7 @@ test "two windows and their file agree with the model, through full disks and po
     is_disk_full = rng.chance(0.1)
     Disk.free_bytes = if is_disk_full { 0 } else { 1_000_000 }
     desks[at].act(edit rng, edit saved, is_disk_full)
+    if not is_disk_full and rng.chance(0.05) { desks[rng.below(2)].export(saved) }
     if rng.chance(0.02) {
       Disk.restart(rng.below(9))
       desks = [Desk.open(saved), Desk.open(saved)]
