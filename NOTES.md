@@ -14,7 +14,7 @@
 4. A student who scores the "needed" average on each remaining assignment does reach the next letter.
 5. A mark stays with the student and the assignment that it was entered for.
 6. A change that the screen has accepted is in the file, and nothing that's in the file is overwritten unseen.
-7. A slip has one student's marks, and nobody else's.
+7. An exported slip has one student's marks, as the file holds them, and nobody else's.
 
 ## Other rules
 - Within a category, points are added up, so a 100-point test counts ten times as much as a 10-point one.
@@ -29,5 +29,6 @@
 - A category can only be removed when it's empty.
 - Undo goes back to when the file was opened. Ctrl-C drops points that are half typed, and `q` enters them.
 - A change that can't be saved is taken back, along with any points typed for it, with a message that only Esc closes. If another window has changed the file, the grid then shows that version, and undo starts again from it.
+- A window only notices that the file has changed at an entry, an edit, an undo, a redo or an export. Until then its grid shows the old marks. An export that finds a change writes no slips, and has to be asked for again.
 - If a save reached the file and then failed to sync, the same change can be made again. Any other finds the file changed, since that can't be told from another window's save.
 - Exporting twice in a day replaces that day's slips, and doesn't delete the slip of a student who has since been removed or renamed. Classes whose files have the same name need different `--slips` folders.

@@ -11,7 +11,12 @@ pub type Dialog =
   | scale(ScaleForm)
   | slip  // the slip of the student at the cursor
   | help
-  | alert(Text)  // why a change wasn't saved
+  | alert(Attempt, reason: Text)  // what the file stopped, and why
+
+pub table Attempt | failure: Str   | advice: Str {
+  save            | "Not saved"    | "Press Esc, and then make the change again."
+  export          | "Not exported" | "Press Esc, and then p again."
+}
 
 pub type Notice = info(Text) | problem(Text)
 
@@ -178,7 +183,7 @@ fn App.apply_form(edit self) {
       if form.editing is none { row = 0 }
     }
     :scale(form) => form.apply(edit book)
-    :categories(_) | :slip | :help | :alert(_) => return
+    :categories(_) | :slip | :help | :alert(_, _) => return
   }
 
   @commit(book)

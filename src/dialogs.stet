@@ -1,7 +1,7 @@
 // The boxes that open over the grid, and their keys.
 import extra/term_ui as ui
 import extra/tui { Style }
-import ./app { App, Notice }
+import ./app { App, Attempt, Notice }
 import ./book { Book }
 import ./forms { AssignmentForm, CategoryForm, ScaleForm, StudentForm }
 import ./keys
@@ -24,7 +24,7 @@ pub fn show(edit app: App) {
     :scale(form) => scale_form(edit form, app.notice)
     :slip => page("Slip", slip_text(app.class_name, app.book, app.book.students[app.row]))
     :help => page("Keys", keys.help)
-    :alert(reason) => alert(reason)
+    :alert(attempt, reason) => alert(attempt, reason)
   }
 
   match choice else return {
@@ -54,11 +54,11 @@ fn page(title: Str, text: Str) -> Choice? {
 }
 
 // Only Esc closes this, so that it can't be typed past with the next mark.
-fn alert(reason: Str) -> Choice? {
+fn alert(attempt: Attempt, reason: Str) -> Choice? {
   var choice: Choice? = none
-  ui.dialog("alert", "Not saved", width: width, () => ui.column(gap: 1, padding: (1, 0), () => {
+  ui.dialog("alert", attempt.failure, width: width, () => ui.column(gap: 1, padding: (1, 0), () => {
     ui.text(reason, style: Style { color: :red, bold: true })
-    hint("Press Esc, and then make the change again.")
+    hint(attempt.advice)
     if ui.is_pressed(:escape) { choice = :close }
   }))
 

@@ -40,17 +40,27 @@ fn step(edit state: State) {
       // The teacher is told to make the change again, so any points mustn't be there already.
       state.app = before
       state.app.typed.clear()
-      explain_failed_save(edit state, e)
+      reason = catch_up(edit state, e)
+      state.app.open(:alert(:save, reason))
     }
   }
 
-  if replace(edit state.app.wants_slips, false) { export_slips(edit state.app, state.slips_folder) }
+  if replace(edit state.app.wants_slips, false) { export_slips(edit state) }
 }
 
-fn export_slips(edit app: App, parent: Path) {
+fn export_slips(edit state: State) {
+  // A window that's behind the file would send old grades home.
+  claim before export.write_slips(_, _, _, _) { BookFile.check_unchanged returned _ }
+
+  state.file.check_unchanged() catch e {
+    reason = catch_up(edit state, e)
+    return state.app.open(:alert(:export, reason))
+  }
+
+  edit app = state.app
   folder = {
     today = zone.local(system.time_zone()).to_local(Clock.now()).date
-    export.write_slips(parent, app.class_name, today, app.book)
+    export.write_slips(state.slips_folder, app.class_name, today, app.book)
   } catch e {
     return app.warn("Not all of the slips were written: {e}")
   }
@@ -59,17 +69,17 @@ fn export_slips(edit app: App, parent: Path) {
     :info("Wrote {app.book.students.size.with_noun("slip", "slips")} in {folder.display()}")
 }
 
-// If another window has changed the file, this one catches up with it.
-fn explain_failed_save(edit state: State, failure: io.Error) {
-  if failure.reason is not :changed { return state.app.open(:alert("{failure}.")) }
+// If the failure is that another window has changed the file, this one catches up with it. Returns
+// what to tell the teacher, whatever the failure.
+fn catch_up(edit state: State, failure: io.Error) -> Text {
+  if failure.reason is not :changed { return "{failure}." }
   newer = state.file.reload() catch e {
-    return state.app.open(:alert("Something else has changed the file, and it can't be read: {e}."))
+    return "Something else has changed the file, and it can't be read: {e}."
   }
 
-  book =
-    newer else return state.app.open(:alert("The file is gone. The next change writes it again."))
+  book = newer else return "The file is gone. The next change writes it again."
   state.app.replace_book(book)
-  state.app.open(:alert("Something else has changed the file. The grid now shows what it holds."))
+  "Something else has changed the file. The grid now shows what it holds."
 }
 
 // Takes over the terminal, runs the view until it ends, and then puts the terminal back.

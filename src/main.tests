@@ -206,7 +206,7 @@ fn Desk.act(edit self, edit rng: random.Rng, edit saved: Register?, is_disk_full
   // Repeating a failed change overwrites nothing, if the other window has made it meanwhile.
   (held, wanted) = (contents_of(saved), @teacher.register.contents())
   is_behind = @seen != held and not (@unsaved == wanted and held == wanted)
-  expect (@state.app.dialog is some(:alert(_)))
+  expect (@state.app.dialog is some(:alert(_, _)))
     == (@teacher.has_saved and (is_behind or is_disk_full))
   if @teacher.has_saved {
     if is_behind {
@@ -235,7 +235,7 @@ fn Desk.export(edit self, saved: Register?) {
   @press("p")
 
   is_behind = @seen != contents_of(saved)
-  expect (@state.app.dialog is some(:alert(_))) == is_behind
+  expect (@state.app.dialog is some(:alert(_, _))) == is_behind
   if is_behind {
     expect not io.exists("slips")
     (@seen, @unsaved) = (contents_of(saved), none)
@@ -319,6 +319,9 @@ test "a window that's behind the file doesn't replace the slips with old grades"
     press(open_window(), "50p", "Wrote 2 slips")
     first.type_text("p")
     wait(1s)
+    expect read_file(slip) is some(text) and text.contains("50.00% (F)")
+    expect screen(first).contains("Not exported")
+    press(first, "{escape}p", "Wrote 2 slips")
     expect read_file(slip) is some(text) and text.contains("50.00% (F)")
   })
 }

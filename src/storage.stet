@@ -1,5 +1,6 @@
 // The file that holds a book.
 import file_changes { Snapshot }
+import io
 import json
 import ./book { Book }
 
@@ -47,6 +48,11 @@ pub fn BookFile.save(edit self, book: Book) {
   @unconfirmed = attempt
   expected.value.replace_if_unchanged(@path, bytes)
   (@snapshot, @unconfirmed) = (attempt, none)
+}
+
+// Fails with `changed` if the file no longer holds what was last read or saved.
+pub fn BookFile.check_unchanged(self) {
+  if file_changes.snapshot(@path).bytes != @snapshot.bytes { fail io.error(@path, :changed) }
 }
 
 // Reads the file again, and returns its book, or none if it no longer exists.
