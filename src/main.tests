@@ -311,6 +311,16 @@ test "p writes a slip for each student, with the points that were just typed" wi
   })
 }
 
+test "points above what's possible get their warning before they reach a slip" with scenarios {
+  scenarios.run(main, autostart: false, () => {
+    window = start_class()
+    slip = "slips/Maths {time.date(Clock.now())}/Ada.txt"
+    press(window, "950p", "Ada has 950 of 100: extra credit?")
+    expect read_file(slip) is none and saved_marks()[0] == :on_time(950)
+    press(window, "p", "Wrote 2 slips")
+  })
+}
+
 test "a window that's behind the file doesn't replace the slips with old grades" with scenarios {
   scenarios.run(main, autostart: false, () => {
     first = start_class()
