@@ -1,5 +1,5 @@
 import ./book { Book }
-import ./driver { Driver, backspace, delete, escape, left, right, up }
+import ./driver { Driver, backspace, delete, down, end, escape, home, left, page_down, right, up }
 
 // Ada, Bo and Cy, with two assignments of 10 points each. The cursor is on Ada's first.
 fn small_class() -> Driver {
@@ -47,6 +47,19 @@ test "more points than are possible are taken, with a warning" {
   expect not driver.press("10\r").contains("extra credit")
   expect driver.press("95\r").contains("Bo has 95 of 10: extra credit?")
   expect driver.app.book.students[1].marks[0] == :on_time(95)
+}
+
+test "whichever key enters too many points, the warning is seen before anything else happens" {
+  printable = List.filled_by(95, at => "{Char(u8(at + 32))}")
+  for key in printable + ["\r", "\t", up, down, left, right, home, end, page_down, delete] {
+    var driver = small_class()
+    screen = driver.press("95{key}")
+    if driver.app.book.students[0].marks[0].points() == 95 {
+      expect screen.contains("Ada has 95 of 10: extra credit?")
+      expect driver.app.dialog is none and not driver.app.wants_slips
+      expect not driver.session.has_quit()
+    }
+  }
 }
 
 test "marks do nothing in a grid that has no cells" {
