@@ -22,7 +22,7 @@
 - Drops apply from the start of term, to the scores so far. Between equal choices, the same marks always give the same one.
 - The needed average supposes the same percentage on every remaining assignment, with the drops chosen afresh and any late penalty paid. It's rounded up to a tenth of a percent.
 - Points and weights go up to 1,000,000, with two decimals, which keeps the arithmetic exact. Anything else is refused, and never rounded.
-- Points above what's possible are extra credit, and get a warning as they're entered.
+- Points above what's possible are extra credit, and get a warning as they're entered. A key that would hide the warning, such as `p` or `q`, only enters the points, and has to be pressed again.
 - Work can be marked late before it's graded, and stays late when its points are entered. Points for missing work aren't late until it's marked so.
 - The letters begin as A 90, B 80, C 70, D 60 and F 0. The lowest always begins at 0.
 - Students are listed alphabetically. Two students, two categories or two assignments in one category can't share a name, whatever its case.

@@ -92,7 +92,15 @@ fn press(edit app: App, key: Key) {
   command = command_for(key) else return edit_points(edit app, key)
 
   // A command finishes the points first, as in a spreadsheet.
-  if app.enter_typed() { run(edit app, command) }
+  if not app.enter_typed() { return }
+
+  // If they got a warning, a command that would hide it has to be given again.
+  if app.notice is none or command.may_follow_warning() { run(edit app, command) }
+}
+
+// These leave a warning on the screen, or take away the points that it's about.
+fn Command.may_follow_warning(self) -> Bool {
+  self is :move(_, _) | :first_column | :last_column | :mark(_) | :toggle_late | :clear | :undo
 }
 
 // A stray character is kept, so that 9,5 or -5 is refused, and isn't quietly read as 95 or 5.

@@ -46,7 +46,7 @@ test "more points than are possible are taken, with a warning" {
   var driver = small_class()
   expect not driver.press("10\r").contains("extra credit")
   expect driver.press("95\r").contains("Bo has 95 of 10: extra credit?")
-  expect driver.app.book.students[1].marks[0] == :on_time(95)
+  expect driver.app.book.students[1].marks[0] == :on_time(95) and driver.app.row == 2
 }
 
 test "whichever key enters too many points, the warning is seen before anything else happens" {
