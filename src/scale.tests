@@ -37,3 +37,9 @@ test "a scale that leaves a grade with no letter, or with two, is refused" {
 test "no text makes the reader panic" (typed: Text) {
   _ = read_scale("{typed}, F 0") catch _ { return }
 }
+
+test "percent signs or semicolons don't make several letters into one" {
+  expect read_scale(
+    each("A 90% B 80% F 0", "A 90; B 80; F 0", "A 90% B 80%, F 0")
+  ) fails :unreadable
+}
