@@ -43,3 +43,17 @@ test "percent signs or semicolons don't make several letters into one" {
     each("A 90% B 80% F 0", "A 90; B 80; F 0", "A 90% B 80%, F 0")
   ) fails :unreadable
 }
+
+test "however its letters are separated, a scale is read as it was meant or is refused" {
+  gaps = [", ", ",", " ", "; ", ";", " / ", "/", ". ", " - ", " and ", "\u{ff0c}"]
+  (first_gap, second_gap) = (each(gaps), each(gaps))
+  (top, boundary, sign) = (each("A+", "High pass", "1st"), each("89.5", ".5"), each("", "%", " %"))
+  typed = "{top} {boundary}{sign}{first_gap}B .25{sign}{second_gap}F 0{sign}"
+  scale = read_scale(typed) catch _ {
+    expect not (first_gap.starts_with(",") and second_gap.starts_with(",") and sign != " %")
+    return
+  }
+
+  expect scale.letters.map(letter => letter.name) == [top, "B", "F"]
+  expect scale.letters[0].from == read_number(boundary) and scale.letters[1].from == 0.25
+}
