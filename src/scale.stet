@@ -83,8 +83,8 @@ pub fn read_scale(typed: Str) -> Scale {
 fn read_letter(entry: Str) -> Letter {
   (before, some(percent)) = entry.trim().cut_last(' ') else fail BadScale.unreadable
 
-  // "A 90 F 0" has lost a comma, and isn't a letter that's called "A 90 F".
-  if before.cut(' ').1 is some(rest) and rest.words().any(word => read_number(word) is not none) {
+  // "A 90% F 0" or "A 90; F 0" lacks a comma, and isn't one letter with a long name.
+  if before.cut(' ').1 is some(rest) and rest.words().any(word => begins_like_number(word)) {
     fail BadScale.unreadable
   }
 
@@ -92,6 +92,8 @@ fn read_letter(entry: Str) -> Letter {
   number = read_number(percent.trim_suffix("%")) else fail BadScale.unreadable
   Letter { name, from: Boundary.of(number) else fail BadScale.over_100 }
 }
+
+fn begins_like_number(word: Str) -> Bool { word.get(0) is some('0'..='9' | '.') }
 
 pub fn Scale.text(self) -> Text {
   @letters.map(letter => "{letter.name} {number_text(letter.from)}").join(", ")
