@@ -7,6 +7,15 @@ test "the roster is alphabetical, whatever the case or accents" {
   expect roster(book) == ["ada", "Bo", "Émile", "Fay", "Zoe"]
 }
 
+test "an accent doesn't send a name to the end of its letter" {
+  in_order: List<Text> = [
+    "Álvarez", "Ayala", "López", "Lowe", "Müller", "Murphy", "Østergaard", "Zhang",
+  ]
+  var book = Book.new()
+  for name in in_order.reversed() { _ = book.add_student(name) }
+  expect roster(book) == in_order
+}
+
 test "two students can't share a name" {
   var book = Book.new()
   _ = book.add_student("Émile")

@@ -53,3 +53,18 @@ test "a save that failed after it reached the file can be repeated, but not repl
 
   expect file.reload() == with_ada
 }
+
+test "a roster that was saved in another order is alphabetical when it's opened" {
+  io.save(
+    "Maths.json",
+    """
+      \{"categories":[\{"name":"Work","weight":1}],
+      "assignments":[\{"name":"Essay","category":0,"possible":10}],
+      "students":[\{"name":"Lowe","marks":["missing"]},\{"name":"López","marks":["excused"]}]}
+      """,
+  )
+
+  book = open("Maths.json").1 else panic("it was saved")
+  expect book.students.map(student => (student.name, student.marks[0]))
+    == [("López", :excused), ("Lowe", :missing)]
+}
