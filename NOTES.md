@@ -25,7 +25,7 @@
 - Points above what's possible are extra credit, and get a warning as they're entered. A key that would hide the warning, such as `p` or `q`, only enters the points, and has to be pressed again.
 - Work can be marked late before it's graded, and stays late when its points are entered. Points for missing work aren't late until it's marked so.
 - The letters begin as A 90, B 80, C 70, D 60 and F 0. The lowest always begins at 0. Only the first word of a letter's name can begin with a number, since a later one looks like a lost comma. So `Level 4` has to be written `Level-4`.
-- Students are listed alphabetically. Two students, two categories or two assignments in one category can't share a name, whatever its case.
+- Students are listed alphabetically, whatever their order in the file. An accented letter is sorted as the plain one, so Ø is among the Os. Two students, two categories or two assignments in one category can't share a name, whatever its case.
 - A category can only be removed when it's empty.
 - Undo goes back to when the file was opened. Ctrl-C drops points that are half typed, and `q` enters them.
 - A change that can't be saved is taken back, along with any points typed for it, with a message that only Esc closes. If another window has changed the file, the grid then shows that version, and undo starts again from it.

@@ -1,5 +1,6 @@
 // Everything that the teacher has entered for one class, and the ways to change it.
 import json { Json }
+import text_search
 import unicode
 import ./marks { LatePenalty, Mark, Points, Possible }
 import ./scale { Scale, usual_scale }
@@ -257,8 +258,15 @@ fn Book.row_for(self, name: Str) -> Size {
   @students.find_where(other => sort_key(other.name) > key) else @students.size
 }
 
-// Splitting accents from their letters puts Émile among the Es.
-fn sort_key(name: Str) -> Text { unicode.lower(unicode.nfd(name)) }
+// A file may list its students in any order.
+pub fn Book.sort_students(edit self) {
+  claim is_permutation(@students, old @students) and @assignments == old @assignments
+
+  @students.sort_with((a, b) => sort_key(a.name) < sort_key(b.name))
+}
+
+// An accent only counts between names that are otherwise the same.
+fn sort_key(name: Str) -> (Text, Text) { (text_search.fold(name), unicode.name_key(name)) }
 
 // Whether any item matches, apart from the one at `skipped`.
 fn has_other<T>(items: [T], skipped: Size, matches: fn(T) -> Bool) -> Bool {

@@ -15,8 +15,14 @@ pub type BookFile {
 // Returns the file and its book, which is none if the file doesn't exist yet.
 pub fn open(path: Path) -> (BookFile, Book?) {
   snapshot = file_changes.snapshot(path)
-  book: Book? = if snapshot.bytes is some(bytes) { json.decode_saved<Book>(bytes) } else { none }
+  book: Book? = if snapshot.bytes is some(bytes) { read_book(bytes) } else { none }
   (BookFile { path, snapshot: Frozen.of(snapshot) }, book)
+}
+
+fn read_book(bytes: [u8]) -> Book {
+  var book = json.decode_saved<Book>(bytes)
+  book.sort_students()
+  book
 }
 
 // Fails with `changed`, and writes nothing, if something else has changed the file.
