@@ -77,6 +77,8 @@ pub fn Book.change_category(edit self, position: Size, category: Category) {
 pub fn Book.remove_category(edit self, position: Size) {
   require position < @categories.size
 
+  claim if succeeds { @categories == (old @categories).without(position) }
+
   // Every assignment is still in the category that it was in.
   claim @assignments.size == (old @assignments).size
   claim every column, before in old @assignments {
@@ -201,6 +203,7 @@ fn Assignment.clashes_with(self, other: Assignment) -> Bool {
 // Returns the student's row.
 pub fn Book.add_student(edit self, name: Name) -> Size {
   claim if succeeds { @students.without(result) == old @students }
+  claim if succeeds { @students[result].name == name }
   claim if succeeds { @students[result].marks.all(mark => mark is :ungraded) }
   claim @assignments == old @assignments
 
@@ -247,7 +250,7 @@ pub fn Book.set_mark(edit self, row: Size, column: Size, mark: Mark) {
   claim @students[row].marks == (old @students)[row].marks.with_item_at(column, mark)
   claim @students[row].name == (old @students)[row].name
   claim @students.without(row) == (old @students).without(row)
-  claim @assignments == old @assignments
+  claim @assignments == old @assignments and @categories == old @categories and @scale == old @scale
 
   @students[row].edit_value(student => student.marks[column] = mark)
 }
