@@ -5,7 +5,10 @@
 - **What if more than one score may be dropped?** The spec only describes one. A category may drop any number, and the set that helps most is chosen as a whole.
 - **Can missing work be dropped?** It's a zero like any other, so it can.
 - **What is "the remaining work"?** It's every assignment in the book that the student has no points for, and that isn't missing or excused. Work that hasn't been added yet isn't counted.
-- **Is the needed average enough if the scores are uneven?** Not always, since assignments count for different amounts. It's the percentage to score on each one.
+- **Is the needed average enough if the scores are uneven?** Not always, since assignments count for different amounts. It's the percentage to score on each one. A student who needs 91% can get 100% on a homework and 85% on the final, and still miss the letter.
+- **Should two classes whose files have the same name be kept apart?** Run from one folder, `period1/Algebra.json` and `period2/Algebra.json` export to the same place, and one Ada's slip replaces the other's with no warning. They need different `--slips` folders.
+- **Should an export delete that day's slip of a student who has since been removed or renamed?** It doesn't, since the program deletes no files. So the folder can have two slips for one student, and one of them has old marks.
+- **Should a window be able to replace a file that was damaged while it was open?** It may hold the only good copy, but it won't overwrite what it can't read, and so it neither saves nor exports. Once the file is moved away, it can write its book again.
 
 ## Rules that must always hold
 1. Excused and ungraded work never counts as zero. Missing work does.
@@ -28,7 +31,8 @@
 - Students are listed alphabetically, whatever their order in the file. An accented letter is sorted as the plain one, so Ø is among the Os. Two students, two categories or two assignments in one category can't share a name, whatever its case.
 - A category can only be removed when it's empty.
 - Undo goes back to when the file was opened. Ctrl-C drops points that are half typed, and `q` enters them.
+- Turning late on and off again leaves missing or excused work ungraded. Undo brings the mark back.
 - A change that can't be saved is taken back, along with any points typed for it, with a message that only Esc closes. If another window has changed the file, the grid then shows that version, and undo starts again from it.
 - A window only notices that the file has changed at an entry, an edit, an undo, a redo or an export. Until then its grid shows the old marks. An export that finds a change writes no slips, and has to be asked for again.
 - If a save reached the file and then failed to sync, the same change can be made again. Any other finds the file changed, since that can't be told from another window's save.
-- Exporting twice in a day replaces that day's slips, and doesn't delete the slip of a student who has since been removed or renamed. Classes whose files have the same name need different `--slips` folders.
+- Exporting twice in a day replaces that day's slips.
