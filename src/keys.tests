@@ -62,6 +62,11 @@ test "whichever key enters too many points, the warning is seen before anything 
   }
 }
 
+test "a redo that would hide that warning waits to be pressed again" {
+  expect column_after("95\r{up}mu95r")[0] == :on_time(95)
+  expect column_after("95\r{up}mu95rr")[0] == :missing
+}
+
 test "marks do nothing in a grid that has no cells" {
   var driver = Driver.new()
   _ = driver.press("sAda\r{escape}5\rmxl{delete}")

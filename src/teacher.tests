@@ -126,7 +126,7 @@ pub fn Teacher.act(edit self, edit rng: Rng) -> Text {
     2..=4 => @use_assignment_form(edit rng)
     5..=6 => @use_category_form(edit rng)
     7 => @use_scale_form(edit rng)
-    8..=12 => @type_points(edit rng) + @press(pick(edit rng, grid_keys))
+    8..=12 => @enter_points(edit rng)
     else => @press(pick(edit rng, grid_keys))
   }
 }
@@ -138,11 +138,15 @@ fn some_number(edit rng: Rng) -> (Text, Number) {
   (text, Number.units(hundredths))
 }
 
-// The key after these enters them, whichever it is.
-fn Teacher.type_points(edit self, edit rng: Rng) -> Text {
+// The key after the points enters them, whichever it is.
+fn Teacher.enter_points(edit self, edit rng: Rng) -> Text {
   (text, points) = some_number(edit rng)
   @change_mark(mark => if mark is :late(_) { :late(points) } else { :on_time(points) })
-  text
+  key = pick(edit rng, grid_keys)
+
+  // Redo would hide the warning about extra credit, so it waits to be pressed again.
+  is_extra = @register.columns().get(@column) is some(task) and points > task.possible
+  text + if key == "r" and is_extra and not @register.pupils.is_empty() { key } else { @press(key) }
 }
 
 const grid_keys = [
