@@ -1,14 +1,8 @@
 # Notes
 
 ## Open questions about the spec
-- **What does late work cost?** The spec names the mark but no penalty. Each category has one, as a percentage of the points earned, and it's 0 until the teacher sets it.
-- **What if more than one score may be dropped?** The spec only describes one. A category may drop any number, and the set that helps most is chosen as a whole.
-- **Can missing work be dropped?** It's a zero like any other, so it can.
-- **What is "the remaining work"?** It's every assignment in the book that the student has no points for, and that isn't missing or excused. Work that hasn't been added yet isn't counted.
-- **Is the needed average enough if the scores are uneven?** Not always, since assignments count for different amounts. It's the percentage to score on each one. A student who needs 91% can get 100% on a homework and 85% on the final, and still miss the letter.
 - **Should two classes whose files have the same name be kept apart?** Run from one folder, `period1/Algebra.json` and `period2/Algebra.json` export to the same place, and one Ada's slip replaces the other's with no warning. They need different `--slips` folders.
 - **Should an export delete that day's slip of a student who has since been removed or renamed?** It doesn't, since the program deletes no files. So the folder can have two slips for one student, and one of them has old marks.
-- **Should a window be able to replace a file that was damaged while it was open?** It may hold the only good copy, but it won't overwrite what it can't read, and so it neither saves nor exports. Once the file is moved away, it can write its book again.
 
 ## Rules that must always hold
 1. Excused and ungraded work never counts as zero. Missing work does.
@@ -22,8 +16,11 @@
 ## Other rules
 - Within a category, points are added up, so a 100-point test counts ten times as much as a 10-point one.
 - Weights are relative, and needn't add up to 100. A category in which nothing counts yet is left out, and one with a weight of 0 never affects the grade.
+- Each category has a penalty for late work, as a percentage of the points earned. It's 0 until the teacher sets it.
+- A category may drop any number of scores, and the set that helps most is chosen as a whole. Missing work is a zero like any other, so it can be dropped.
 - Drops apply from the start of term, to the scores so far. Between equal choices, the same marks always give the same one.
-- The needed average supposes the same percentage on every remaining assignment, with the drops chosen afresh and any late penalty paid. It's rounded up to a tenth of a percent.
+- The remaining work is every assignment in the book that the student has no points for, and that isn't missing or excused. Work that hasn't been added yet isn't counted.
+- The needed average is a percentage to score on each remaining assignment, and the screen and the slip say so. Uneven scores with that average can miss the letter. It supposes that the drops are chosen afresh and any late penalty is paid, and it's rounded up to a tenth of a percent.
 - Points and weights go up to 1,000,000, with two decimals, which keeps the arithmetic exact. Anything else is refused, and never rounded.
 - Points above what's possible are extra credit, and get a warning as they're entered. A key that would hide the warning, such as `p` or `q`, only enters the points, and has to be pressed again.
 - Work can be marked late before it's graded, and stays late when its points are entered. Points for missing work aren't late until it's marked so.
@@ -34,5 +31,6 @@
 - Turning late on and off again leaves missing or excused work ungraded. Undo brings the mark back.
 - A change that can't be saved is taken back, along with any points typed for it, with a message that only Esc closes. If another window has changed the file, the grid then shows that version, and undo starts again from it.
 - A window only notices that the file has changed at an entry, an edit, an undo, a redo or an export. Until then its grid shows the old marks. An export that finds a change writes no slips, and has to be asked for again.
+- A window won't overwrite a file that was damaged while it was open, so it neither saves nor exports. Once the file is moved away, it can write its book again.
 - If a save reached the file and then failed to sync, the same change can be made again. Any other finds the file changed, since that can't be told from another window's save.
 - Exporting twice in a day replaces that day's slips.
