@@ -23,7 +23,7 @@ test "a slip shows how the grade came about" {
     Maths
 
     Grade so far: 83.50% (B)
-    Scoring 94.4% on all remaining work would reach A.
+    Scoring 94.4% on each remaining assignment would reach A.
 
     Homework: 83.50% (weight 40, drops up to 1, late work loses 10%)
       Sheet 1  9.5 / 10

@@ -105,6 +105,18 @@ test "a row says what it takes to reach the next letter" {
   expect line_with(driver.press("90\r"), "Ada") == "Ada · 90 │ 90.00% A top letter"
 }
 
+test "the screen and the slip say that the needed average is for each remaining assignment" {
+  (points, summary, sentence) = each(
+    (7, "70.00% C 90.0% for B", "Scoring 90.0% on each remaining assignment would reach B."),
+    (5, "50.00% F 70.0% for D", "Scoring 70.0% on each remaining assignment would reach D."),
+    (1, "10.00% F >100% for D", "Full marks on all remaining work would give 55.00%, short of D."),
+  )
+  var driver = Driver.new()
+  screen = driver.press("sAda\r{escape}cWork\t1\raOne\t10\raTwo\t10\r{points}\r")
+  expect line_with(screen, "Ada").ends_with(summary) and screen.contains(sentence)
+  expect line_with(driver.press("v"), sentence).starts_with("│ {sentence}")
+}
+
 test "the student at the cursor is spelled out below the grid, and v shows their slip" {
   var driver = Driver.new()
   _ = driver.press("vsAda\rBo\r{escape}cWork\t1\raFinal\t10\raEssay\t100\r")

@@ -43,7 +43,7 @@ pub fn outlook_sentence(outlook: Outlook) -> Text {
     :at_top => "This is the top letter."
     :no_work_left => "No work remains to be graded."
     :needs(next, average) =>
-      "Scoring {average_text(average)} on all remaining work would reach {next.name}."
+      "Scoring {average_text(average)} on each remaining assignment would reach {next.name}."
     :out_of_reach(next, at_best) =>
       "Full marks on all remaining work would give {at_best.percent_text()}, short of {next.name}."
   }
