@@ -9,7 +9,7 @@ import server/scenarios {
   HostProcess, becomes_true, power_loss, read_file, remove_file, run_command, set_disk_fault,
   start_command, wait, write_file,
 }
-import ./driver { down, escape, up }
+import ./driver { ctrl_right, down, escape, left, shift_down, shift_tab, up }
 import ./marks { Mark }
 import ./slip { slip_text }
 import ./teacher { Contents, Register, Teacher }
@@ -53,6 +53,30 @@ test "a mark that's on the screen survives a power cut" with scenarios {
     window.type_text("{down}64q")
     expect window.wait_for_exit(5s) == 0
     expect saved_marks() == [:late(87.5), :on_time(64)]
+  })
+}
+
+// Ada and Ben have two tests, which aren't graded. The cursor is on Ada's second.
+const two_tests = "sAda\rBen\r{escape}cTests\t1\raTest 1\t100\raTest 2\t100\r"
+
+fn saved_rows() -> List<List<Mark>> {
+  saved_contents(read_file("Maths.json")).students.map(((_, marks)) => marks)
+}
+
+test "Shift-Tab enters the points and moves left" with scenarios {
+  scenarios.run(main, autostart: false, () => {
+    press(open_window(), "{two_tests}9{shift_tab}8\r", "Ben · Test 1:")
+    expect saved_rows() == [[:on_time(8), :on_time(9)], [:ungraded, :ungraded]]
+  })
+}
+
+test "an arrow moves with Shift or Ctrl held, and refused points hold the cursor" with scenarios {
+  scenarios.run(main, autostart: false, () => {
+    window = open_window()
+    press(window, "{two_tests}{left}9{shift_down}8{ctrl_right}7\r", "Ben · Test 2: 7 / 100")
+    press(window, "9,5{shift_tab}", "two decimals at most")
+    expect screen(window).contains("Ben · Test 2: 7 / 100")
+    expect saved_rows() == [[:on_time(9), :ungraded], [:on_time(8), :on_time(7)]]
   })
 }
 
