@@ -1,5 +1,7 @@
+import extra/tui { Mods }
 import ./book { Book }
 import ./driver { Driver, backspace, delete, down, end, escape, home, left, page_down, right, up }
+import ./marks { Number }
 
 // Ada, Bo and Cy, with two assignments of 10 points each. The cursor is on Ada's first.
 fn small_class() -> Driver {
@@ -22,6 +24,58 @@ test "a pile of papers is entered down a column" {
 test "moving away enters the points where they were typed" {
   expect column_after("8{right}6{left}") == [:on_time(8), :ungraded, :ungraded]
   expect column_after("8{right}6{left}", column: 1) == [:on_time(6), :ungraded, :ungraded]
+}
+
+// A terminal sends the number of the modifiers between `prefix` and `suffix`. Ten rows or columns
+// are enough to reach an edge of the small class.
+table Move  | prefix: Str | suffix: Str | rows: Int | columns: Int {
+  up        | "\x1b[1;"   | "A"         | -1        | 0
+  down      | "\x1b[1;"   | "B"         | 1         | 0
+  right     | "\x1b[1;"   | "C"         | 0         | 1
+  left      | "\x1b[1;"   | "D"         | 0         | -1
+  home      | "\x1b[1;"   | "H"         | 0         | -10
+  end       | "\x1b[1;"   | "F"         | 0         | 10
+  page_up   | "\x1b[5;"   | "~"         | -10       | 0
+  page_down | "\x1b[6;"   | "~"         | 10        | 0
+  tab       | "\x1b[9;"   | "u"         | 0         | 1
+  enter     | "\x1b[13;"  | "u"         | 1         | 0
+}
+
+fn Move.keys(self, held: Mods) -> Text { "{@prefix}{Int(held) + 1}{@suffix}" }
+
+type Digit = Int where 0 <= it <= 9
+
+test "points stay in the cell where they were typed, whatever is held with the move after them" (
+  steps: [(Digit, Move, Mods); 12],
+) {
+  var driver = small_class(), row = 0, column = 0
+  var marks = List.filled(3, List.filled(2, Mark.ungraded))
+  for (digit, move, held) in steps {
+    _ = driver.press("{digit}{move.keys(held)}")
+    marks[row][column] = :on_time(Number.units(digit * 100))
+    columns = if move is :tab and held.has_shift { -1 } else { move.columns }
+    (row, column) = ((row + move.rows).clamp(0, 2), (column + columns).clamp(0, 1))
+    expect driver.app.book.students.map(student => student.marks) == marks
+    expect (driver.app.row, driver.app.column) == (row, column) and driver.app.typed.is_empty()
+  }
+}
+
+test "every move stays put if the points are refused, and shows any warning about them" {
+  keys = each(Move.all).keys(each(Mods.plain, :shift, :ctrl, :ctrl_shift))
+  var driver = small_class()
+  _ = driver.press(down + each("", right))
+  cursor = (driver.app.row, driver.app.column)
+  expect driver.press("9,5{keys}").contains("two decimals at most")
+  expect (driver.app.row, driver.app.column) == cursor and driver.app.mark() == :ungraded
+  expect driver.press("{escape}95{keys}").contains("Bo has 95 of 10: extra credit?")
+}
+
+test "Ctrl-Enter moves down on a terminal that sends it as a line feed" {
+  expect column_after("9\n8\r") == [:on_time(9), :on_time(8), :ungraded]
+}
+
+test "a letter with Ctrl isn't that letter's command" {
+  expect column_after("8\r{up}{each("\x04", "\x0c", "\x15", "\x18")}")[0] == :on_time(8)
 }
 
 test "typing can be corrected or abandoned, and a mark cleared" {

@@ -5,7 +5,7 @@
 // when rows or columns move. Nothing here calls the code that changes a book.
 import random { Rng }
 import ./book { Assignment, Book, Category }
-import ./driver { delete, down, end, home, left, right, up }
+import ./driver { ctrl_right, delete, down, end, home, left, right, shift_down, shift_tab, up }
 import ./marks { Mark, Number }
 
 // All that a book holds, in a form that can be compared.
@@ -159,6 +159,9 @@ const grid_keys = [
   end,
   "\r",
   "\t",
+  shift_tab,
+  shift_down,
+  ctrl_right,
   delete,
   "m",
   "x",
@@ -172,9 +175,9 @@ const grid_keys = [
 fn Teacher.press(edit self, key: Str) -> Text {
   match key {
     driver.up => @go_to(@row - 1, @column)
-    driver.down | "\r" => @go_to(@row + 1, @column)
-    driver.left => @go_to(@row, @column - 1)
-    driver.right | "\t" => @go_to(@row, @column + 1)
+    driver.down | driver.shift_down | "\r" => @go_to(@row + 1, @column)
+    driver.left | driver.shift_tab => @go_to(@row, @column - 1)
+    driver.right | driver.ctrl_right | "\t" => @go_to(@row, @column + 1)
     driver.home => @go_to(@row, 0)
     driver.end => @go_to(@row, @register.tasks.size)
     driver.delete => @change_mark(_ => :ungraded)
