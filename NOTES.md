@@ -12,6 +12,7 @@
 5. A mark stays with the student and the assignment that it was entered for.
 6. A change that the screen has accepted is in the file, and nothing that's in the file is overwritten unseen.
 7. An exported slip has one student's marks, as the file holds them, and nobody else's.
+8. Points that are typed before a move stay in the cell where they were typed, and never join those that are typed after it.
 
 ## Other rules
 - Within a category, points are added up, so a 100-point test counts ten times as much as a 10-point one.
@@ -23,6 +24,7 @@
 - The needed average is a percentage to score on each remaining assignment, and the screen and the slip say so. Uneven scores with that average can miss the letter. It supposes that the drops are chosen afresh and any late penalty is paid, and it's rounded up to a tenth of a percent.
 - Points and weights go up to 1,000,000, with two decimals, which keeps the arithmetic exact. Anything else is refused, and never rounded.
 - Points above what's possible are extra credit, and get a warning as they're entered. A key that would hide the warning, such as `p` or `q`, only enters the points, and has to be pressed again.
+- A key that moves, Enter included, does the same with Shift, Ctrl, Alt or Super held, except that Shift turns Tab around. Ctrl-J counts as Enter, since some terminals send it for Ctrl-Enter. Every move enters the typed points first, and stays put if they're refused.
 - Work can be marked late before it's graded, and stays late when its points are entered. Points for missing work aren't late until it's marked so.
 - The letters begin as A 90, B 80, C 70, D 60 and F 0. The lowest always begins at 0. Only the first word of a letter's name can begin with a number, since a later one looks like a lost comma. So `Level 4` has to be written `Level-4`.
 - Students are listed alphabetically, whatever their order in the file. An accented letter is sorted as the plain one, so Ø is among the Os. Two students, two categories or two assignments in one category can't share a name, whatever its case.

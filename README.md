@@ -21,7 +21,7 @@ A file holds one class. It's created at the first change, and each change is sav
 
 | Key | What it does |
 |-|-|
-| arrows, Tab, Home, End, Page Up, Page Down | move |
+| arrows, Tab, Home, End, Page Up, Page Down | move, with or without Shift or Ctrl. Shift-Tab moves left |
 | a number, then Enter or any move | enters points |
 | `m` `x` `l` `d` | marks the work missing (M), excused (EX), late (L) or ungraded (·) |
 | `s` `a` `c` | adds a student, an assignment or a category |

@@ -1,6 +1,6 @@
 // What each key does on the grid.
 import extra/term_ui as ui
-import extra/tui { Key }
+import extra/tui { Key, Mods }
 import ./app { App }
 import ./forms { AssignmentForm, CategoryForm, ScaleForm, StudentForm }
 import ./marks { Mark }
@@ -10,7 +10,7 @@ const page_rows = 10
 pub const hints = "0-9 points  m missing  l late  x excused  u undo  p slips  ? help  q quit"
 
 pub const help = """
-  arrows   move; so do Tab, Home, End, Page Up and Page Down
+  arrows   move; so do Tab, Shift-Tab, Home, End, Page Up and Page Down
   0-9 .    type points; Enter or any move enters them, and Esc cancels
   m        missing (M), which counts as zero
   x        excused (EX), which doesn't count
@@ -31,10 +31,21 @@ pub const help = """
 pub fn listen(edit app: App) {
   ui.on_event(event => {
     // Ctrl-C, Ctrl-L and Ctrl-Z are left to the library.
-    :key(key, :plain) = event else return false
-    press(edit app, key)
+    :key(key, held) = event else return false
+    press(edit app, plain_key(key, held) else return false)
     true
   })
+}
+
+// Returns the key that does the same with nothing held, if there is one. A move always has one,
+// since ignoring it would join the points before it to those after it.
+fn plain_key(key: Key, held: Mods) -> Key? {
+  if key is :tab and held.has_shift { return :left }
+
+  // This is how some terminals send Ctrl-Enter.
+  if key is :char('j') and held is :ctrl { return :enter }
+  is_move = command_for(key) is some(command) and command.is_move()
+  if held is :plain or is_move { key } else { none }
 }
 
 type Command =
@@ -98,9 +109,11 @@ fn press(edit app: App, key: Key) {
   if app.notice is none or command.may_follow_warning() { run(edit app, command) }
 }
 
+fn Command.is_move(self) -> Bool { self is :move(_, _) | :first_column | :last_column }
+
 // These leave a warning on the screen, or take away the points that it's about.
 fn Command.may_follow_warning(self) -> Bool {
-  self is :move(_, _) | :first_column | :last_column | :mark(_) | :toggle_late | :clear | :undo
+  @is_move() or self is :mark(_) | :toggle_late | :clear | :undo
 }
 
 // A stray character is kept, so that 9,5 or -5 is refused, and isn't quietly read as 95 or 5.
