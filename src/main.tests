@@ -6,8 +6,8 @@ import time
 import unix { FakeTerminal }
 import extra/tui
 import server/scenarios {
-  HostProcess, becomes_true, power_loss, read_file, remove_file, run_command, set_disk_fault,
-  start_command, wait, write_file,
+  HostProcess, becomes_true, main_host, power_loss, read_file, remove_file, run_command,
+  set_disk_fault, start_command, wait, write_file,
 }
 import ./driver { ctrl_right, down, escape, left, shift_down, shift_tab, up }
 import ./marks { Mark }
@@ -357,6 +357,44 @@ test "a window that's behind the file doesn't replace the slips with old grades"
     expect screen(first).contains("Not exported")
     press(first, "{escape}p", "Wrote 2 slips")
     expect read_file(slip) is some(text) and text.contains("50.00% (F)")
+  })
+}
+
+// Writes a class in which Ada has these points out of 100.
+fn write_class(file: Str, points: Int) {
+  write_file(file, """
+    \{"categories":[\{"name":"Work","weight":1}],
+    "assignments":[\{"name":"Essay","category":0,"possible":100}],
+    "students":[\{"name":"Ada","marks":[\{"on_time":{points}}]}]}
+    """)
+}
+
+// Runs the program with these arguments, exports, and checks where it says that the slip went.
+fn export_class(arguments: Str, folder: Str) {
+  window = start_command(arguments, has_terminal: true)
+  press(window, "", "Ada")
+  press(window, "p", "Wrote 1 slip in {folder}")
+  window.type_text("q")
+  expect window.wait_for_exit(5s) == 0
+}
+
+fn slip_says(path: Str, grade: Str) -> Bool {
+  read_file(path) is some(slip) and slip.contains(grade)
+}
+
+test "classes of one name have their slips beside their own files" with scenarios {
+  scenarios.run(main, autostart: false, () => {
+    day = "Algebra {time.date(Clock.now())}"
+    write_class("period1/Algebra.json", 95)
+    write_class("period2/Algebra.json", 55)
+    export_class("period1/Algebra.json", "period1/slips/{day}")
+    export_class("period2/Algebra.json", "period2/slips/{day}")
+    expect slip_says("period1/slips/{day}/Ada.txt", "95.00% (A)")
+    expect slip_says("period2/slips/{day}/Ada.txt", "55.00% (F)")
+    expect not main_host().edit_disk(disk => disk.is_folder("slips"))
+
+    export_class("period1/Algebra.json --slips out", "out/{day}")
+    expect slip_says("out/{day}/Ada.txt", "95.00% (A)")
   })
 }
 
