@@ -398,6 +398,27 @@ test "classes of one name have their slips beside their own files" with scenario
   })
 }
 
+// These are all different folders, however they're reached from the starting one.
+const class_folders = ["", "period1/", "period1/late/", "slips/", "../period1/", "/srv/school/"]
+
+test "wherever the classes' files are, each keeps its own slips through any order of exports" (
+  seed: u64,
+) with scenarios {
+  scenarios.run(main, autostart: false, () => {
+    var rng = random.new(seed), exported = Map<Text, Int>()
+    day = "Algebra {time.date(Clock.now())}"
+    for points in 50..58 {
+      folder = class_folders[rng.below(class_folders.size)]
+      write_class("{folder}Algebra.json", points)
+      export_class("{folder}Algebra.json", "")
+      exported[folder] = points
+      for other, latest in exported {
+        expect slip_says("{other}slips/{day}/Ada.txt", "{latest}.00%")
+      }
+    }
+  })
+}
+
 test "--slips chooses the folder" with scenarios {
   scenarios.run(main, autostart: false, () => {
     window = start_command("Maths.json --slips reports", has_terminal: true)

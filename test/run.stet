@@ -14,9 +14,8 @@ fn wait_for(terminal: net.Conn, edit screen: tui.Pane, text: Str) {
   }
 }
 
-// Runs the program on Class.json. Each step types some keys, and waits for the screen to show a
-// text.
-fn session(steps: [(Str, Str)]) {
+// Runs the program on the file. Each step types some keys, and waits for the screen to show a text.
+fn session(file: Str, steps: [(Str, Str)]) {
   program = settings.program("PROGRAM") else panic("PROGRAM isn't set")
   options = exec.Start {
     input: :terminal,
@@ -26,7 +25,8 @@ fn session(steps: [(Str, Str)]) {
     input_permit: exec.any_input(),
   }
 
-  :started(child) = exec.start("{program} Class.json", options) else panic("it didn't start")
+  :started(child) =
+    exec.start("{program} {exec.any_argument(file)}", options) else panic("it didn't start")
   terminal = Exec.stream(child, :input) else panic("it has no terminal")
   var screen = tui.Pane.new(80, 24, 0)
   wait_for(terminal, edit screen, "q quit")
@@ -44,12 +44,28 @@ fn session(steps: [(Str, Str)]) {
 
 // Dropping the 50 out of 100 helps Ada more than dropping the 0 out of 10.
 fn new_class() {
-  session([
+  session("Class.json", [
     ("sAda\r", "Added Ada."),
     ("\x1bcQuizzes\t100\t1\raQuiz 1\t10\r0\raQuiz 2\t100\r50\r", "50.00% F"),
     ("aQuiz 3\t100\r100\r", "90.90% A"),
   ])
-  session([("", "90.90% A")])
+  session("Class.json", [("", "90.90% A")])
+}
+
+// Only the built program is held to the limits in package.stet, which have to let the slips go
+// beside any file.
+fn classes_elsewhere() {
+  io.with_temp_folder(far => {
+    folders: List<Path> = ["period1", "year/term/period2", "{far}/period3"]
+    for folder in folders {
+      io.make_folders(folder)
+      session("{folder.display()}/Algebra.json", [("sAda\r\x1bp", "Wrote 1 slip")])
+      day = io.list_names("{folder}/slips")[0]
+      if not io.exists("{folder}/slips/{day}/Ada.txt") { panic("the slip isn't beside its class") }
+    }
+  })
+
+  if io.exists("slips") { panic("there are slips in the starting folder") }
 }
 
 // 2,000 students with 600 assignments each, which is far more than any class has.
@@ -69,12 +85,18 @@ fn huge_class() {
       """,
   )
 
-  session([("", "80.34% B"), ("m", "(M)"), ("u", "Undone"), ("p", "Wrote 2,000 slips")])
+  session("Class.json", [
+    ("", "80.34% B"),
+    ("m", "(M)"),
+    ("u", "Undone"),
+    ("p", "Wrote 2,000 slips"),
+  ])
   folder = io.list_names("slips")[0]
   if io.list_names("slips/{folder}").size != 2000 { panic("a slip is missing") }
 }
 
 fn main() {
   new_class()
+  classes_elsewhere()
   huge_class()
 }
