@@ -1,7 +1,6 @@
 # Notes
 
 ## Open questions about the spec
-- **Should two classes whose files have the same name be kept apart?** Run from one folder, `period1/Algebra.json` and `period2/Algebra.json` export to the same place, and one Ada's slip replaces the other's with no warning. They need different `--slips` folders.
 - **Should an export delete that day's slip of a student who has since been removed or renamed?** It doesn't, since the program deletes no files. So the folder can have two slips for one student, and one of them has old marks.
 
 ## Rules that must always hold
@@ -13,6 +12,7 @@
 6. A change that the screen has accepted is in the file, and nothing that's in the file is overwritten unseen.
 7. An exported slip has one student's marks, as the file holds them, and nobody else's.
 8. Points that are typed before a move stay in the cell where they were typed, and never join those that are typed after it.
+9. Without `--slips`, an export never replaces the slips of a class whose file is in another folder.
 
 ## Other rules
 - Within a category, points are added up, so a 100-point test counts ten times as much as a 10-point one.
@@ -35,4 +35,5 @@
 - A window only notices that the file has changed at an entry, an edit, an undo, a redo or an export. Until then its grid shows the old marks. An export that finds a change writes no slips, and has to be asked for again.
 - A window won't overwrite a file that was damaged while it was open, so it neither saves nor exports. Once the file is moved away, it can write its book again.
 - If a save reached the file and then failed to sync, the same change can be made again. Any other finds the file changed, since that can't be told from another window's save.
+- If the class's file is opened through a link, its slips go beside the link, and are named after it.
 - Exporting twice in a day replaces that day's slips.

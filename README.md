@@ -29,10 +29,14 @@ A file holds one class. It's created at the first change, and each change is sav
 | `g` | sets the letters and their boundaries |
 | `u` `r` | undoes, redoes |
 | `v` | shows this student's progress slip |
-| `p` | exports everyone's slip, as in `slips/Algebra 2027-01-06/Ada.txt`. `--slips FOLDER` replaces `slips` |
+| `p` | exports everyone's slip, as in `slips/Algebra 2027-01-06/Ada.txt` |
 | `?` `q` | lists the keys, quits |
 
-A score in brackets is dropped, and `>100%` means that the next letter is out of reach. NOTES.md has the finer rules.
+A score in brackets is dropped, and `>100%` means that the next letter is out of reach.
+
+The `slips` folder is beside the class's file, wherever the program was started. `--slips FOLDER` replaces it. Classes of the same name mustn't share a `--slips` folder, or one's slips will replace the other's.
+
+NOTES.md has the finer rules.
 
 ## What's proved
 These hold for any book and any student's marks. src/rules.stet defines a grade from the marks, without calling the code that works one out.

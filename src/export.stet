@@ -11,16 +11,26 @@ const max_name_bytes = 200
 // Returns the folder that has the slips. Each class and day has its own, so that one class's Ada
 // doesn't replace another's, and the slips that were sent last month are kept.
 pub fn write_slips(parent: Path, class_name: Str, today: time.Date, book: Book) -> Path {
+  // The limits allow any path, so these hold it to the folder that it's given. It deletes nothing.
+  claim before io.make_folders(path, _) { begins_with(path, parent) }
+  claim before io.save(path, _, _) { begins_with(path, parent) }
+  claim never uses files except [files.read, io.make_folders, io.save]
+
   folder_name = "{safe_name(class_name)} {today}"
   folder: Path = "{parent}/{folder_name}"
   io.make_folders(folder)
   for row, name in file_names(book.students.map(student => student.name)) {
     // A slip can be made again, so it isn't worth two syncs for each student.
     slip = slip_text("{class_name}, {today}", book, book.students[row])
-    io.save("{folder}/{name}", slip, durable: false)
+    io.save("{parent}/{folder_name}/{name}", slip, durable: false)
   }
 
   folder
+}
+
+// "\0" is the invalid path, on which every call fails.
+spec fn begins_with(path: Path, folder: Path) -> Bool {
+  path.bytes == "\0" or path.bytes.starts_with(folder.bytes)
 }
 
 // Returns a different file name for each student, even on a disk that ignores case.

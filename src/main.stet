@@ -18,10 +18,17 @@ import ./view
 // Keeps one class's marks in FILE, which is created at the first change.
 data Options {
   file: cli.File,
-  slips: cli.File?,  // where progress slips go, in place of ./slips
+  slips: cli.File?,  // where progress slips go, in place of the slips folder beside FILE
 }
 
 Options is cli.Cli { file as "FILE", slips as "--slips FOLDER" }
+
+// Beside its own file, a class's slips can't meet those of a class in another folder.
+fn Options.slips_folder(self) -> Path {
+  if @slips is some(folder) { return folder.path() }
+  parent = @file.setting().parent_folder()
+  if parent == "." { "slips" } else { "{parent.join_path("slips")}" }
+}
 
 // The book's file is only written by a save, which checks that nothing else has changed it.
 claim never uses files except [files.read, BookFile.save, export.write_slips]
@@ -112,7 +119,7 @@ fn main() -> u8 {
   var state = State {
     app: App.new(class_name(options.file.text()), book else Book.new()),
     file,
-    slips_folder: if options.slips is some(folder) { folder.path() } else { "slips" },
+    slips_folder: options.slips_folder(),
   }
 
   ending = run_on_screen(edit state) catch e {
