@@ -428,6 +428,24 @@ test "--slips chooses the folder" with scenarios {
   })
 }
 
+test "an export warns of old slips in its folder, and leaves them as they are" with scenarios {
+  scenarios.run(main, autostart: false, () => {
+    folder = "slips/C {time.date(Clock.now())}"
+    window = start_command("C.json", has_terminal: true)
+    press(window, "", "Press s")
+    press(window, "sAdda\rBen\r{escape}cWork\t1\raEssay\t100\r50p", "Wrote 2 slips")
+    old_slip = read_file("{folder}/Adda.txt") else panic("it was exported")
+
+    press(window, "S\x15Ada\r90p", "\n Old slips remain: Adda.txt. Wrote 2 slips in {folder}\n")
+    press(window, "{down}S\t\rp", "\n Old slips remain: Adda.txt +1. Wrote 1 slip in {folder}\n")
+    expect read_file("{folder}/Adda.txt") == old_slip
+
+    for name in ["Adda", "Ben"] { remove_file("{folder}/{name}.txt") }
+    write_file("{folder}/notes.pdf", "notes")
+    press(window, "p", "\n Wrote 1 slip in {folder}\n")
+  })
+}
+
 test "slips that can't be written aren't reported as written" with scenarios {
   scenarios.run(main, autostart: false, () => {
     write_file("slips", "a file is in the way")
