@@ -9,6 +9,7 @@ import server/scenarios {
   HostProcess, becomes_true, main_host, power_loss, read_file, remove_file, run_command,
   set_disk_fault, start_command, wait, write_file,
 }
+import ./app { Notice }
 import ./driver { ctrl_right, down, escape, left, shift_down, shift_tab, up }
 import ./marks { Mark }
 import ./slip { slip_text }
@@ -444,6 +445,52 @@ test "an export warns of old slips in its folder, and leaves them as they are" w
     write_file("{folder}/notes.pdf", "notes")
     press(window, "p", "\n Wrote 1 slip in {folder}\n")
   })
+}
+
+// These are in alphabetical order, which isn't the order of their bytes.
+const slip_names = ["Ada", "ada", "Ada Lee", "bo", "Émile", "Notes", "Zoe"]
+const stray_files = ["Notes.TXT", "Zoe.txt", "bo.pdf", "bo.txt.bak", "txt", "Sent.txt/Ada.txt"]
+
+// Writes "stale" in every file that's in the folder, and returns their names.
+fn mark_stale(folder: Path) -> List<Text> {
+  names = io.list(folder).filter(entry => entry.stat.kind is :file).map(entry => entry.name)
+  for name in names { io.save("{folder}/{name}", "stale") }
+  names
+}
+
+test "an export reports just the .txt files that it left unwritten, and deletes none" (seed: u64)
+    with Env = FakeEnv { vars: Map(), arguments: [] },
+      Fs, Disk, FileInfo, FileControl = FakeDisk.new() {
+  run_as_written()  // Each export has to succeed.
+  var rng = random.new(seed), desk = Desk.open(none)
+  Disk.ignores_case = rng.chance(0.5)
+  day = "Maths {time.date(Clock.now())}"
+  io.make_folders("slips/{day}/Sent.txt")
+  for _ in 0..4 {
+    var book = Book.new()
+    for _ in 0..=rng.below(5) {
+      _ = book.add_student(slip_names[rng.below(slip_names.size)]) catch _ { 0 }
+    }
+
+    desk.state.app.replace_book(book)
+    Fs.write_file("slips/{day}/{stray_files[rng.below(stray_files.size)]}", "stray")
+    var stale = List<Text>()
+    names = mark_stale("slips/{day}")
+    desk.press("p")
+    for name in names {
+      is_stale = io.read_text("slips/{day}/{name}") == "stale"
+      if is_stale and (name.ends_with(".txt") or name.ends_with(".TXT")) { stale.push(name) }
+    }
+
+    wrote = "Wrote {book.students.size.with_noun("slip", "slips")} in slips/{day}"
+    expected: Notice = match stale.sorted_by(name => slip_names.find(name.cut('.').0) else 0)[..] {
+      [] => :info(wrote)
+      [only] => :problem("Old slips remain: {only}. {wrote}")
+      [first, ..] => :problem("Old slips remain: {first} +{stale.size - 1}. {wrote}")
+    }
+
+    expect desk.state.app.notice == expected
+  }
 }
 
 test "slips that can't be written aren't reported as written" with scenarios {
