@@ -1,7 +1,7 @@
 # Notes
 
 ## Open questions about the spec
-- **Should an export delete that day's slip of a student who has since been removed or renamed?** It doesn't, since the program deletes no files. So the folder can have two slips for one student, and one of them has old marks.
+None.
 
 ## Rules that must always hold
 1. Excused and ungraded work never counts as zero. Missing work does.
@@ -13,6 +13,7 @@
 7. An exported slip has one student's marks, as the file holds them, and nobody else's.
 8. Points that are typed before a move stay in the cell where they were typed, and never join those that are typed after it.
 9. Without `--slips`, an export never replaces the slips of a class whose file is in another folder.
+10. An export deletes nothing, and never reports plain success while an old slip is in that day's folder.
 
 ## Other rules
 - Within a category, points are added up, so a 100-point test counts ten times as much as a 10-point one.
@@ -37,3 +38,4 @@
 - If a save reached the file and then failed to sync, the same change can be made again. Any other finds the file changed, since that can't be told from another window's save.
 - If the class's file is opened through a link, its slips go beside the link, and are named after it.
 - Exporting twice in a day replaces that day's slips.
+- An old slip is any `.txt` file directly in that day's folder that this export didn't write. A `.TXT` file or a link counts too, and a folder doesn't. The warning names the first, in the order that students have, and counts the rest. If the folder can't be listed, the export warns of that instead.

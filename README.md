@@ -36,6 +36,8 @@ A score in brackets is dropped, and `>100%` means that the next letter is out of
 
 The `slips` folder is beside the class's file, wherever the program was started. `--slips FOLDER` replaces it. Classes of the same name mustn't share a `--slips` folder, or one's slips will replace the other's.
 
+An export deletes nothing. If that day's folder has other `.txt` files, such as the slip of a student who has been renamed, it warns `Old slips remain: Adda.txt +1.` Delete those before you print the folder.
+
 NOTES.md has the finer rules.
 
 ## What's proved

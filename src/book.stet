@@ -269,7 +269,7 @@ pub fn Book.sort_students(edit self) {
 }
 
 // An accent only counts between names that are otherwise the same.
-fn sort_key(name: Str) -> (Text, Text) { (text_search.fold(name), unicode.name_key(name)) }
+pub fn sort_key(name: Str) -> (Text, Text) { (text_search.fold(name), unicode.name_key(name)) }
 
 // Whether any item matches, apart from the one at `skipped`.
 fn has_other<T>(items: [T], skipped: Size, matches: fn(T) -> Bool) -> Bool {

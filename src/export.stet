@@ -2,7 +2,7 @@
 import io
 import time
 import unicode
-import ./book { Book }
+import ./book { Book, sort_key }
 import ./slip { slip_text }
 
 // File systems allow 255 bytes, and this leaves room for a number or a date after the name.
@@ -31,6 +31,24 @@ pub fn write_slips(parent: Path, class_name: Str, today: time.Date, book: Book) 
 // "\0" is the invalid path, on which every call fails.
 spec fn begins_with(path: Path, folder: Path) -> Bool {
   path.bytes == "\0" or path.bytes.starts_with(folder.bytes)
+}
+
+// Returns the .txt files in the folder that an export of this book doesn't write, alphabetically.
+pub fn old_slips(folder: Path, book: Book) -> List<Text> {
+  names = file_names(book.students.map(student => student.name))
+  written = Map.of(names, name => (unicode.name_key(name), name))
+  var remaining = List<Text>()
+  for entry in io.list(folder) {
+    is_slip = entry.stat.kind is :file | :link and entry.name.lower_ascii().ends_with(".txt")
+
+    // A disk that ignores case may keep the spelling ada.txt for the slip that was saved as
+    // Ada.txt.
+    is_written = written.get(unicode.name_key(entry.name)) is some(name)
+      and (name == entry.name or io.is_same_file("{folder}/{name}", "{folder}/{entry.name}"))
+    if is_slip and not is_written { remaining.push(entry.name) }
+  }
+
+  remaining.sorted_by(name => sort_key(name.cut_last('.').0))
 }
 
 // Returns a different file name for each student, even on a disk that ignores case.

@@ -72,8 +72,16 @@ fn export_slips(edit state: State) {
     return app.warn("Not all of the slips were written: {e}")
   }
 
-  app.notice =
-    :info("Wrote {app.book.students.size.with_noun("slip", "slips")} in {folder.display()}")
+  wrote = "Wrote {app.book.students.size.with_noun("slip", "slips")} in {folder.display()}"
+  old_slips = export.old_slips(folder, app.book) catch e {
+    return app.warn("Couldn't look for old slips: {e}. {wrote}")
+  }
+
+  app.notice = match old_slips[..] {
+    [] => :info(wrote)
+    [only] => :problem("Old slips remain: {only}. {wrote}")
+    [first, ..] => :problem("Old slips remain: {first} +{old_slips.size - 1}. {wrote}")
+  }
 }
 
 // If the failure is that another window has changed the file, this one catches up with it. Returns

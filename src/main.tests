@@ -1,4 +1,5 @@
 // These tests run the real main on a simulated machine, with its own disk and terminals.
+import file_details
 import random
 import sockets { FakeSignals }
 import system { FakeDisk, FakeEnv, FakeLog, FakeStdin, FakeStdout }
@@ -491,6 +492,20 @@ test "an export reports just the .txt files that it left unwritten, and deletes 
 
     expect desk.state.app.notice == expected
   }
+}
+
+test "an export that can't look for old slips isn't a plain success"
+    with Env = FakeEnv { vars: Map(), arguments: [] },
+      Fs, Disk, FileInfo, FileControl = FakeDisk.new() {
+  run_as_written()  // Only the listing is to fail.
+  var desk = Desk.open(none)
+  folder = "Maths {time.date(Clock.now())}"
+  io.make_folders("slips/{folder}")
+  file_details.chmod("slips/{folder}", 0o300)
+  desk.press("sAda\r{escape}p")
+  expect desk.state.app.notice is some(:problem(text))
+    and text.starts_with("Couldn't look for old slips")
+    and text.ends_with("Wrote 1 slip in slips/{folder}")
 }
 
 test "slips that can't be written aren't reported as written" with scenarios {
