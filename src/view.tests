@@ -97,6 +97,26 @@ test "a row brackets its dropped scores, and names them" {
   expect line_with(driver.press("aPop quiz\t10\r1\r"), "Ada").ends_with(" Q1, Q3 +1")
 }
 
+test "long names that begin alike can be told apart, and are whole below the grid" {
+  var driver = Driver.new()
+  _ = driver.press("sCastellanos-Ruiz, Carla\rCastellanos-Ruiz, Dmitri\r{escape}cWork\t1\r")
+  screen = driver.press("aHomework 1\t10\raHomework 12\t10\raQuiz 1\t10\r{left}")
+  expect before_summary(line_with(screen, "Student")) == "Student Home…rk 1 Home…k 12 Quiz 1"
+  expect screen.lines()[4].starts_with(" Castel… Carla ")
+  expect screen.lines()[5].starts_with(" Castel…Dmitri ")
+  expect screen.contains("\n Castellanos-Ruiz, Carla · Homework 12:")
+
+  slip = driver.press("v")
+  expect slip.contains("Progress slip for Castellanos-Ruiz, Carla") and slip.contains("Homework 12")
+}
+
+test "a dropped score's long name keeps its end, and the count of the rest" {
+  var driver = Driver.new()
+  _ = driver.press("sAda\r{escape}cWork\t1\t2\raFinal\t10\r9\r")
+  expect line_with(driver.press("aReading response 12\t10\r1\r"), "Ada").ends_with(" Readin…nse 12")
+  expect line_with(driver.press("aQuiz\t10\r2\r"), "Ada").ends_with(" Read…se 12 +1")
+}
+
 test "a row says what it takes to reach the next letter" {
   var driver = Driver.new()
   _ = driver.press("sAda\r{escape}cWork\t1\raFinal\t100\raEssay\t100\r")
