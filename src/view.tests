@@ -1,4 +1,5 @@
 import random
+import unicode
 import ./driver { Driver, delete, down, end, escape, home, left, page_down, right, up }
 import ./marks { Mark, Number, Points, number_text }
 
@@ -115,6 +116,44 @@ test "a dropped score's long name keeps its end, and the count of the rest" {
   _ = driver.press("sAda\r{escape}cWork\t1\t2\raFinal\t10\r9\r")
   expect line_with(driver.press("aReading response 12\t10\r1\r"), "Ada").ends_with(" Readin…nse 12")
   expect line_with(driver.press("aQuiz\t10\r2\r"), "Ada").ends_with(" Read…se 12 +1")
+}
+
+// Wide characters and accents that are written separately are in half of the names.
+fn some_name(edit rng: random.Rng) -> Text {
+  letters = ["a", "b", "c", "d", "7", "-", "界", "語", "e\u{301}"]
+  choices = if rng.chance(0.5) { 6 } else { letters.size }
+  List.filled_by(1 + rng.below(40), _ => letters[rng.below(choices)]).join("")
+}
+
+// A name is whole if it fits. Otherwise each end has half of the room that the … leaves, and any
+// odd column goes to the end. Only a wide character, which can't be split, leaves a side short.
+fn expect_shown(shown: Str, name: Str, width: Int) {
+  if unicode.display_width(name) <= width {
+    expect shown == name
+    return
+  }
+
+  (start, some(ending)) = shown.cut_text("…") else panic("{shown} has no …")
+  letters = unicode.graphemes(name).list()
+  expect start == letters.first_items(unicode.grapheme_count(start)).join("")
+  expect ending == letters.last_items(unicode.grapheme_count(ending)).join("")
+  slack = if name.contains("界") or name.contains("語") { 1 } else { 0 }
+  expect 0 <= (width - 1) / 2 - unicode.display_width(start) <= slack
+  expect 0 <= width - unicode.display_width(shown) <= slack
+}
+
+test "wherever the grid cuts a student's or an assignment's name, both of its ends are shown" (
+  seed: u64,
+) {
+  var rng = random.new(seed)
+  (student, assignment, columns) = (some_name(edit rng), some_name(edit rng), 80 + rng.below(100))
+  var driver = Driver.new(size: (columns, 24))
+  screen = driver.press("s{student}\r{escape}cWork\t1\t1\raFinal\t10\r9\ra{assignment}\t10\r1\r")
+  heading = before_summary(screen.lines()[2]).words().list()
+  row = screen.lines()[4].words().list()
+  expect_shown(heading[2], assignment, 9)
+  expect_shown(row[0], student, columns / 6)
+  expect_shown(row[row.size - 1], assignment, columns / 6)
 }
 
 test "a row says what it takes to reach the next letter" {
