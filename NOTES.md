@@ -29,6 +29,7 @@ None.
 - Work can be marked late before it's graded, and stays late when its points are entered. Points for missing work aren't late until it's marked so.
 - The letters begin as A 90, B 80, C 70, D 60 and F 0. The lowest always begins at 0. Only the first word of a letter's name can begin with a number, since a later one looks like a lost comma. So `Level 4` has to be written `Level-4`.
 - Students are listed alphabetically, whatever their order in the file. An accented letter is sorted as the plain one, so Ø is among the Os. Two students, two categories or two assignments in one category can't share a name, whatever its case.
+- Where the grid cuts a student's or an assignment's name, in the Dropped column too, half of the room goes on each side of the `…`. An odd column goes to the end, and so does one that a wide character leaves at the start. Categories, the lines under the grid and the slips aren't cut in this way.
 - A category can only be removed when it's empty.
 - Undo goes back to when the file was opened. Ctrl-C drops points that are half typed, and `q` enters them.
 - Turning late on and off again leaves missing or excused work ungraded. Undo brings the mark back.

@@ -6,7 +6,7 @@ A teacher's grid of marks, in the terminal. Each row shows a student's running g
                 Homework ×30 ────       │
  Student         HW 1  HW 2  HW 3      ›│ Grade      Needs         Dropped
                  /10   /10   /10        │
- Bergström, E…    (7)    9     ·        │  82.65% B   >100% for A  HW 1, Quiz 2
+ Bergst…, Elin    (7)    9     ·        │  82.65% B   >100% for A  HW 1, Quiz 2
  Haddad, Layla   9.5  (10L)    ·        │  95.30% A  top letter    HW 2, Quiz 2
  Ito, Haruki       8    EX     ·        │  67.80% D   72.6% for C  Quiz 1
  Nguyen, Linh     (M)  8.5     ·        │  75.70% C   86.1% for B  HW 1, Quiz 1
@@ -33,6 +33,8 @@ A file holds one class. It's created at the first change, and each change is sav
 | `?` `q` | lists the keys, quits |
 
 A score in brackets is dropped, and `>100%` means that the next letter is out of reach.
+
+A student's or an assignment's name that's too long for the grid is cut in the middle, as in `Home…k 12`. Names that differ only in the middle can still look alike, so the line under the grid spells out those at the cursor.
 
 The `slips` folder is beside the class's file, wherever the program was started. `--slips FOLDER` replaces it. Classes of the same name mustn't share a `--slips` folder, or one's slips will replace the other's.
 

@@ -51,8 +51,9 @@ pub fn draw(edit frame: Frame, edit app: App) {
   for row in app.top_row..end_row {
     line = heading_rows + row - app.top_row
     is_current = row == app.row
+    name = cut_in_middle(app.book.students[row].name, name_width)
     name_style = Style { bold: is_current, reverse: is_current and columns.is_empty() }
-    frame.put(1, line, unicode.fit(app.book.students[row].name, name_width), name_style)
+    frame.put(1, line, unicode.pad_end(name, name_width), name_style)
     for column in columns {
       is_dropped = standings[row - app.top_row].dropped.has(column.assignment)
       draw_cell(edit frame, app, row, column, line, is_dropped)
@@ -129,7 +130,7 @@ fn dropped_text(book: Book, standing: Standing, room: Int) -> Text {
     listed = names[..shown].join(", ")
     rest = if shown < names.size { " +{names.size - shown}" } else { "" }
     if shown == 1 or unicode.display_width(listed) + rest.size <= room {
-      return unicode.truncate(listed, room - rest.size) + rest
+      return cut_in_middle(listed, room - rest.size) + rest
     }
   }
 
@@ -220,7 +221,7 @@ fn draw_headings(edit frame: Frame, book: Book, columns: [Column]) {
 
     for column in group {
       assignment = book.assignments[column.assignment]
-      name = right_aligned(assignment.name, column.width)
+      name = right_aligned(cut_in_middle(assignment.name, column.width), column.width)
       possible = right_aligned("/{number_text(assignment.possible)} ", column.width)
       frame.put(column.left, 1, name, Style { color, bold: true })
       frame.put(column.left, 2, possible, dim)
@@ -230,4 +231,12 @@ fn draw_headings(edit frame: Frame, book: Book, columns: [Column]) {
 
 fn right_aligned(text: Str, width: Int) -> Text {
   unicode.pad_start(unicode.truncate(text, width), width)
+}
+
+// Names often differ only at the end, as Homework 1 and Homework 2 do. The end gets any odd column,
+// including one that a wide character leaves at the start.
+fn cut_in_middle(name: Str, width: Int) -> Text {
+  if unicode.display_width(name) <= width { return name }
+  start = unicode.truncate(name, (width - 1) / 2, ellipsis: "")
+  start + unicode.truncate_start(name, width - unicode.display_width(start))
 }
