@@ -57,16 +57,18 @@ Those proofs stop at the numbers, letters and columns that `standing_for` return
 - Setting a mark in the book changes that cell alone. When a student, an assignment or a category is added, edited, moved or removed, all other marks stay with their students and assignments. A change that's refused leaves them as they were.
 - Each entry, edit, undo and redo that changes the book asks for a save, and a save that succeeds has written the book that it was given.
 - A save only asks to replace the bytes that this window last read or saved, or the very ones that it's writing. Only saves and the export of slips write to files.
+- An export only makes folders and saves files, so it deletes nothing. Each path that it writes begins with that of the slips folder which it's given. The claims are all that confine the program's writes, since package.stet has to allow a slip beside any file.
 
 The proofs cover calls that return. They don't rule out a panic, as from an overflow, which is checked for at run time.
 
 ## What's only tested
 - That the screen and the slips show what the proved code works out, in the right student's row, and how a percentage is written.
+- That points stay in their cell through any move, whatever is held with it, and how a long name is cut.
 - Which cell or item a key changes, what the forms accept and refuse, the order of the students, the warning about extra credit, and where undo and redo go. Runs of 150 actions are compared with a plain model after each one.
 - That the save which is asked for is made before the screen shows the change, and that a change which can't be saved is taken back. The same model follows two windows on one file, through full disks and power cuts, and checks that one which is behind the file neither accepts an entry nor exports slips. Other tests have failing disks, and two windows that save at the same moment.
-- The slips, including that nothing about a classmate reaches one.
+- The slips, including that nothing about a classmate reaches one. That the slips folder is beside the class's file, so that classes in different folders keep their own. Finding old slips and warning of them, on disks that do and don't ignore case.
 - That the rules in src/rules.stet are the ones that were meant. Standings are also compared with a separate model, on terms with up to five categories, decimal points and weights, and their own letters.
-- The built program. test/run.stet types into it, with a class of up to 2,000 students and 600 assignments.
+- The built program. test/run.stet types into it, with classes in other folders, and one of 2,000 students and 600 assignments.
 
 ## What's checked at run time
 - A file is checked as it's read, and one that isn't a whole gradebook is left alone.

@@ -93,6 +93,7 @@ fn huge_class() {
   ])
   folder = io.list_names("slips")[0]
   if io.list_names("slips/{folder}").size != 2000 { panic("a slip is missing") }
+  session("Class.json", [("S\t\rp", "Old slips remain: Student 0000.txt. Wrote 1,999 slips")])
 }
 
 fn main() {
