@@ -494,6 +494,21 @@ test "an export reports just the .txt files that it left unwritten, and deletes 
   }
 }
 
+test "a link is an old slip, wherever it leads"
+    with Env = FakeEnv { vars: Map(), arguments: [] },
+      Fs, Disk, FileInfo, FileControl = FakeDisk.new() {
+  run_as_written()  // The export has to succeed.
+  var desk = Desk.open(none)
+  folder = "Maths {time.date(Clock.now())}"
+  io.make_folders("slips/{folder}")
+  io.save("sent.txt", "an old slip")
+  targets: List<Path> = ["Ada.txt", "../../sent.txt", "nowhere"]
+  file_details.make_symlink(targets[each(0..3)], "slips/{folder}/ADA.txt")
+  desk.press("sAda\r{escape}p")
+  expect desk.state.app.notice
+    == :problem("Old slips remain: ADA.txt. Wrote 1 slip in slips/{folder}")
+}
+
 test "an export that can't look for old slips isn't a plain success"
     with Env = FakeEnv { vars: Map(), arguments: [] },
       Fs, Disk, FileInfo, FileControl = FakeDisk.new() {
