@@ -41,10 +41,10 @@ pub fn old_slips(folder: Path, book: Book) -> List<Text> {
   for entry in io.list(folder) {
     is_slip = entry.stat.kind is :file | :link and entry.name.lower_ascii().ends_with(".txt")
 
-    // A disk that ignores case may keep the spelling ada.txt for the slip that was saved as
-    // Ada.txt.
+    // On a disk that ignores case, what was saved as Ada.txt may still be listed as ada.txt.
     is_written = written.get(unicode.name_key(entry.name)) is some(name)
-      and (name == entry.name or io.is_same_file("{folder}/{name}", "{folder}/{entry.name}"))
+      and (name == entry.name
+        or io.stat("{folder}/{name}") is some(saved) and saved.is_same_file(entry.stat))
     if is_slip and not is_written { remaining.push(entry.name) }
   }
 
