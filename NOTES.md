@@ -1,7 +1,7 @@
 # Notes
 
 ## Open questions about the spec
-None.
+1. Should a sheet hold a name such as `=Ada` or `-Bo` as it is? The office's spreadsheet would run it as a formula, and names can come from what students typed into a quiz. For now such a name, heading or letter is exported with a `'` before it, which an import takes off again.
 
 ## Rules that must always hold
 1. Excused and ungraded work never counts as zero. Missing work does.
@@ -14,6 +14,9 @@ None.
 8. Points that are typed before a move stay in the cell where they were typed, and never join those that are typed after it.
 9. Without `--slips`, an export never replaces the slips of a class whose file is in another folder.
 10. An export deletes nothing, and never reports plain success while an old slip is in that day's folder.
+11. An import makes exactly the changes that its preview showed or counted, or none at all.
+12. Importing a sheet that was just exported changes nothing, and in an empty class with the same categories it gives every student the same marks.
+13. Exporting a sheet never replaces a file.
 
 ## Other rules
 - Within a category, points are added up, so a 100-point test counts ten times as much as a 10-point one.
@@ -34,9 +37,17 @@ None.
 - Undo goes back to when the file was opened. Ctrl-C drops points that are half typed, and `q` enters them.
 - Turning late on and off again leaves missing or excused work ungraded. Undo brings the mark back.
 - A change that can't be saved is taken back, along with any points typed for it, with a message that only Esc closes. If another window has changed the file, the grid then shows that version, and undo starts again from it.
-- A window only notices that the file has changed at an entry, an edit, an undo, a redo or an export. Until then its grid shows the old marks. An export that finds a change writes no slips, and has to be asked for again.
-- A window won't overwrite a file that was damaged while it was open, so it neither saves nor exports. Once the file is moved away, it can write its book again.
+- A window only notices that the file has changed at an entry, an edit, an undo, a redo, an export or an import. Until then its grid shows the old marks. An export that finds a change writes no slips or sheet, and an import that finds one shows no preview or imports nothing. Each has to be asked for again.
+- A window won't overwrite a file that was damaged while it was open, so it doesn't save, export or import. Once the file is moved away, it can write its book again.
 - If a save reached the file and then failed to sync, the same change can be made again. Any other finds the file changed, since that can't be told from another window's save.
-- If the class's file is opened through a link, its slips go beside the link, and are named after it.
+- If the class's file is opened through a link, its slips and sheets go beside the link, and are named after it.
 - Exporting twice in a day replaces that day's slips.
 - An old slip is any `.txt` file directly in that day's folder that this export didn't write. A `.TXT` file or a link counts too, and a folder doesn't. The warning names the first, in the order that students have, and counts the rest. If the folder can't be listed, the export warns of that instead.
+- A sheet's file is named as the day's folder of slips is, so a character that some systems don't allow becomes `_`. A folder or a link takes a name as a file does. A class with no students exports just its headings.
+- A row of a sheet is numbered as a spreadsheet shows it, so empty rows count and line breaks inside quotes don't. A row of blank cells is empty, and the headings are in the first row that isn't.
+- The last heading is the last that isn't blank. A column with a blank heading before that is skipped, and is named by its number.
+- The exported form of a heading needs its `: ` and its ` /`, with a number after that. Without them, or if a new assignment couldn't have that name or those points, the column is skipped. A name alone only names an assignment that's in the book already.
+- If a new assignment's heading begins with two categories, as `Tests: Oral: Unit 1 /10` may, it goes in the one with the longer name. An export puts a space before the colon where it means the shorter.
+- A sheet is also refused if a student's name has a line break or a tab in it, or fits two students of a file that was edited by hand.
+- In a sheet, `L` over missing or excused work leaves it late with no points. The preview names every score in the sheet that's extra credit, even one that the book has already.
+- Spaces around a sheet's path are ignored, and only an ordinary file is read. A refusal leaves the path in its form, to be tried again.
