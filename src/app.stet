@@ -15,8 +15,12 @@ pub type Dialog =
 
 pub table Attempt | failure: Str   | advice: Str {
   save            | "Not saved"    | "Press Esc, and then make the change again."
-  export          | "Not exported" | "Press Esc, and then p again."
+  export_slips    | "Not exported" | "Press Esc, and then p again."
+  export_sheet    | "Not exported" | "Press Esc, and then e again."
 }
+
+// Work with other files, which main does.
+pub type Request = slips | sheet
 
 pub type Notice = info(Text) | problem(Text)
 
@@ -29,9 +33,9 @@ pub type App {
   // For undo and redo, with the nearest last. Versions share the students that didn't change.
   earlier: List<Version> = [],
   later: List<Version> = [],
-  // These ask main to save the book, and to write the slips.
+  // These ask main to save the book, and to do any other work with files.
   needs_saving: Bool = false,
-  pub wants_slips: Bool = false,
+  pub request: Request? = none,
   pub is_quitting: Bool = false,
   // The cursor, which is 0 while there's nothing to be on.
   pub row: Size = 0,
@@ -157,7 +161,7 @@ pub fn App.current_category(self) -> Size { @book.assignments.get(@column)?.cate
 
 pub fn App.request_slips(edit self) {
   if @book.students.is_empty() { return @warn("There are no students yet.") }
-  @wants_slips = true
+  @request = :slips
 }
 
 pub fn App.close_dialog(edit self) { (@dialog, @notice) = (none, none) }

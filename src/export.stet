@@ -1,8 +1,9 @@
-// Writes each student's slip to a file of its own.
+// Writes each student's slip to a file of its own, and the whole class to a sheet.
 import io
 import time
 import unicode
 import ./book { Book, sort_key }
+import ./sheet_writer { sheet_text }
 import ./slip { slip_text }
 
 // File systems allow 255 bytes, and this leaves room for a number or a date after the name.
@@ -26,6 +27,26 @@ pub fn write_slips(parent: Path, class_name: Str, today: time.Date, book: Book) 
   }
 
   folder
+}
+
+// Returns the name of the new file, which is the first that was free.
+pub fn write_sheet(folder: Path, class_name: Str, today: time.Date, book: Book) -> Text {
+  // It only makes a file whose name nothing has, in the folder that it's given.
+  claim before io.save_new(path, _, _) { begins_with(path, folder) }
+  claim never uses files except [io.save_new]
+
+  sheet = sheet_text(book)
+  stem = "{safe_name(class_name)} {today}"
+  var number = 1
+  loop {
+    name = if number == 1 { "{stem}.csv" } else { "{stem} ({number}).csv" }
+    io.save_new("{folder}/{name}", sheet) catch io.Error { reason: :exists, .. } {
+      number += 1
+      continue
+    }
+
+    return name
+  }
 }
 
 // "\0" is the invalid path, on which every call fails.

@@ -22,6 +22,7 @@ pub const help = """
   g        set the letters and their boundaries
   u r      undo, redo
   v p      view this student's slip, export everyone's
+  e        export the marks and grades to a spreadsheet
   q        quit; each change is saved as it's made
 
   A score in (brackets) is dropped. Needs is the percentage to score on
@@ -66,6 +67,7 @@ type Command =
   | redo
   | view_slip
   | export_slips
+  | export_sheet
   | help
   | quit
 
@@ -93,6 +95,7 @@ table command_for(key: Key) -> Command? {
   :char('r')            => :redo
   :char('v')            => :view_slip
   :char('p')            => :export_slips
+  :char('e')            => :export_sheet
   :char('?')            => :help
   :char('q')            => :quit
   else                  => none
@@ -159,6 +162,7 @@ fn run(edit app: App, command: Command) {
     :redo => app.redo()
     :view_slip => if not book.students.is_empty() { app.open(:slip) }
     :export_slips => app.request_slips()
+    :export_sheet => app.request = :sheet
     :help => app.open(:help)
     :quit => app.is_quitting = true
   }

@@ -110,7 +110,7 @@ test "whichever key enters too many points, the warning is seen before anything 
     screen = driver.press("95{key}")
     if driver.app.book.students[0].marks[0].points() == 95 {
       expect screen.contains("Ada has 95 of 10: extra credit?")
-      expect driver.app.dialog is none and not driver.app.wants_slips
+      expect driver.app.dialog is none and driver.app.request is none
       expect not driver.session.has_quit()
     }
   }

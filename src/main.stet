@@ -7,9 +7,10 @@ import json
 import screen_io { ScreenIo }
 import system
 import terminal
+import time
 import zone
 import extra/term_ui as ui
-import ./app { App }
+import ./app { App, Attempt }
 import ./book { Book }
 import ./export
 import ./storage { BookFile }
@@ -31,12 +32,12 @@ fn Options.slips_folder(self) -> Path {
 }
 
 // The book's file is only written by a save, which checks that nothing else has changed it.
-claim never uses files except [files.read, BookFile.save, export.write_slips]
+claim never uses files except [files.read, BookFile.save, export.write_slips, export.write_sheet]
 
 // How long the program has to finish after a signal such as SIGTERM.
 const time_to_stop = 5s
 
-type State { app: App, file: BookFile, slips_folder: Path }
+type State { app: App, file: BookFile, class_folder: Path, slips_folder: Path }
 
 // Runs the view, and saves what it changed before the screen can show that.
 fn step(edit state: State) {
@@ -52,23 +53,32 @@ fn step(edit state: State) {
     }
   }
 
-  if replace(edit state.app.wants_slips, false) { export_slips(edit state) }
+  match state.app.request.take() else return {
+    :slips => export_slips(edit state)
+    :sheet => export_sheet(edit state)
+  }
 }
+
+// Returns false, and tells the teacher, unless the file still holds this window's book.
+fn is_up_to_date(edit state: State, attempt: Attempt) -> Bool {
+  state.file.check_unchanged() catch e {
+    reason = catch_up(edit state, e)
+    state.app.open(:alert(attempt, reason))
+    return false
+  }
+
+  true
+}
+
+fn today() -> time.Date { zone.local(system.time_zone()).to_local(Clock.now()).date }
 
 fn export_slips(edit state: State) {
   // A window that's behind the file would send old grades home.
   claim before export.write_slips(_, _, _, _) { BookFile.check_unchanged returned _ }
 
-  state.file.check_unchanged() catch e {
-    reason = catch_up(edit state, e)
-    return state.app.open(:alert(:export, reason))
-  }
-
+  if not is_up_to_date(edit state, :export_slips) { return }
   edit app = state.app
-  folder = {
-    today = zone.local(system.time_zone()).to_local(Clock.now()).date
-    export.write_slips(state.slips_folder, app.class_name, today, app.book)
-  } catch e {
+  folder = export.write_slips(state.slips_folder, app.class_name, today(), app.book) catch e {
     return app.warn("Not all of the slips were written: {e}")
   }
 
@@ -82,6 +92,19 @@ fn export_slips(edit state: State) {
     [only] => :problem("Old slips remain: {only}. {wrote}")
     [first, ..] => :problem("Old slips remain: {first} +{old_slips.size - 1}. {wrote}")
   }
+}
+
+fn export_sheet(edit state: State) {
+  // A window that's behind the file would send old grades to the office.
+  claim before export.write_sheet(_, _, _, _) { BookFile.check_unchanged returned _ }
+
+  if not is_up_to_date(edit state, :export_sheet) { return }
+  edit app = state.app
+  name = export.write_sheet(state.class_folder, app.class_name, today(), app.book) catch e {
+    return app.warn("Couldn't write the sheet: {e}")
+  }
+
+  app.notice = :info("Wrote {name}")
 }
 
 // If the failure is that another window has changed the file, this one catches up with it. Returns
@@ -127,6 +150,7 @@ fn main() -> u8 {
   var state = State {
     app: App.new(class_name(options.file.text()), book else Book.new()),
     file,
+    class_folder: "{options.file.setting().parent_folder()}",
     slips_folder: options.slips_folder(),
   }
 

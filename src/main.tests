@@ -10,6 +10,7 @@ import server/scenarios {
   HostProcess, becomes_true, main_host, power_loss, read_file, remove_file, run_command,
   set_disk_fault, start_command, wait, write_file,
 }
+import ./algebra { algebra_file, algebra_sheet }
 import ./app { Notice }
 import ./driver { ctrl_right, down, escape, left, shift_down, shift_tab, up }
 import ./marks { Mark }
@@ -212,7 +213,12 @@ fn contents_of(saved: Register?) -> Contents? { saved.map(register => register.c
 fn Desk.open(saved: Register?) -> Desk {
   (file, book) = storage.open("Maths.json")
   Desk {
-    state: State { app: App.new("Maths", book else Book.new()), file, slips_folder: "slips" },
+    state: State {
+      app: App.new("Maths", book else Book.new()),
+      file,
+      class_folder: ".",
+      slips_folder: "slips",
+    },
     session: ui.Session.new((80, 24)),
     teacher: Teacher.new(saved else Register.new()),
     seen: contents_of(saved),
@@ -527,6 +533,101 @@ test "slips that can't be written aren't reported as written" with scenarios {
   scenarios.run(main, autostart: false, () => {
     write_file("slips", "a file is in the way")
     press(start_class(), "p", "Not all of the slips were written")
+  })
+}
+
+// Opens the class that the tests of sheets start from, in a folder such as "period1/".
+fn open_algebra(folder: Str = "") -> HostProcess {
+  if read_file("{folder}Algebra.json") is none { write_file("{folder}Algebra.json", algebra_file) }
+  window = start_command("{folder}Algebra.json", has_terminal: true)
+  press(window, "", "q quit")
+  window
+}
+
+fn sheet_name(suffix: Str = "") -> Text { "Algebra {time.date(Clock.now())}{suffix}.csv" }
+
+test "e writes a sheet beside the class's file, under the first name that's free" with scenarios {
+  folder = each(class_folders)
+  scenarios.run(main, autostart: false, () => {
+    window = open_algebra(folder)
+    press(window, "e", "Wrote {sheet_name()}")
+    write_file(folder + sheet_name(" (3)"), "the office's own")
+    press(window, "e", "Wrote {sheet_name(" (2)")}")
+    press(window, "7e", "Wrote {sheet_name(" (4)")}")
+    expect read_file(folder + sheet_name()) == algebra_sheet
+    expect read_file(folder + sheet_name(" (2)")) == algebra_sheet
+    expect read_file(folder + sheet_name(" (3)")) == "the office's own"
+    expect read_file(folder + sheet_name(" (4)"))
+      == algebra_sheet.replace("Ben,,,,,,", "Ben,7,,,,70.00%,C")
+  })
+}
+
+test "a folder or a link takes a sheet's name, wherever it leads"
+    with Env = FakeEnv { vars: Map(), arguments: [] },
+      Fs, Disk, FileInfo, FileControl = FakeDisk.new() {
+  run_as_written()  // The export has to succeed.
+  var desk = Desk.open(none)
+  stem = "Maths {time.date(Clock.now())}"
+  io.save("sent.csv", "an old sheet")
+  io.make_folders("./{stem}.csv")
+  targets: List<Path> = ["sent.csv", "nowhere", "../outside"]
+  file_details.make_symlink(targets[each(0..3)], "./{stem} (2).csv")
+  desk.press("e")
+  expect desk.state.app.notice == :info("Wrote {stem} (3).csv")
+  expect io.read_text("sent.csv") == "an old sheet" and not io.exists("nowhere")
+}
+
+test "two windows that export at once get a sheet each" with scenarios {
+  head_start = each(0ms, 1ms, 100ms)
+  scenarios.run(main, autostart: false, () => {
+    (first, second) = (open_algebra(), open_algebra())
+    first.type_text("e")
+    if head_start > 0ms { wait(head_start) }
+    press(second, "e", "Wrote")
+    press(first, "", "Wrote")
+    expect screen(first).contains("(2)") != screen(second).contains("(2)")
+    expect read_file(sheet_name()) == algebra_sheet
+    expect read_file(sheet_name(" (2)")) == algebra_sheet
+  })
+}
+
+test "a crash or a failing disk leaves a whole sheet or none, and the earlier one" with scenarios {
+  scenarios.run(main, autostart: false, () => {
+    window = open_algebra()
+    press(window, "e", "Wrote")
+    press(window, "x", "Ito, Haruki ·")
+    simulate(() => {
+      window.type_text("e")
+      wait(1s)
+    })
+
+    was_reported = screen(window).contains("Wrote")
+    power_loss()
+    expect read_file(sheet_name()) == algebra_sheet
+    second = read_file(sheet_name(" (2)"))
+    if was_reported or second is not none {
+      expect second == algebra_sheet.replace("Ben,", "Ben,EX")
+    }
+  })
+}
+
+test "a window that's behind the file writes no sheet" with scenarios {
+  scenarios.run(main, autostart: false, () => {
+    first = open_algebra()
+    press(open_algebra(), "7\r", "70.00%")
+    press(first, "e", "then e again")
+    expect read_file(sheet_name()) is none
+    press(first, "{escape}e", "Wrote")
+    expect read_file(sheet_name()) is some(sheet) and sheet.contains("Ben,7,")
+  })
+}
+
+test "a sheet that can't be written isn't reported as written" with scenarios {
+  scenarios.run(main, autostart: false, () => {
+    window = open_algebra()
+    set_disk_fault(:full)
+    press(window, "e", "Couldn't write the sheet")
+    expect read_file(sheet_name()) is none
   })
 }
 
