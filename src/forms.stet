@@ -6,7 +6,7 @@ import ./book { Assignment, Book, Category, Name }
 import ./marks { LatePenalty, Number, Points, Possible, number_text, read_number }
 import ./scale { read_scale }
 
-// What's wrong with a form, in words for the teacher.
+// What's wrong with a form or a sheet, in words for the teacher.
 pub data Invalid { message: Text }
 
 pub data StudentForm { editing: Size? = none, name: Text = "" }
