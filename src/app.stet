@@ -1,7 +1,7 @@
 // The state of the interface, and what the teacher can do to it. Nothing here knows the screen.
 import ./book { Book, Refusal }
 import ./forms { AssignmentForm, CategoryForm, Invalid, ScaleForm, StudentForm }
-import ./marks { Mark, Points, number_text, read_number }
+import ./marks { Mark, number_text, read_points }
 
 pub type Dialog =
   | student(StudentForm)
@@ -143,8 +143,6 @@ pub fn App.enter_typed(edit self) -> Bool {
 
   true
 }
-
-fn read_points(typed: Str) -> Points? { Points.of(try read_number(typed)) }
 
 pub fn App.open(edit self, take dialog: Dialog) { (@dialog, @notice) = (dialog, none) }
 

@@ -46,4 +46,6 @@ pub fn read_number(typed: Str) -> Number? {
   Number.units(try decimal.read_entered(text, 2))
 }
 
+pub fn read_points(typed: Str) -> Points? { Points.of(try read_number(typed)) }
+
 pub fn number_text(number: Number) -> Text { number.text().without_trailing_zeros() }
