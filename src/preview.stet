@@ -1,0 +1,144 @@
+// What importing a sheet would do. It's worked out once, so what's shown is what's then imported.
+import unicode { name_key }
+import ./book { Assignment, Book, Name }
+import ./headings { heading_for }
+import ./marks { Mark, number_text }
+import ./sheet_reader { Sheet }
+import ./sheet_writer { cell_text }
+
+// A place in the book as it is after the import.
+data Cell { row: Size, column: Size }
+
+pub type Preview {
+  // The book with its new students and assignments, but none of the sheet's marks.
+  before: Book,
+  pub readonly after: Book,
+  new_students: List<Name>,
+  new_assignments: List<Assignment>,
+  skipped: List<Text>,
+  filled: Size,
+  replaced: List<Cell>,
+  extra_credit: List<Cell>,
+}
+
+// The sheet has to have been read for this book.
+pub fn Preview.of(book: Book, sheet: Sheet) -> Preview {
+  known = rows_by_name(book)
+  new_students = sheet.rows.map(row => row.name).filter(name => not known.has(name_key(name)))
+  new_assignments = sheet.assignments.filter(assignment => not book.assignments.has(assignment))
+  before = extended(book, new_students, new_assignments)
+
+  var after = copy before
+  extra_credit = enter_marks(edit after, sheet)
+  (filled, replaced) = differences(before, after)
+  Preview {
+    before,
+    after,
+    new_students,
+    new_assignments,
+    skipped: sheet.skipped,
+    filled,
+    replaced,
+    extra_credit,
+  }
+}
+
+fn rows_by_name(book: Book) -> Map<Text, Size> {
+  var rows = Map<Text, Size>()
+  for row, student in book.students { rows[name_key(student.name)] = row }
+  rows
+}
+
+fn extended(book: Book, students: [Name], assignments: [Assignment]) -> Book {
+  var larger = copy book
+  {
+    // Assignments are first, since each one copies every student's marks.
+    for assignment in assignments { _ = larger.add_assignment(assignment) }
+    for name in students { _ = larger.add_student(name) }
+  } catch _ {
+    panic("a sheet's new names aren't in the book, and don't repeat")
+  }
+
+  larger
+}
+
+// Returns the cells for which the sheet has more points than are possible.
+fn enter_marks(edit book: Book, sheet: Sheet) -> List<Cell> {
+  rows = rows_by_name(book)
+  columns = sheet.assignments.map(each => book.assignments.find(each) else panic("it was added"))
+  var extra_credit = List<Cell>()
+  for line in sheet.rows {
+    row = rows.get(name_key(line.name)) else panic("the student was added")
+    for at, entry in line.entries {
+      column = columns[at]
+      book.set_mark(row, column, entry.applied_to(book.students[row].marks[column]))
+      if entry is :points(points) | :late_points(points)
+          and points > sheet.assignments[at].possible {
+        extra_credit.push(Cell { row, column })
+      }
+    }
+  }
+
+  extra_credit
+}
+
+// Returns how many marks were filled, and which were replaced.
+fn differences(before: Book, after: Book) -> (Size, List<Cell>) {
+  var filled = 0, replaced = List<Cell>()
+  for row, student in before.students {
+    for column, mark in student.marks {
+      if mark == after.students[row].marks[column] { continue }
+      if mark is :ungraded { filled += 1 } else { replaced.push(Cell { row, column }) }
+    }
+  }
+
+  (filled, replaced)
+}
+
+pub fn Preview.changes_nothing(self) -> Bool {
+  @new_students.is_empty() and @new_assignments.is_empty() and @filled == 0 and @replaced.is_empty()
+}
+
+pub fn Preview.summary(self) -> Text {
+  if @changes_nothing() { return "Nothing to import" }
+  "New students {@new_students.size}, new assignments {@new_assignments.size}, "
+    + "marks filled {@filled}, marks replaced {@replaced.size}"
+}
+
+// This doesn't count the summary.
+pub fn Preview.line_count(self) -> Size {
+  scores = if @changes_nothing() { 0 } else { @extra_credit.size }
+  @new_students.size + @new_assignments.size + @skipped.size + @replaced.size + scores
+}
+
+// There can be a million lines, so each is only put into words when it's on the screen.
+pub fn Preview.line(self, position: Size) -> Text {
+  require position < @line_count()
+
+  var at = position
+  if at < @new_students.size { return "New student: {@new_students[at]}" }
+  at -= @new_students.size
+  if at < @new_assignments.size {
+    return "New assignment: {heading_for(@after, @new_assignments[at])}"
+  }
+
+  at -= @new_assignments.size
+  if at < @skipped.size { return "Skipped column: {@skipped[at]}" }
+  at -= @skipped.size
+  if at < @replaced.size {
+    cell = @replaced[at]
+    return "Replaced: {cell.name(@after)}: {cell_text(cell.mark(@before))} → {cell_text(cell.mark(@after))}"
+  }
+
+  cell = @extra_credit[at - @replaced.size]
+  possible = number_text(@after.assignments[cell.column].possible)
+  "Extra credit: {cell.name(@after)}: {cell_text(cell.mark(@after))} of {possible}"
+}
+
+fn Cell.mark(self, book: Book) -> Mark { book.students[@row].marks[@column] }
+
+// Two categories can each have an assignment of one name.
+fn Cell.name(self, book: Book) -> Text {
+  assignment = book.assignments[@column]
+  "{book.students[@row].name} · {assignment.name} ({book.categories[assignment.category].name})"
+}
