@@ -2,6 +2,7 @@
 import ./book { Book, Refusal }
 import ./forms { AssignmentForm, CategoryForm, Invalid, ScaleForm, StudentForm }
 import ./marks { Mark, number_text, read_points }
+import ./preview { Preview }
 
 pub type Dialog =
   | student(StudentForm)
@@ -9,7 +10,9 @@ pub type Dialog =
   | assignment(AssignmentForm)
   | categories(selected: Size)  // the list from which to choose one to edit
   | scale(ScaleForm)
-  | slip  // the slip of the student at the cursor
+  | slip                     // the slip of the student at the cursor
+  | sheet_path(typed: Text)  // asks which sheet to import
+  | preview(Frozen<Preview>)
   | help
   | alert(Attempt, reason: Text)  // what the file stopped, and why
 
@@ -17,10 +20,11 @@ pub table Attempt | failure: Str   | advice: Str {
   save            | "Not saved"    | "Press Esc, and then make the change again."
   export_slips    | "Not exported" | "Press Esc, and then p again."
   export_sheet    | "Not exported" | "Press Esc, and then e again."
+  import_sheet    | "Not imported" | "Press Esc, and then i again."
 }
 
 // Work with other files, which main does.
-pub type Request = slips | sheet
+pub type Request = slips | sheet | preview(path: Text)
 
 pub type Notice = info(Text) | problem(Text)
 
@@ -185,6 +189,8 @@ fn App.apply_form(edit self) {
       if form.editing is none { row = 0 }
     }
     :scale(form) => form.apply(edit book)
+    :sheet_path(typed) => return @request_preview(typed)
+    :preview(preview) => return @accept_import(preview)
     :categories(_) | :slip | :help | :alert(_, _) => return
   }
 
@@ -197,6 +203,26 @@ fn App.apply_form(edit self) {
     @open(:student(StudentForm {}))
     @notice = :info("Added {@book.students[row].name}.")
   }
+}
+
+fn App.request_preview(edit self, typed: Str) {
+  if typed.is_blank() { return @warn("Type the sheet's path.") }
+  @request = :preview(typed.trim())
+}
+
+pub fn App.show_preview(edit self, take preview: Preview) {
+  if preview.changes_nothing() and preview.line_count() == 0 {
+    (@dialog, @notice) = (none, :info(preview.summary()))
+  } else {
+    @open(:preview(Frozen.of(preview)))
+  }
+}
+
+fn App.accept_import(edit self, preview: Preview) {
+  @close_dialog()
+  if preview.changes_nothing() { return }
+  @commit(preview.after)
+  @notice = :info("Imported. Press u to undo.")
 }
 
 // Removes whatever the open form is editing.

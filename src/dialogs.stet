@@ -5,6 +5,7 @@ import ./app { App, Attempt, Notice }
 import ./book { Book }
 import ./forms { AssignmentForm, CategoryForm, ScaleForm, StudentForm }
 import ./keys
+import ./preview { Preview }
 import ./slip { slip_text }
 import ./wording { policy_phrase }
 
@@ -23,6 +24,8 @@ pub fn show(edit app: App) {
     :categories(selected) => category_list(edit selected, app.book)
     :scale(form) => scale_form(edit form, app.notice)
     :slip => page("Slip", slip_text(app.class_name, app.book, app.book.students[app.row]))
+    :sheet_path(typed) => path_form(edit typed, app.notice)
+    :preview(preview) => preview_list(preview)
     :help => page("Keys", keys.help)
     :alert(attempt, reason) => alert(attempt, reason)
   }
@@ -47,6 +50,31 @@ fn page(title: Str, text: Str) -> Choice? {
       ui.scroll("page", () => ui.text(text.trim_end()))
       hint("↑↓ scroll  Esc close")
       if ui.is_pressed(:escape) or ui.is_pressed(:char('q')) { choice = :close }
+    }),
+  )
+
+  choice
+}
+
+fn preview_list(preview: Preview) -> Choice? {
+  var choice: Choice? = none
+  ui.dialog(
+    "preview",
+    "Import",
+    width: :fixed(78),
+    height: :percent(100),
+    () => ui.column(padding: (1, 0), () => {
+      ui.text(preview.summary(), style: Style { bold: true })
+      ui.scroll_list("changes", preview.line_count(), at => ui.text(preview.line(at)))
+      hint(
+        if preview.changes_nothing() {
+          "↑↓ scroll  Esc close"
+        } else {
+          "↑↓ scroll  Enter import  Esc cancel"
+        }
+      )
+      if ui.is_pressed(:enter) { choice = :submit }
+      if ui.is_pressed(:escape) { choice = :close }
     }),
   )
 
@@ -114,6 +142,13 @@ fn scale_form(edit form: ScaleForm, notice: Notice?) -> Choice? {
   })
 }
 
+fn path_form(edit typed: Text, notice: Notice?) -> Choice? {
+  form_dialog("Import a sheet", notice, keys_hint: "Enter preview  Esc close", () => {
+    hint("The path of a CSV file, from the class's folder:")
+    [ui.text_input("path", edit typed)]
+  })
+}
+
 // Returns true when Enter is pressed.
 fn category_field(edit chosen: Size, book: Book) -> Bool {
   var is_entered = false
@@ -148,12 +183,17 @@ fn item_form(noun: Str, editing: Size?, notice: Notice?, fields: fn() -> List<Bo
 }
 
 // `fields` draws the form's fields, and says for each whether Enter was pressed in it.
-fn form_dialog(title: Str, notice: Notice?, fields: fn() -> List<Bool>) -> Choice? {
+fn form_dialog(
+  title: Str,
+  notice: Notice?,
+  keys_hint: Str = "Enter save  Tab next field  Esc close",
+  fields: fn() -> List<Bool>,
+) -> Choice? {
   var choice: Choice? = none
   ui.dialog(title, title, width: width, () => ui.column(padding: (1, 0), () => {
     if fields().has(true) { choice = :submit }
     notice_line(notice)
-    hint("Enter save  Tab next field  Esc close")
+    hint(keys_hint)
     if ui.is_pressed(:escape) { choice = :close }
   }))
 

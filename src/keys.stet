@@ -22,7 +22,7 @@ pub const help = """
   g        set the letters and their boundaries
   u r      undo, redo
   v p      view this student's slip, export everyone's
-  e        export the marks and grades to a spreadsheet
+  e i      export the grades to a spreadsheet, import marks from one
   q        quit; each change is saved as it's made
 
   A score in (brackets) is dropped. Needs is the percentage to score on
@@ -68,6 +68,7 @@ type Command =
   | view_slip
   | export_slips
   | export_sheet
+  | import_sheet
   | help
   | quit
 
@@ -96,6 +97,7 @@ table command_for(key: Key) -> Command? {
   :char('v')            => :view_slip
   :char('p')            => :export_slips
   :char('e')            => :export_sheet
+  :char('i')            => :import_sheet
   :char('?')            => :help
   :char('q')            => :quit
   else                  => none
@@ -163,6 +165,7 @@ fn run(edit app: App, command: Command) {
     :view_slip => if not book.students.is_empty() { app.open(:slip) }
     :export_slips => app.request_slips()
     :export_sheet => app.request = :sheet
+    :import_sheet => app.open(:sheet_path(""))
     :help => app.open(:help)
     :quit => app.is_quitting = true
   }

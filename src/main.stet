@@ -13,6 +13,9 @@ import extra/term_ui as ui
 import ./app { App, Attempt }
 import ./book { Book }
 import ./export
+import ./forms { Invalid }
+import ./preview { Preview }
+import ./sheet_reader { read_sheet }
 import ./storage { BookFile }
 import ./view
 
@@ -56,6 +59,7 @@ fn step(edit state: State) {
   match state.app.request.take() else return {
     :slips => export_slips(edit state)
     :sheet => export_sheet(edit state)
+    :preview(path) => preview_sheet(edit state, path)
   }
 }
 
@@ -105,6 +109,34 @@ fn export_sheet(edit state: State) {
   }
 
   app.notice = :info("Wrote {name}")
+}
+
+fn preview_sheet(edit state: State, typed: Str) {
+  // A window that's behind the file would compare the sheet with old marks.
+  claim before Preview.of(_, _) { BookFile.check_unchanged returned _ }
+
+  if not is_up_to_date(edit state, :import_sheet) { return }
+  edit app = state.app
+  sheet = read_sheet(app.book, read_typed_path(state.class_folder, typed)) catch e {
+    return app.warn(match e {
+      io.Error(problem) => "Couldn't read the sheet: {problem}"
+      Invalid(invalid) => invalid.message
+    })
+  }
+
+  app.show_preview(Preview.of(app.book, sheet))
+}
+
+// The teacher may name any file. The path doesn't leave this function, so it's only ever read.
+fn read_typed_path(folder: Path, typed: Str) -> List<u8> uses files.read, system.any_path {
+  path = system.any_path(if typed.starts_with("/") { typed } else { "{folder.display()}/{typed}" })
+
+  // A pipe or a device might never end.
+  if io.stat(path) is some(stat) and stat.kind is not :file | :folder {
+    fail io.error(path, :not_file)
+  }
+
+  io.read(path)
 }
 
 // If the failure is that another window has changed the file, this one catches up with it. Returns

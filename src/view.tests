@@ -261,6 +261,7 @@ test "? lists the keys" {
   var driver = Driver.new()
   screen = driver.press("?")
   expect screen.contains("arrows") and screen.contains("out of reach")
+  expect screen.contains("e i      export the grades to a spreadsheet, import marks from one")
 }
 
 test "a narrow screen gives up the summary before the mark at the cursor" {
@@ -272,7 +273,7 @@ test "a narrow screen gives up the summary before the mark at the cursor" {
 }
 
 // Whole commands are among these, since random keys would rarely finish a form.
-const presses: List<Text> = "m x l u r v p ? s a c g S A C 7 0.5 1000000 界é \r \t".split(' ')
+const presses: List<Text> = "m x l u r v p e i ? s a c g S A C 7 0.5 1000000 界é \r \t".split(' ')
     .map(keys => Text(keys))
   + [up, down, left, right, home, end, page_down, escape, delete]
   + ["sAl\r{escape}", "cTests\t3\t1\t20\r", "aQuiz\t0.01\r", "A\t\t{right}\r"]
