@@ -15,7 +15,7 @@ import ./app { Notice }
 import ./driver { ctrl_right, down, escape, left, shift_down, shift_tab, up }
 import ./marks { Mark }
 import ./slip { slip_text }
-import ./teacher { Contents, Register, Teacher }
+import ./teacher { Contents, Offer, Register, Teacher }
 
 fn screen(window: HostProcess) -> Text {
   var pane = tui.Pane.new(80, 24, 0)
@@ -234,7 +234,11 @@ fn Desk.press(edit self, keys: Str) {
 fn Desk.act(edit self, edit rng: random.Rng, edit saved: Register?, is_disk_full: Bool) {
   before = @teacher
   @press(@teacher.act(edit rng))
+  @check_outcome(before, edit saved, is_disk_full)
+}
 
+// `before` is the model as it was before the action.
+fn Desk.check_outcome(edit self, before: Teacher, edit saved: Register?, is_disk_full: Bool) {
   // Repeating a failed change overwrites nothing, if the other window has made it meanwhile.
   (held, wanted) = (contents_of(saved), @teacher.register.contents())
   is_behind = @seen != held and not (@unsaved == wanted and held == wanted)
@@ -259,20 +263,47 @@ fn Desk.act(edit self, edit rng: random.Rng, edit saved: Register?, is_disk_full
   expect (@state.app.row, @state.app.column) == (@teacher.row, @teacher.column)
 }
 
+// Checks that there's an alert just if the window was behind the file, and closes it.
+fn Desk.was_behind(edit self, saved: Register?) -> Bool {
+  is_behind = @seen != contents_of(saved)
+  expect (@state.app.dialog is some(:alert(_, _))) == is_behind
+  if is_behind {
+    (@seen, @unsaved) = (contents_of(saved), none)
+    @teacher.catch_up(saved else panic("the other window saved"))
+    @press(escape)
+  }
+
+  is_behind
+}
+
+// Opens the preview of a sheet that the model makes up, unless the window is behind the file.
+fn Desk.preview(edit self, edit rng: random.Rng, saved: Register?) -> Offer? {
+  offer = @teacher.offer(edit rng)
+  io.save("in.csv", offer.sheet)
+  @press("iin.csv\r")
+  if @was_behind(saved) { return none }
+  some(:preview(preview)) = @state.app.dialog else panic("there's no preview")
+  lines = [preview.summary()] + List.filled_by(preview.line_count(), at => preview.line(at))
+  expect lines.sorted() == offer.lines.sorted()
+  offer
+}
+
+fn Desk.accept(edit self, offer: Offer, edit saved: Register?, is_disk_full: Bool) {
+  before = @teacher
+  @teacher.accept(offer)
+  @press("\r")
+  @check_outcome(before, edit saved, is_disk_full)
+}
+
 // Presses p. Either each slip is of what the file holds, or none is written and the teacher is
 // told.
 fn Desk.export(edit self, saved: Register?) {
   if @state.app.book.students.is_empty() { return }
   io.remove_tree("slips")
   @press("p")
-
-  is_behind = @seen != contents_of(saved)
-  expect (@state.app.dialog is some(:alert(_, _))) == is_behind
-  if is_behind {
+  if @was_behind(saved) {
     expect not io.exists("slips")
-    (@seen, @unsaved) = (contents_of(saved), none)
-    @teacher.catch_up(saved else panic("the other window saved"))
-    return @press(escape)
+    return
   }
 
   book = storage.open("Maths.json").1 else panic("the students were saved")
@@ -303,6 +334,37 @@ test "two windows, their file and slips agree with the model, through full disks
       desks = [Desk.open(saved), Desk.open(saved)]
     }
 
+    expect storage.open("Maths.json").1.map(book => Contents.of(book)) == contents_of(saved)
+  }
+}
+
+test "each import does just what its preview and the model say, or nothing, among other changes" (
+  seed: u64,
+)
+    with Env = FakeEnv { vars: Map(), arguments: [] },
+      Fs, Disk, FileInfo, FileControl = FakeDisk.new() {
+  run_as_written()  // The model has to know which saves fail.
+  var rng = random.new(seed), saved: Register? = none
+  var desks = [Desk.open(saved), Desk.open(saved)]
+  for _ in 0..20 {
+    for _ in 0..3 { desks[0].act(edit rng, edit saved, false) }
+    if rng.chance(0.1) { desks[1].act(edit rng, edit saved, false) }
+    offer = desks[0].preview(edit rng, saved) else continue
+
+    // The other window's first action may only make it catch up.
+    if rng.chance(0.2) {
+      for _ in 0..2 { desks[1].act(edit rng, edit saved, false) }
+    }
+
+    is_disk_full = rng.chance(0.1)
+    Disk.free_bytes = if is_disk_full { 0 } else { 1_000_000 }
+    if rng.chance(0.1) {
+      desks[0].press(escape)
+    } else {
+      desks[0].accept(offer, edit saved, is_disk_full)
+    }
+
+    Disk.free_bytes = 1_000_000
     expect storage.open("Maths.json").1.map(book => Contents.of(book)) == contents_of(saved)
   }
 }

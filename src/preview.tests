@@ -1,3 +1,6 @@
+import random
+import ./book { Category }
+import ./marks { Number, Possible }
 import ./algebra { algebra, algebra_sheet }
 import ./forms
 import ./sheet_reader { read_sheet }
@@ -82,4 +85,84 @@ test "an exported sheet fills an empty class with the same categories" {
   preview = preview_of(algebra_sheet, without_anyone(algebra()))
   expect preview.summary() == "New students 3, new assignments 4, marks filled 7, marks replaced 0"
   expect sheet_text(preview.after) == algebra_sheet
+}
+
+// These pieces mean something in CSV, in a heading or in a formula.
+const name_pieces = [
+  "a",
+  "a",
+  "É",
+  "界",
+  "7",
+  " ",
+  ":",
+  ": ",
+  ": ",
+  "/",
+  " /",
+  " /5",
+  ",",
+  ";",
+  "\"",
+  "'",
+  "=",
+  "-",
+  "@",
+  "Student",
+  "Grade",
+  "\u{feff}",
+  "\u{a0}",
+]
+
+// It's trimmed, as a name that's typed into a form is.
+fn odd_name(edit rng: random.Rng) -> Name {
+  pieces = List.filled_by(1 + rng.below(4), _ => name_pieces[rng.below(name_pieces.size)])
+  Name.of(unicode.trim(pieces.join(""))) else "a"
+}
+
+fn odd_book(edit rng: random.Rng, marks: [Mark], possible: Possible) -> Book {
+  var book = Book.new()
+  for _ in 0..6 {
+    // A name that's taken is left out.
+    {
+      book.add_category(Category { name: odd_name(edit rng), weight: 1, drops: 1 })
+      category = rng.below(book.categories.size)
+      _ = book.add_assignment(Assignment { name: odd_name(edit rng), category, possible })
+      _ = book.add_student(odd_name(edit rng))
+    } catch _ {}
+  }
+
+  for row in 0..book.students.size {
+    for column in 0..book.assignments.size {
+      book.set_mark(row, column, marks[rng.below(marks.size)])
+    }
+  }
+
+  book
+}
+
+fn expect_round_trip(book: Book) {
+  sheet = sheet_text(book)
+  again = Preview.of(book, read_sheet(book, sheet))
+  expect lines_of(again) == ["Nothing to import"] and again.after == book
+  empty = without_anyone(book)
+  expect Preview.of(empty, read_sheet(empty, sheet)).after == book
+}
+
+test "whatever the names, an export imports as no change, and rebuilds the class in an empty one" (
+  seed: u64,
+  marks: [Mark; 8],
+  possible: Possible,
+) {
+  var rng = random.new(seed)
+  for _ in 0..20 { expect_round_trip(odd_book(edit rng, marks, possible)) }
+}
+
+test "any name at all comes back from an export" (category: Name, task: Name, student: Name) {
+  var book = Book.new()
+  book.add_category(Category { name: category, weight: 1 })
+  name = Name.of(unicode.trim(task)) else "a"
+  _ = book.add_assignment(Assignment { name, category: 0, possible: 1 })
+  _ = book.add_student(Name.of(unicode.trim(student)) else "a")
+  expect_round_trip(book)
 }

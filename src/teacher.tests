@@ -6,7 +6,7 @@
 import random { Rng }
 import ./book { Assignment, Book, Category }
 import ./driver { ctrl_right, delete, down, end, home, left, right, shift_down, shift_tab, up }
-import ./marks { Mark, Number }
+import ./marks { Mark, Number, number_text }
 
 // All that a book holds, in a form that can be compared.
 pub data Contents {
@@ -313,4 +313,118 @@ fn Teacher.use_scale_form(edit self, edit rng: Rng) -> Text {
   letters = pick(edit rng, scales)
   @change_to(Register { ..@register, letters })
   "g{erase}{letters}\r"
+}
+
+// A sheet, the lines of its preview in any order, and what importing it would leave.
+pub data Offer { sheet: Text, lines: List<Text>, register: Register }
+
+// Makes up a sheet of some old and some new students and assignments.
+pub fn Teacher.offer(self, edit rng: Rng) -> Offer {
+  var register = copy @register, lines = List<Text>(), filled = 0, replaced = 0
+  tasks = some_tasks(edit rng, edit register)
+  var sheet = tasks.map(task => @register.heading_of(edit rng, task) + ",").join("") + "Student,ID"
+  for name in ["Zoe", "ada", "Eve", "BO"] {
+    if rng.chance(0.5) { continue }
+    if not register.pupils.any(pupil => pupil.name.equals_no_case_ascii(name)) {
+      register.pupils.push(Pupil { id: register.new_id(), name })
+      lines.push("New student: {name}")
+    }
+
+    pupil = copy (register.pupils.first_where(each => each.name.equals_no_case_ascii(name))
+      else panic("it was added"))
+    sheet.add("\n")
+    for task in tasks {
+      before = register.marks.get((pupil.id, task.id)) else :ungraded
+      (cell, after) = some_cell(edit rng, before)
+      sheet.add("{cell},")
+      register.marks[(pupil.id, task.id)] = after
+      place = "{pupil.name} · {task.name} ({register.category_of(task)})"
+      if after != before and before == :ungraded { filled += 1 }
+      if after != before and before != :ungraded {
+        replaced += 1
+        lines.push("Replaced: {place}: {spelled(before)} → {spelled(after)}")
+      }
+
+      if cell != "" and cell != "l" and after.points() is some(points) and points > task.possible {
+        lines.push("Extra credit: {place}: {spelled(after)} of {number_text(task.possible)}")
+      }
+    }
+
+    sheet.add(name)
+  }
+
+  new_tasks = register.tasks[@register.tasks.size..]
+  for task in new_tasks { lines.push("New assignment: {register.full_heading(task)}") }
+  if register.contents() == @register.contents() {
+    lines = ["Nothing to import"]
+  } else {
+    lines.push(
+      "New students {register.pupils.size - @register.pupils.size}, new assignments {new_tasks.size}, "
+        + "marks filled {filled}, marks replaced {replaced}"
+    )
+  }
+
+  Offer { sheet, lines: lines + ["Skipped column: ID"], register }
+}
+
+// Presses Enter on the offer's preview. The cursor stays where it was.
+pub fn Teacher.accept(edit self, offer: Offer) {
+  @has_saved = false
+  if offer.register.contents() != @register.contents() { @change_to(offer.register) }
+}
+
+// Returns up to three different tasks, and adds any that are new to the register.
+fn some_tasks(edit rng: Rng, edit register: Register) -> List<Task> {
+  var tasks = List<Task>()
+  for _ in 0..min(register.groups.size * 2, 3) {
+    (name, group) = (pick(edit rng, ["Essay", "Lab", "Quiz"]), pick(edit rng, register.groups).id)
+    if not register.tasks.any(task => task.name == name and task.group == group) {
+      register.tasks.push(Task {
+        id: register.new_id(),
+        name,
+        group,
+        possible: some_number(edit rng).1,
+      })
+    }
+
+    tasks.push_unique(
+      register.tasks.first_where(task => task.name == name and task.group == group)
+        else panic("it was added")
+    )
+  }
+
+  tasks
+}
+
+fn Register.category_of(self, task: Task) -> Text {
+  @groups[@position_of(task.group)].category.name
+}
+
+fn Register.full_heading(self, task: Task) -> Text {
+  "{@category_of(task)}: {task.name} /{number_text(task.possible)}"
+}
+
+fn Register.heading_of(self, edit rng: Rng, task: Task) -> Text {
+  is_only = @tasks.filter(other => other.name == task.name) == [task]
+  if is_only and rng.chance(0.5) { task.name.upper_ascii() } else { @full_heading(task) }
+}
+
+// Returns a cell, and the mark that it makes of `mark`.
+fn some_cell(edit rng: Rng, mark: Mark) -> (Text, Mark) {
+  (text, points) = some_number(edit rng)
+  match rng.below(7) {
+    0 => ("", mark)
+    1 => ("m", :missing)
+    2 => (" EX", :excused)
+    3 => ("l", if mark is :on_time(had) | :late(some(had)) { :late(had) } else { :late(none) })
+    4 => ("{text}L", :late(points))
+    else => (text, if mark is :late(_) { :late(points) } else { :on_time(points) })
+  }
+}
+
+fn spelled(mark: Mark) -> Text {
+  if mark is :missing { return "M" }
+  if mark is :excused { return "EX" }
+  (mark.points().map(points => number_text(points)) else "")
+    + if mark is :late(_) { "L" } else { "" }
 }
