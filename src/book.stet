@@ -207,7 +207,8 @@ pub fn Book.add_student(edit self, name: Name) -> Size {
   claim if succeeds { @students[result].marks.all(mark => mark is :ungraded) }
   claim @assignments == old @assignments
 
-  if @students.any(other => is_same_name(other.name, name)) { fail Refusal.student_exists }
+  key = unicode.name_key(name)
+  if @students.any(other => unicode.name_key(other.name) == key) { fail Refusal.student_exists }
   row = @row_for(name)
   marks = List.filled(@assignments.size, Mark.ungraded)
   @students.insert(row, Frozen.of(Student { name, marks }))
@@ -258,7 +259,7 @@ pub fn Book.set_mark(edit self, row: Size, column: Size, mark: Mark) {
 // Returns the row at which this name keeps the roster in alphabetical order.
 fn Book.row_for(self, name: Str) -> Size {
   key = sort_key(name)
-  @students.find_where(other => sort_key(other.name) > key) else @students.size
+  @students.partition_point(other => sort_key(other.name) <= key)
 }
 
 // A file may list its students in any order.

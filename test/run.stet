@@ -62,10 +62,29 @@ fn classes_elsewhere() {
       session("{folder.display()}/Algebra.json", [("sAda\r\x1bp", "Wrote 1 slip")])
       day = io.list_names("{folder}/slips")[0]
       if not io.exists("{folder}/slips/{day}/Ada.txt") { panic("the slip isn't beside its class") }
+
+      session("{folder.display()}/Algebra.json", [
+        ("e", "Wrote Algebra"),
+        ("i{day}.csv\r", "Nothing to import"),
+      ])
+      if not io.exists("{folder}/{day}.csv") { panic("the sheet isn't beside its class") }
     }
   })
 
   if io.exists("slips") { panic("there are slips in the starting folder") }
+}
+
+fn sheets_elsewhere() {
+  io.with_temp_folder(far => {
+    io.save("{far}/roster.csv", "Student\nBo")
+    io.save("roster.csv", "Student\nCy")
+    session("period1/Algebra.json", [
+      ("i{far.display()}/roster.csv\r", "New student: Bo"),
+      ("\x1bi../roster.csv\r", "New student: Cy"),
+      ("\ri/dev/zero\r", "Couldn't read the sheet"),
+      ("\x1bu", "Undone"),
+    ])
+  })
 }
 
 // 2,000 students with 600 assignments each, which is far more than any class has.
@@ -96,8 +115,39 @@ fn huge_class() {
   session("Class.json", [("S\t\rp", "Old slips remain: Student 0000.txt. Wrote 1,999 slips")])
 }
 
+// Each step has the 10 seconds that `wait_for` allows. Accents make names slower to compare.
+fn huge_sheet() {
+  categories = `"categories":[{"name":"Work","weight":1,"drops":10}]`
+  assignments =
+    List.filled_by(600, at => "\{\"name\":\"Tâche {at}\",\"category\":0,\"possible\":10}")
+  students = List.filled_by(2000, row => {
+    marks = List.filled_by(600, at => "\{\"on_time\":{(row + at) % 10}.25}").join(",")
+    "\{\"name\":\"Núñez, Élève {row.zero_pad(4)}\",\"marks\":[{marks}]}"
+  })
+
+  for folder in ["full", "empty"] { io.make_folders("./{folder}") }
+  io.save(
+    "full/Class.json",
+    "\{{categories},\"assignments\":[{assignments.join(",")}],\"students\":[{students.join(",")}]}",
+  )
+  io.save("empty/Class.json", "\{{categories},\"assignments\":[],\"students\":[]}")
+  session("full/Class.json", [("e", "Wrote Class")])
+  name =
+    io.list_names("full").first_where(each => each.ends_with(".csv")) else panic("there's no sheet")
+  session("empty/Class.json", [
+    ("i../full/{name}\r", "New students 2000, new assignments 600, marks filled 1200000"),
+    ("\r", "Imported"),
+    ("e", "Wrote Class"),
+  ])
+  if io.read("empty/{name}") != io.read("full/{name}") {
+    panic("the sheet didn't come back the same")
+  }
+}
+
 fn main() {
   new_class()
   classes_elsewhere()
+  sheets_elsewhere()
   huge_class()
+  huge_sheet()
 }
