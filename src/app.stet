@@ -219,6 +219,12 @@ pub fn App.show_preview(edit self, take preview: Preview) {
 }
 
 fn App.accept_import(edit self, preview: Preview) {
+  // The book becomes the one that was previewed, in one step for undo, or it stays as it is.
+  claim @book.value == if preview.changes_nothing() { (old @book).value } else { preview.after }
+  claim if @book != old @book {
+    @earlier == old @earlier + [Version { book: old @book, row: @row, column: @column }]
+  }
+
   @close_dialog()
   if preview.changes_nothing() { return }
   @commit(preview.after)

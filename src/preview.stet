@@ -20,9 +20,65 @@ pub type Preview {
   replaced: List<Cell>,
   extra_credit: List<Cell>,
 }
+  claim have_same_layout(@before, @after)
+  claim @filled == filled_count(@before, @after, @before.students.size)
+  claim lists_replaced(@before, @after, @replaced, Cell { row: @before.students.size, column: 0 })
+
+// Whether only their marks can differ.
+spec fn have_same_layout(a: Book, b: Book) -> Bool {
+  a.categories == b.categories
+    and a.assignments == b.assignments
+    and a.scale == b.scale
+    and a.students.size == b.students.size
+    and every row, student in a.students { student.name == b.students[row].name }
+}
+
+spec fn mark_at(book: Book, row: Int, column: Int) -> Mark? {
+  (try book.students.get(row)).marks.get(column)
+}
+
+spec fn is_filled(before: Book, after: Book, row: Int, column: Int) -> Bool {
+  mark_at(before, row, column) == Mark.ungraded and mark_at(after, row, column) != Mark.ungraded
+}
+
+spec fn is_replaced(before: Book, after: Book, row: Int, column: Int) -> Bool {
+  mark_at(before, row, column) != mark_at(after, row, column)
+    and not is_filled(before, after, row, column)
+}
+
+spec fn filled_in_row(before: Book, after: Book, row: Int, columns: Int) -> Int {
+  range_list(0, columns).count(column => is_filled(before, after, row, column))
+}
+
+spec fn filled_count(before: Book, after: Book, rows: Int) -> Int {
+  range_list(0, rows).sum(row => filled_in_row(before, after, row, before.assignments.size))
+}
+
+// Whether `cells` has each replaced mark that comes before `end`, once, and nothing else.
+spec fn lists_replaced(before: Book, after: Book, cells: [Cell], end: Cell) -> Bool {
+  (every cell in cells {
+    cell.is_before(end) and is_replaced(before, after, cell.row, cell.column)
+  })
+    and (every later in 0..cells.size {
+      every earlier in 0..later { cells[earlier].is_before(cells[later]) }
+    })
+    and every cell: Cell {
+      if cell.is_before(end) and is_replaced(before, after, cell.row, cell.column) {
+        cells.has(cell)
+      }
+    }
+}
+
+spec fn Cell.is_before(self, other: Cell) -> Bool {
+  @row < other.row or (@row == other.row and @column < other.column)
+}
 
 // The sheet has to have been read for this book.
 pub fn Preview.of(book: Book, sheet: Sheet) -> Preview {
+  claim result.after.students.size == book.students.size + result.new_students.size
+  claim result.after.assignments.size == book.assignments.size + result.new_assignments.size
+  claim result.after.categories == book.categories and result.after.scale == book.scale
+
   known = rows_by_name(book)
   new_students = sheet.rows.map(row => row.name).filter(name => not known.has(name_key(name)))
   new_assignments = sheet.assignments.filter(assignment => not book.assignments.has(assignment))
@@ -50,6 +106,10 @@ fn rows_by_name(book: Book) -> Map<Text, Size> {
 }
 
 fn extended(book: Book, students: [Name], assignments: [Assignment]) -> Book {
+  claim result.students.size == book.students.size + students.size
+  claim result.assignments.size == book.assignments.size + assignments.size
+  claim result.categories == book.categories and result.scale == book.scale
+
   var larger = copy book
   {
     // Assignments are first, since each one copies every student's marks.
@@ -64,6 +124,8 @@ fn extended(book: Book, students: [Name], assignments: [Assignment]) -> Book {
 
 // Returns the cells for which the sheet has more points than are possible.
 fn enter_marks(edit book: Book, sheet: Sheet) -> List<Cell> {
+  claim have_same_layout(old book, book)
+
   rows = rows_by_name(book)
   columns = sheet.assignments.map(each => book.assignments.find(each) else panic("it was added"))
   var extra_credit = List<Cell>()
@@ -84,9 +146,21 @@ fn enter_marks(edit book: Book, sheet: Sheet) -> List<Cell> {
 
 // Returns how many marks were filled, and which were replaced.
 fn differences(before: Book, after: Book) -> (Size, List<Cell>) {
+  proved require have_same_layout(before, after)
+
+  claim result.0 == filled_count(before, after, before.students.size)
+  claim lists_replaced(before, after, result.1, Cell { row: before.students.size, column: 0 })
+
   var filled = 0, replaced = List<Cell>()
   for row, student in before.students {
+    invariant filled == filled_count(before, after, row)
+    invariant lists_replaced(before, after, replaced, Cell { row, column: 0 })
+
     for column, mark in student.marks {
+      invariant filled
+        == filled_count(before, after, row) + filled_in_row(before, after, row, column)
+      invariant lists_replaced(before, after, replaced, Cell { row, column })
+
       if mark == after.students[row].marks[column] { continue }
       if mark is :ungraded { filled += 1 } else { replaced.push(Cell { row, column }) }
     }

@@ -12,6 +12,16 @@ pub type Entry = empty | points(Points) | late_points(Points) | late | missing |
 
 // Returns the mark that takes the place of `mark`.
 pub fn Entry.applied_to(self, mark: Mark) -> Mark {
+  claim if self is :empty { result == mark }
+  claim if self is :points(points) {
+    result.points() == points and (result is :late(_)) == (mark is :late(_))
+  }
+
+  claim if self is :late { result is :late(_) and result.points() == mark.points() }
+
+  // No sheet can wipe a mark back to ungraded.
+  claim if result is :ungraded { mark is :ungraded }
+
   match self {
     :empty => mark
     :points(points) => mark.with_points(points)
