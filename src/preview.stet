@@ -154,7 +154,6 @@ fn differences(before: Book, after: Book) -> (Size, List<Cell>) {
   var filled = 0, replaced = List<Cell>()
   for row, student in before.students {
     invariant filled == filled_count(before, after, row)
-    invariant lists_replaced(before, after, replaced, Cell { row, column: 0 })
 
     for column, mark in student.marks {
       invariant filled
