@@ -97,9 +97,10 @@ fn readings(book: Book, heading: Str) -> List<Reading> {
   for at in 0..names.size {
     if not names.bytes[at..].starts_with(": ") { continue }
     key = name_key(names[..at])
-    category = book.categories.find_where(each => name_key(each.name) == key) else continue
     name = Name.of(unicode.trim(names[at + 1..])) else continue
-    found.push(Reading { category, name, possible })
+    for category, each in book.categories {
+      if name_key(each.name) == key { found.push(Reading { category, name, possible }) }
+    }
   }
 
   found

@@ -1,4 +1,5 @@
-import ./algebra { algebra }
+import json
+import ./algebra { algebra, algebra_file }
 import ./book { Category }
 
 fn column_of(book: Book, heading: Text) -> Column { read_headings(book, ["Student", heading])[1] }
@@ -70,4 +71,16 @@ test "a heading keeps its category when one category's name begins with another'
   assignment = Assignment { name, category, possible: 5 }
   expect heading_for(book, assignment) == heading
   expect column_of(book, heading) == :marks(assignment)
+}
+
+test "an exported heading finds its assignment in a file where two categories share a name" {
+  book = json.decode_saved<Book>(algebra_file.replace("Tests", "Homework"))
+  assignment = book.assignments[each(0..4)]
+  expect column_of(book, heading_for(book, assignment)) == :marks(assignment)
+}
+
+test "a heading that's one assignment's exported form and another's name is refused" {
+  var book = algebra()
+  _ = book.add_assignment(Assignment { name: "Homework: HW 1 /10", category: 1, possible: 5 })
+  expect refusal(book, ["Student", "Homework: HW 1 /10"]).ends_with("fits several assignments.")
 }
