@@ -47,7 +47,9 @@
 - A row of a sheet is numbered as a spreadsheet shows it, so empty rows count and line breaks inside quotes don't. A row of blank cells is empty, and the headings are in the first row that isn't.
 - The last heading is the last that isn't blank. A column with a blank heading before that is skipped, and is named by its number.
 - The exported form of a heading needs its `: ` and its ` /`, with a number after that. Without them, or if a new assignment couldn't have that name or those points, the column is skipped. A name alone only names an assignment that's in the book already.
-- If a new assignment's heading begins with two categories, as `Tests: Oral: Unit 1 /10` may, it goes in the one with the longer name. An export puts a space before the colon where it means the shorter.
+- If a new assignment's heading begins with two categories, as `Tests: Oral: Unit 1 /10` may, it goes in the one with the longer name. An export puts a space before the colon where it means the shorter. A heading that fits two of the book's assignments is refused even in an exported sheet, until one is renamed.
 - A sheet is also refused if a student's name has a line break or a tab in it, or fits two students of a file that was edited by hand.
 - In a sheet, `L` over missing or excused work leaves it late with no points. The preview names every score in the sheet that's extra credit, even one that the book has already.
+- `e` and `i` enter any typed points first, as other commands do.
+- After an import, the cursor is at the same row and column, which may now be another student's or assignment's.
 - Spaces around a sheet's path are ignored, and only an ordinary file is read. A refusal leaves the path in its form, to be tried again.

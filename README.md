@@ -30,6 +30,8 @@ A file holds one class. It's created at the first change, and each change is sav
 | `u` `r` | undoes, redoes |
 | `v` | shows this student's progress slip |
 | `p` | exports everyone's slip, as in `slips/Algebra 2027-01-06/Ada.txt` |
+| `e` | exports the marks and grades as a spreadsheet, as in `Algebra 2027-01-06.csv` |
+| `i` | imports marks, students and assignments from a spreadsheet |
 | `?` `q` | lists the keys, quits |
 
 A score in brackets is dropped, and `>100%` means that the next letter is out of reach.
@@ -39,6 +41,22 @@ A student's or an assignment's name that's too long for the grid is cut in the m
 The `slips` folder is beside the class's file, wherever the program was started. `--slips FOLDER` replaces it. Classes of the same name mustn't share a `--slips` folder, or one's slips will replace the other's.
 
 An export deletes nothing. If that day's folder has other `.txt` files, such as the slip of a student who has been renamed, it warns `Old slips remain: Adda.txt +1.` Delete those before you print the folder.
+
+### Spreadsheets
+A sheet is UTF-8 CSV, with commas. `e` writes one beside the class's file. If the name is taken, it adds ` (2)`, ` (3)` and so on.
+
+```text
+Student,Homework: HW 1 /10,Homework: HW 2 /10,Tests: Test 1 /50,Grade,Letter
+"Ito, Haruki",8,M,41,81.20%,B
+"Núñez, Ana",EX,9.5L,,85.50%,B
+```
+
+`i` asks for a sheet's path, from the class's folder unless it's absolute, and shows what would change. Enter imports it as one change, which `u` takes back, and Esc cancels.
+
+- One column is headed `Student`. Another heading names an assignment as above, or by its name alone. In the form above, a new name in one of your categories adds that assignment. `Grade` and `Letter` are ignored, and other columns are skipped.
+- A mark is `9.5`, `9.5L`, `L`, `M` or `EX`. An empty cell leaves the mark as it is, late work stays late, and `L` alone keeps any points.
+- **Names have to match, apart from case and surrounding spaces.** A near match is never guessed at, so `Haruki Ito` and `Nunez, Ana` would be new students. Look at the new students in the preview before you press Enter.
+- One fault refuses the whole sheet, with the reason and the row: a cell that isn't a mark, a missing or repeated name, something beyond the last heading, or a heading that's ambiguous, repeated or has other points than the book's.
 
 NOTES.md has the finer rules.
 
@@ -55,9 +73,13 @@ These hold for any book and any student's marks. src/rules.stet defines a grade 
 Those proofs stop at the numbers, letters and columns that `standing_for` returns. These are about changes:
 
 - Setting a mark in the book changes that cell alone. When a student, an assignment or a category is added, edited, moved or removed, all other marks stay with their students and assignments. A change that's refused leaves them as they were.
-- Each entry, edit, undo and redo that changes the book asks for a save, and a save that succeeds has written the book that it was given.
-- A save only asks to replace the bytes that this window last read or saved, or the very ones that it's writing. Only saves and the export of slips write to files.
-- An export only makes folders and saves files, so it deletes nothing. Each path that it writes begins with that of the slips folder which it's given. The claims are all that confine the program's writes, since package.stet has to allow a slip beside any file.
+- Each entry, edit, import, undo and redo that changes the book asks for a save, and a save that succeeds has written the book that it was given.
+- A save only asks to replace the bytes that this window last read or saved, or the very ones that it's writing. Only saves and the two exports write to files.
+- Exporting a sheet only creates a file under a name that's free, so it replaces and deletes nothing. Its path begins with that of the folder which it's given. That rests on the library's `save_new`, which on a few shared disks can't rule out another program taking the name at the same instant.
+- An export of slips only makes folders and saves files, so it deletes nothing. Each path that it writes begins with that of the slips folder which it's given. The claims are all that confine the program's writes, since package.stet has to allow a slip beside any file.
+- A preview compares two books: the class with its new students and assignments, and that book with the sheet's marks entered. They differ only in marks. Between them, it counts exactly the marks that are filled, and holds each replaced mark once and no others. It has as many more students and assignments than the class as it calls new, and the same categories and letters.
+- Accepting a preview makes the book that second one, as one step for undo, or leaves it alone if the preview has nothing to import.
+- A cell that's read as empty keeps its mark, points keep late work late, `L` keeps any points, and no cell makes a mark ungraded.
 
 The proofs cover calls that return. They don't rule out a panic, as from an overflow, which is checked for at run time.
 
@@ -67,12 +89,14 @@ The proofs cover calls that return. They don't rule out a panic, as from an over
 - Which cell or item a key changes, what the forms accept and refuse, the order of the students, the warning about extra credit, and where undo and redo go. Runs of 150 actions are compared with a plain model after each one.
 - That the save which is asked for is made before the screen shows the change, and that a change which can't be saved is taken back. The same model follows two windows on one file, through full disks and power cuts, and checks that one which is behind the file neither accepts an entry nor exports slips. Other tests have failing disks, and two windows that save at the same moment.
 - The slips, including that nothing about a classmate reaches one. That the slips folder is beside the class's file, so that classes in different folders keep their own. Finding old slips and warning of them, on disks that do and don't ignore case.
+- What an exported sheet holds, its name and its folder. That it imports as no change, and rebuilds the class in an empty one, with names full of colons, slashes and quotes.
+- Reading a sheet, what's refused and at which row, and which student and assignment each cell goes to. That an import as a whole keeps the marks that the sheet leaves alone, and the preview's words, including extra credit. The teacher's model checks imports among other changes, with a second window and full disks.
 - That the rules in src/rules.stet are the ones that were meant. Standings are also compared with a separate model, on terms with up to five categories, decimal points and weights, and their own letters.
-- The built program. test/run.stet types into it, with classes in other folders, and one of 2,000 students and 600 assignments.
+- The built program. test/run.stet types into it, with classes in other folders, and with 2,000 students and 600 assignments, whose sheet is exported and imported.
 
 ## What's checked at run time
 - A file is checked as it's read, and one that isn't a whole gradebook is left alone.
-- Each save and each export checks that the file hasn't changed. Windows of this program take turns at saving, but another program's write could be lost if it came between the check and the save.
+- Each save, export and import checks that the file hasn't changed. Windows of this program take turns at saving, but another program's write could be lost if it came between the check and the save.
 
 ## The code
 | In src/ | What it has |
@@ -80,7 +104,8 @@ The proofs cover calls that return. They don't rule out a panic, as from an over
 | marks, book | what the teacher has entered, and the ways to change it |
 | scores, drops, tally, grade, scale, standing | from marks to a grade, a letter and a needed average |
 | rules, fractions, proofs/ | what the claims mean by a grade, and their lemmas. None of it runs |
-| wording, slip, export | the slips |
+| wording, slip, export | the slips, and the files that are exported |
+| headings, sheet_writer, sheet_reader, preview | a sheet's text, and what importing one would change |
 | app, forms | the state of the interface |
 | view, grid, dialogs, keys | the screen |
 | storage, main | the file and the terminal |
