@@ -1,7 +1,7 @@
 # Notes
 
 ## Open questions about the spec
-1. Should a sheet hold a name such as `=Ada` or `-Bo` as it is? The office's spreadsheet would run it as a formula, and names can come from what students typed into a quiz. For now such a name, heading or letter is exported with a `'` before it, which an import takes off again.
+1. May a slip show a class average that gives away a classmate's mark? If just one other student has a score on an assignment, the average is that score, or gives it once the slip's own is taken out. The ticket asks for an average on every line, but rule 7 keeps other students' marks off a slip. For now that line has no average, whether the slip is viewed or exported, and the grid still has it. With two or more classmates' scores it's shown, though it can still say a lot about them, as `0.00%` does.
 
 ## Rules that must always hold
 1. Excused and ungraded work never counts as zero. Missing work does.
@@ -17,6 +17,8 @@
 11. An import makes exactly the changes that its preview showed or counted, or none at all.
 12. Importing a sheet that was just exported changes nothing, and in an empty class with the same categories it gives every student the same marks.
 13. Exporting a sheet never replaces a file.
+14. A class average that's shown is the exact mean of the scores as they stand, rounded down.
+15. A class average never affects a student's grade, letter, dropped scores or needed average.
 
 ## Other rules
 - Within a category, points are added up, so a 100-point test counts ten times as much as a 10-point one.
@@ -26,6 +28,8 @@
 - Drops apply from the start of term, to the scores so far. Between equal choices, the same marks always give the same one.
 - The remaining work is every assignment in the book that the student has no points for, and that isn't missing or excused. Work that hasn't been added yet isn't counted.
 - The needed average is a percentage to score on each remaining assignment, and the screen and the slip say so. Uneven scores with that average can miss the letter. It supposes that the drops are chosen afresh and any late penalty is paid, and it's rounded up to a tenth of a percent.
+- An assignment's class average counts missing work as zero, late work less its penalty, and extra credit and dropped scores in full. Excused and ungraded work is left out, and with no scores there's no average. Its category's weight doesn't matter, even if it's 0, and points that are still being typed don't count yet.
+- Where the top line is too narrow, the class's name is cut at its end with a `…`. The average is only cut once none of the name is left.
 - Points and weights go up to 1,000,000, with two decimals, which keeps the arithmetic exact. Anything else is refused, and never rounded.
 - Points above what's possible are extra credit, and get a warning as they're entered. A key that would hide the warning, such as `p` or `q`, only enters the points, and has to be pressed again.
 - A key that moves, Enter included, does the same with Shift, Ctrl, Alt or Super held, except that Shift turns Tab around. Ctrl-J counts as Enter, since some terminals send it for Ctrl-Enter. Every move enters the typed points first, and stays put if they're refused.
@@ -44,6 +48,7 @@
 - Exporting twice in a day replaces that day's slips.
 - An old slip is any `.txt` file directly in that day's folder that this export didn't write. A `.TXT` file or a link counts too, and a folder doesn't. The warning names the first, in the order that students have, and counts the rest. If the folder can't be listed, the export warns of that instead.
 - A sheet's file is named as the day's folder of slips is, so a character that some systems don't allow becomes `_`. A folder or a link takes a name as a file does. A class with no students exports just its headings.
+- A name, heading or letter that a spreadsheet would run as a formula, such as `=Ada` or `-Bo`, is exported with a `'` before it, which an import takes off.
 - A row of a sheet is numbered as a spreadsheet shows it, so empty rows count and line breaks inside quotes don't. A row of blank cells is empty, and the headings are in the first row that isn't.
 - The last heading is the last that isn't blank. A column with a blank heading before that is skipped, and is named by its number.
 - The exported form of a heading needs its `: ` and its ` /`, with a number after that. Without them, or if a new assignment couldn't have that name or those points, the column is skipped. A name alone only names an assignment that's in the book already.
