@@ -3,6 +3,7 @@ import extra/term_ui as ui
 import extra/tui { Style }
 import ./app { App, Notice }
 import ./book { Book }
+import ./class_average { class_average_for }
 import ./dialogs
 import ./grid
 import ./keys
@@ -14,7 +15,7 @@ pub fn show(edit app: App) {
   // Quitting takes a pass of its own, so that a last change that can't be saved can call it off.
   if app.is_quitting { ui.quit() }
 
-  ui.label(" {app.class_name}", style: Style { reverse: true, bold: true })
+  top_line(app)
   ui.canvas((edit frame) => grid.draw(edit frame, edit app))
   ui.separator()
   ui.column(padding: (1, 0), () => {
@@ -26,6 +27,17 @@ pub fn show(edit app: App) {
   })
 
   if app.dialog is none { keys.listen(edit app) } else { dialogs.show(edit app) }
+}
+
+// The class's name gets the room that's left by the average of the assignment at the cursor.
+fn top_line(app: App) {
+  average = if app.mark() is none { none } else { class_average_for(app.book, app.column) }
+  ending = average.map(found => " Class average {found.percent_text()}") else ""
+  style = Style { reverse: true, bold: true }
+  ui.with_size(height: :fixed(1), (columns, _) => ui.row(() => {
+    ui.label(" {app.class_name}", style: style, width: :fixed(max(columns - ending.size, 0)))
+    ui.label(ending, style: style, width: :fixed(min(ending.size, columns)))
+  }))
 }
 
 // Spells out the cell at the cursor, the student's average in each category and their outlook.

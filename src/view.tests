@@ -1,5 +1,6 @@
 import random
 import unicode
+import ./biology { biology }
 import ./driver { Driver, delete, down, end, escape, home, left, page_down, right, up }
 import ./marks { Mark, Number, Points, number_text }
 
@@ -255,6 +256,60 @@ test "each row shows its own student's marks and standing, however far the grid 
       expect line.words().list().join(" ") == expected_row(book, driver.app.top_row + at)
     }
   }
+}
+
+// Returns what follows the class's name on the top line.
+fn after_name(screen: Str) -> Text { screen.lines()[0].trim_prefix(" Maths").trim() }
+
+test "the top line has the class average of the assignment at the cursor, in any row" {
+  var driver = Driver.new(biology())
+  expect after_name(driver.press(down.repeat(each(0..8)))) == "Class average 68.71%"
+  expect after_name(driver.press(right)) == "Class average 77.50%"
+  expect after_name(driver.press(right)) == ""
+  expect after_name(driver.press(right)) == "Class average 81.71%"
+}
+
+test "the class average follows each mark once it's entered, and undo" {
+  var driver = Driver.new(biology())
+  expect after_name(driver.press("{down}x")) == "Class average 80.16%"
+  expect after_name(driver.press("u")) == "Class average 68.71%"
+  expect after_name(driver.press("5")) == "Class average 68.71%"
+  expect after_name(driver.press("\r")) == "Class average 75.85%"
+}
+
+test "the class average follows the late penalty and the points possible" {
+  var driver = Driver.new(biology())
+  expect after_name(driver.press("C\r\t\t\t\x1550\r")) == "Class average 63.57%"
+  expect after_name(driver.press("{end}A\t\x1540\r")) == "Class average 102.14%"
+}
+
+test "there's no class average until there's a score, which may be a zero or a huge one" {
+  var driver = Driver.new()
+  for keys in ["", "cWork\t0\raEssay\t.01\r", "sAda\r{escape}", "x", "l"] {
+    expect after_name(driver.press(keys)) == ""
+  }
+
+  expect after_name(driver.press("m")) == "Class average 0.00%"
+  expect after_name(driver.press("1000000\r")) == "Class average 10000000000.00%"
+}
+
+test "the class average is at the right edge, and the class's name is cut to make room" {
+  (columns, expected) = each(
+    (32, " Maths      Class average 68.71%"),
+    (27, " Maths Class average 68.71%"),
+    (26, " Mat… Class average 68.71%"),
+    (21, " Class average 68.71%"),
+    (18, " Class average 68…"),
+  )
+  var driver = Driver.new(biology(), size: (columns, 24))
+  expect driver.press("").lines()[0] == expected
+  expect ui.highlighted_text(driver.frame()).contains(expected.trim())
+}
+
+test "a long name of wide characters leaves the class average whole" {
+  var driver = Driver.new(biology())
+  driver.app.class_name = "界".repeat(60)
+  expect driver.press("").lines()[0] == " {"界".repeat(28)}…  Class average 68.71%"
 }
 
 test "? lists the keys" {
