@@ -3,6 +3,7 @@ import extra/term_ui as ui
 import extra/tui { Style }
 import ./app { App, Attempt, Notice }
 import ./book { Book }
+import ./class_average { class_averages }
 import ./forms { AssignmentForm, CategoryForm, ScaleForm, StudentForm }
 import ./keys
 import ./preview { Preview }
@@ -23,7 +24,7 @@ pub fn show(edit app: App) {
     :assignment(form) => assignment_form(edit form, app.book, app.notice)
     :categories(selected) => category_list(edit selected, app.book)
     :scale(form) => scale_form(edit form, app.notice)
-    :slip => page("Slip", slip_text(app.class_name, app.book, app.book.students[app.row]))
+    :slip => page("Slip", slip_text(app.class_name, app.book, class_averages(app.book), app.row))
     :sheet_path(typed) => path_form(edit typed, app.notice)
     :preview(preview) => preview_list(preview)
     :help => page("Keys", keys.help)

@@ -3,6 +3,7 @@ import io
 import time
 import unicode
 import ./book { Book, sort_key }
+import ./class_average { class_averages }
 import ./sheet_writer { sheet_text }
 import ./slip { slip_text }
 
@@ -20,9 +21,10 @@ pub fn write_slips(parent: Path, class_name: Str, today: time.Date, book: Book) 
   folder_name = "{safe_name(class_name)} {today}"
   folder: Path = "{parent}/{folder_name}"
   io.make_folders(folder)
+  averages = class_averages(book)
   for row, name in file_names(book.students.map(student => student.name)) {
     // A slip can be made again, so it isn't worth two syncs for each student.
-    slip = slip_text("{class_name}, {today}", book, book.students[row])
+    slip = slip_text("{class_name}, {today}", book, averages, row)
     io.save("{parent}/{folder_name}/{name}", slip, durable: false)
   }
 

@@ -12,6 +12,8 @@ import server/scenarios {
 }
 import ./algebra { algebra_file, algebra_sheet }
 import ./app { Notice }
+import ./biology { biology }
+import ./class_average { class_averages }
 import ./driver { ctrl_right, down, escape, left, shift_down, shift_tab, up }
 import ./marks { Mark }
 import ./slip { slip_text }
@@ -309,9 +311,10 @@ fn Desk.export(edit self, saved: Register?) {
   book = storage.open("Maths.json").1 else panic("the students were saved")
   today = time.date(Clock.now())
   folder = "Maths {today}"
-  for student in book.students {
+  for row, student in book.students {
     name = "{student.name}.txt"
-    expect io.read_text("slips/{folder}/{name}") == slip_text("Maths, {today}", book, student)
+    expect io.read_text("slips/{folder}/{name}")
+      == slip_text("Maths, {today}", book, class_averages(book), row)
   }
 }
 
@@ -850,6 +853,51 @@ test "an import that can't be saved is taken back" with scenarios {
     press(window, "\r", "Not saved")
     press(window, "{escape}u", "nothing to undo")
     expect not screen(window).contains("Cleo") and read_file("Algebra.json") == algebra_file
+  })
+}
+
+fn open_biology() -> HostProcess {
+  write_file("Maths.json", json.encode(biology()))
+  open_window()
+}
+
+test "a slip has the class averages, whether it's viewed or exported" with scenarios {
+  work = """
+    Homework: 100.00% (weight 40, drops up to 1, late work loses 10%)
+      HW 1     8 / 10  dropped, class average 68.71%
+      HW 2    10 / 10  class average 77.50%
+      HW 3     - / 10  not graded yet
+
+    Tests: 90.00% (weight 60)
+      Test 1  45 / 50  class average 81.71%
+    """
+  grade = "Grade so far: 94.00% (A)"
+  scenarios.run(main, autostart: false, () => {
+    window = open_biology()
+    press(window, "v", grade)
+    for line in work.lines() { expect screen(window).contains("{line}  ") }
+
+    press(window, "{escape}p", "Wrote 8 slips")
+    path = "slips/Maths {time.date(Clock.now())}/Ada.txt"
+    expect slip_says(path, grade) and slip_says(path, "\n{work}\n")
+    expect read_file("Maths.json") == json.encode(biology())
+
+    press(window, "{down}x{up}{up}v", "8 / 10  dropped, class average 80.16%")
+    press(window, "{escape}p", "Wrote 8 slips")
+    expect slip_says(path, grade) and slip_says(path, "8 / 10  dropped, class average 80.16%")
+  })
+}
+
+test "the class average follows an import, and stays out of the sheet" with scenarios {
+  scenarios.run(main, autostart: false, () => {
+    window = open_biology()
+    press(window, driver.end, "Class average 81.71%")
+    offer(window, "Student,Test 1|Eli,34", "marks filled 1")
+    press(window, "\r", "Class average 80.00%")
+    press(window, "e", "Wrote")
+    sheet = read_file("Maths {time.date(Clock.now())}.csv") else panic("it was exported")
+    expect sheet.lines().size == 9 and sheet.lines().all(line => line.count(",") == 6)
+    expect not sheet.contains("average") and not sheet.contains("80.00%")
   })
 }
 

@@ -1,11 +1,13 @@
 // A student's progress slip, as plain text.
 import unicode
-import ./book { Book, Student }
+import ./book { Book }
+import ./class_average { ClassAverage }
 import ./standing { Standing, standing_for }
 import ./wording { average_phrase, mark_notes, outlook_sentence, points_phrase, policy_phrase }
 
-// `heading` names the class.
-pub fn slip_text(heading: Str, book: Book, student: Student) -> Text {
+// `heading` names the class. `averages` are the book's, which an export works out just once.
+pub fn slip_text(heading: Str, book: Book, averages: [ClassAverage?], row: Size) -> Text {
+  student = book.students[row]
   standing = standing_for(book, student.marks)
   var slip = "Progress slip for {student.name}\n{heading}\n\n"
   if standing.overall is some(overall) {
@@ -16,7 +18,7 @@ pub fn slip_text(heading: Str, book: Book, student: Student) -> Text {
   }
 
   // One table for every category keeps their columns in line.
-  work = work_lines(book, student, standing)
+  work = work_lines(book, averages, row, standing)
   for position, category in book.categories {
     average = average_phrase(standing.categories[position].total)
     slip.add("\n{category.name}: {average} ({policy_phrase(category)})\n")
@@ -31,11 +33,16 @@ pub fn slip_text(heading: Str, book: Book, student: Student) -> Text {
 }
 
 // Returns a line for each assignment.
-fn work_lines(book: Book, student: Student, standing: Standing) -> List<Text> {
+fn work_lines(book: Book, averages: [ClassAverage?], row: Size, standing: Standing) -> List<Text> {
   var rows = List<List<Text>>()
   for column, assignment in book.assignments {
-    mark = student.marks[column]
-    notes = mark_notes(mark, book.categories[assignment.category], standing.dropped.has(column))
+    mark = book.students[row].marks[column]
+    var notes = mark_notes(mark, book.categories[assignment.category], standing.dropped.has(column))
+    if averages[column] is some(average) and not average.reveals_classmate(book, row, column) {
+      if not notes.is_empty() { notes.add(", ") }
+      notes.add("class average {average.mean.percent_text()}")
+    }
+
     rows.push([assignment.name, points_phrase(mark, assignment), notes])
   }
 

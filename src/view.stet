@@ -32,7 +32,7 @@ pub fn show(edit app: App) {
 // The class's name gets the room that's left by the average of the assignment at the cursor.
 fn top_line(app: App) {
   average = if app.mark() is none { none } else { class_average_for(app.book, app.column) }
-  ending = average.map(found => " Class average {found.percent_text()}") else ""
+  ending = average.map(found => " Class average {found.mean.percent_text()}") else ""
   style = Style { reverse: true, bold: true }
   ui.with_size(height: :fixed(1), (columns, _) => ui.row(() => {
     ui.label(" {app.class_name}", style: style, width: :fixed(max(columns - ending.size, 0)))
