@@ -1,8 +1,10 @@
 // The state of the interface, and what the teacher can do to it. Nothing here knows the screen.
 import ./book { Book, Refusal }
+import ./class_average { class_averages }
 import ./forms { AssignmentForm, CategoryForm, Invalid, ScaleForm, StudentForm }
 import ./marks { Mark, number_text, read_points }
 import ./preview { Preview }
+import ./slip { slip_text }
 
 pub type Dialog =
   | student(StudentForm)
@@ -10,7 +12,7 @@ pub type Dialog =
   | assignment(AssignmentForm)
   | categories(selected: Size)  // the list from which to choose one to edit
   | scale(ScaleForm)
-  | slip                     // the slip of the student at the cursor
+  | slip(text: Text)         // the slip of the student at the cursor
   | sheet_path(typed: Text)  // asks which sheet to import
   | preview(Frozen<Preview>)
   | help
@@ -161,6 +163,12 @@ pub fn App.new_assignment(edit self) {
 // Returns the category at the cursor, or the first if there are no assignments.
 pub fn App.current_category(self) -> Size { @book.assignments.get(@column)?.category else 0 }
 
+// A slip's class averages take every mark in the book, so it isn't made again as it scrolls.
+pub fn App.view_slip(edit self) {
+  if @book.students.is_empty() { return }
+  @open(:slip(slip_text(@class_name, @book, class_averages(@book), @row)))
+}
+
 pub fn App.request_slips(edit self) {
   if @book.students.is_empty() { return @warn("There are no students yet.") }
   @request = :slips
@@ -191,7 +199,7 @@ fn App.apply_form(edit self) {
     :scale(form) => form.apply(edit book)
     :sheet_path(typed) => return @request_preview(typed)
     :preview(preview) => return @accept_import(preview)
-    :categories(_) | :slip | :help | :alert(_, _) => return
+    :categories(_) | :slip(_) | :help | :alert(_, _) => return
   }
 
   @commit(book)

@@ -3,11 +3,9 @@ import extra/term_ui as ui
 import extra/tui { Style }
 import ./app { App, Attempt, Notice }
 import ./book { Book }
-import ./class_average { class_averages }
 import ./forms { AssignmentForm, CategoryForm, ScaleForm, StudentForm }
 import ./keys
 import ./preview { Preview }
-import ./slip { slip_text }
 import ./wording { policy_phrase }
 
 const width = ui.Length.fixed(64)
@@ -24,7 +22,7 @@ pub fn show(edit app: App) {
     :assignment(form) => assignment_form(edit form, app.book, app.notice)
     :categories(selected) => category_list(edit selected, app.book)
     :scale(form) => scale_form(edit form, app.notice)
-    :slip => page("Slip", slip_text(app.class_name, app.book, class_averages(app.book), app.row))
+    :slip(text) => page("Slip", text)
     :sheet_path(typed) => path_form(edit typed, app.notice)
     :preview(preview) => preview_list(preview)
     :help => page("Keys", keys.help)

@@ -162,7 +162,7 @@ fn run(edit app: App, command: Command) {
     :edit_scale => app.open(:scale(ScaleForm { letters: book.scale.text() }))
     :undo => app.undo()
     :redo => app.redo()
-    :view_slip => if not book.students.is_empty() { app.open(:slip) }
+    :view_slip => app.view_slip()
     :export_slips => app.request_slips()
     :export_sheet => app.request = :sheet
     :import_sheet => app.open(:sheet_path(""))

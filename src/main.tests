@@ -888,6 +888,19 @@ test "a slip has the class averages, whether it's viewed or exported" with scena
   })
 }
 
+test "v has the points that were just typed in its class average, unless they weren't saved"
+    with scenarios {
+  scenarios.run(main, autostart: false, () => {
+    window = open_biology()
+    set_disk_fault(:full)
+    press(window, "{down}5v", "Not saved")
+    expect screen(window).contains("Class average 68.71%")
+    press(window, "{escape}v", "class average 68.71%")
+    set_disk_fault(:ok)
+    press(window, "{escape}5v", "class average 75.85%")
+  })
+}
+
 test "the class average follows an import, and stays out of the sheet" with scenarios {
   scenarios.run(main, autostart: false, () => {
     window = open_biology()
