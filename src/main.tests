@@ -229,7 +229,11 @@ fn Desk.open(saved: Register?) -> Desk {
 
 fn Desk.press(edit self, keys: Str) {
   @session.send_keys(keys, uses_alt: false)
-  _ = @session.render((edit provider) => with ui.View = edit provider { step(edit @state) })
+  _ = @screen()
+}
+
+fn Desk.screen(edit self) -> Text {
+  @session.render((edit provider) => with ui.View = edit provider { step(edit @state) }).text()
 }
 
 // Takes one action in the window and in its model. `saved` is the model of the file.
@@ -263,7 +267,12 @@ fn Desk.check_outcome(edit self, before: Teacher, edit saved: Register?, is_disk
   expect @state.app.dialog is none and @state.app.typed.is_empty()
   expect Contents.of(@state.app.book) == @teacher.register.contents()
   expect (@state.app.row, @state.app.column) == (@teacher.row, @teacher.column)
+
+  average = @teacher.register.contents().class_average(@teacher.column)
+  expect text_after(@screen().lines()[0], "Class average ") == average
 }
+
+fn text_after(line: Str, words: Str) -> Text? { line.cut_text(words).1 }
 
 // Checks that there's an alert just if the window was behind the file, and closes it.
 fn Desk.was_behind(edit self, saved: Register?) -> Bool {
@@ -315,6 +324,17 @@ fn Desk.export(edit self, saved: Register?) {
     name = "{student.name}.txt"
     expect io.read_text("slips/{folder}/{name}")
       == slip_text("Maths, {today}", book, class_averages(book), row)
+    expect_class_averages(io.read_text("slips/{folder}/{name}"), student.name, Contents.of(book))
+  }
+}
+
+fn expect_class_averages(slip: Str, student: Str, contents: Contents) {
+  work = slip.lines().filter(line => line.starts_with("  "))
+  expect work.size == contents.assignments.size
+  for column, line in work {
+    classmates = contents.scores(column).count(((name, _)) => name != student)
+    expected = if classmates == 1 { none } else { contents.class_average(column) }
+    expect text_after(line, "class average ") == expected
   }
 }
 

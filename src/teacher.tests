@@ -72,6 +72,31 @@ pub fn Register.contents(self) -> Contents {
   }
 }
 
+// Returns each score in the column, in ten-thousandths of a point, and whose it is.
+pub fn Contents.scores(self, column: Int) -> List<(Text, Int)> {
+  var scores = List<(Text, Int)>()
+  assignment = @assignments.get(column) else return []
+  penalty = @categories[assignment.category].late_penalty
+  for (name, marks) in @students {
+    match marks[column] {
+      :on_time(points) => scores.push((name, points.units * 100))
+      :late(some(points)) => scores.push((name, points.units * 100 - points.units * penalty))
+      :missing => scores.push((name, 0))
+      else => {}
+    }
+  }
+
+  scores
+}
+
+pub fn Contents.class_average(self, column: Int) -> Text? {
+  scores = @scores(column)
+  if scores.is_empty() { return none }
+  hundredths =
+    scores.sum(((_, score)) => score) * 100 / (scores.size * @assignments[column].possible.units)
+  "{hundredths / 100}.{(hundredths % 100).zero_pad(2)}%"
+}
+
 data Past { register: Register, row: Int, column: Int }
 
 // What one window should be showing. `has_saved` says whether the last action had to be saved.

@@ -144,10 +144,47 @@ fn huge_sheet() {
   }
 }
 
+// Every cell is graded, and the marks vary. In each column, every 100 students have one each of 0
+// to 99 points, except that the 0 is missing work and the 50 is late, which adds up to 4,945.
+fn huge_averages() {
+  assignments =
+    List.filled_by(600, at => "\{\"name\":\"Task {at}\",\"category\":0,\"possible\":{100 + at}}")
+  students = List.filled_by(2000, row => {
+    marks = List.filled_by(600, at => match (row * 7 + at * at) % 100 {
+      0 => "\"missing\""
+      50 => "\{\"late\":50}"
+      points => "\{\"on_time\":{points}}"
+    })
+
+    "\{\"name\":\"Student {row.zero_pad(4)}\",\"marks\":[{marks.join(",")}]}"
+  })
+
+  io.make_folders("varied")
+  io.save(
+    "varied/Class.json",
+    """
+      \{"categories":[\{"name":"Work","weight":1,"drops":10,"late_penalty":10}],
+      "assignments":[{assignments.join(",")}],"students":[{students.join(",")}]}
+      """,
+  )
+
+  session("varied/Class.json", [
+    ("", "Class average 49.45%"),
+    ("\t".repeat(100), "Class average 24.72%"),
+    ("p", "Wrote 2,000 slips"),
+  ])
+  folder = io.list_names("varied/slips")[0]
+  slip = io.read_text("varied/slips/{folder}/Student 1999.txt")
+  if slip.count("class average") != 600 or not slip.contains("class average 7.07%") {
+    panic("the slip doesn't have the class averages")
+  }
+}
+
 fn main() {
   new_class()
   classes_elsewhere()
   sheets_elsewhere()
   huge_class()
   huge_sheet()
+  huge_averages()
 }
