@@ -1,16 +1,39 @@
 // How the whole class did on an assignment. It isn't stored, so it can't fall behind the marks.
 import ./book { Book }
 import ./grade { Grade }
+import ./rules { mean_among, scores_among, work_at }
 import ./scores { Score, Total, score_for }
 
 pub data ClassAverage { mean: Grade, score_count: Size }
+
+// There's an average just when someone has a score, and it's exactly the mean of the scores.
+spec fn is_class_average(average: ClassAverage?, book: Book, column: Int) -> Bool {
+  require 0 <= column < book.assignments.size
+
+  count = scores_among(book, book.students, column)
+  ClassAverage { mean, score_count } = average else return count == 0
+  count > 0
+    and score_count == count
+    and mean.fraction().equals(mean_among(book, book.students, column))
+}
+
+pub spec fn are_class_averages(averages: [ClassAverage?], book: Book) -> Bool {
+  averages.size == book.assignments.size
+    and every column, average in averages { is_class_average(average, book, column) }
+}
 
 // Returns none if nobody has a score.
 pub fn class_average_for(book: Book, column: Size) -> ClassAverage? {
   require column < book.assignments.size
 
+  claim is_class_average(result, book, column)
+
   var earned = 0, possible = 0, score_count = 0
   for row in 0..book.students.size {
+    invariant score_count == scores_among(book, book.students[..row], column)
+    invariant earned == mean_among(book, book.students[..row], column).top
+    invariant possible == mean_among(book, book.students[..row], column).bottom
+
     score = score_at(book, row, column) else continue
     earned += score.earned
     possible += score.possible
@@ -22,16 +45,31 @@ pub fn class_average_for(book: Book, column: Size) -> ClassAverage? {
 
 // Returns one for each of the book's assignments.
 pub fn class_averages(book: Book) -> List<ClassAverage?> {
+  claim are_class_averages(result, book)
+
   List.filled_by(book.assignments.size, column => class_average_for(book, column))
 }
 
 // If just one classmate has a score, the average is that score, or gives it once the student's own
 // is taken out. So it can't go on the slip of the student in this row.
 pub fn ClassAverage.reveals_classmate(self, book: Book, row: Size, column: Size) -> Bool {
+  require row < book.students.size, column < book.assignments.size
+  proved require is_class_average(self, book, column)
+
+  claim result == (scores_among(book, book.students.without(row), column) == 1)
+
   @score_count == if score_at(book, row, column) is none { 1 } else { 2 }
 }
 
 fn score_at(book: Book, row: Size, column: Size) -> Score? {
+  require row < book.students.size, column < book.assignments.size
+
+  spec work = work_at(book, book.students[row].marks, none, column)
+  claim match result {
+    some(score) => work.counts and score.earned == work.earned and score.possible == work.possible
+    none => not work.counts and work.earned == 0
+  }
+
   assignment = book.assignments[column]
   penalty = book.categories[assignment.category].late_penalty
   score_for(book.students[row].marks[column], assignment.possible, penalty)

@@ -15,6 +15,10 @@ pub spec fn Fraction.is_at_most(self, other: Fraction) -> Bool {
   @top * other.bottom <= other.top * @bottom
 }
 
+pub spec fn Fraction.equals(self, other: Fraction) -> Bool {
+  @top * other.bottom == other.top * @bottom
+}
+
 pub proof fn order_is_transitive(a: Fraction, b: Fraction, c: Fraction) {
   require a.bottom > 0, b.bottom > 0, c.bottom > 0
 

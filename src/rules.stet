@@ -1,7 +1,7 @@
-// What a student's grade is, by the spec. Claims use these definitions, and none of them runs.
+// What a grade and a class average are. Claims use these definitions, and none of them runs.
 //
 // They don't call the code that they judge. Keep it that way, or one slip would change both.
-import ./book { Book }
+import ./book { Book, Student }
 import ./fractions { Fraction, Share, weighted_mean }
 import ./marks { Mark }
 import ./scale { Boundary }
@@ -138,4 +138,22 @@ pub spec fn is_finished(book: Book, marks: [Mark], finished: [Mark], low: Int, h
         (before, after) => after == before
       }
     }
+}
+
+// How many of these students have a score on the assignment.
+pub spec fn scores_among(book: Book, students: [Frozen<Student>], column: Int) -> Int {
+  require 0 <= column < book.assignments.size
+
+  students.count(student => work_at(book, student.marks, none, column).counts)
+}
+
+// The mean of their scores, over its points possible. Drops play no part.
+pub spec fn mean_among(book: Book, students: [Frozen<Student>], column: Int) -> Fraction {
+  require 0 <= column < book.assignments.size
+
+  Fraction {
+    top: students.sum(student => work_at(book, student.marks, none, column).earned),
+    bottom: scores_among(book, students, column) * book.assignments[column].possible.units
+      * 100_000,
+  }
 }

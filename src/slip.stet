@@ -1,12 +1,14 @@
 // A student's progress slip, as plain text.
 import unicode
 import ./book { Book }
-import ./class_average { ClassAverage }
+import ./class_average { ClassAverage, are_class_averages }
 import ./standing { Standing, standing_for }
 import ./wording { average_phrase, mark_notes, outlook_sentence, points_phrase, policy_phrase }
 
 // `heading` names the class. `averages` are the book's, which an export works out just once.
 pub fn slip_text(heading: Str, book: Book, averages: [ClassAverage?], row: Size) -> Text {
+  proved require are_class_averages(averages, book)
+
   student = book.students[row]
   standing = standing_for(book, student.marks)
   var slip = "Progress slip for {student.name}\n{heading}\n\n"
@@ -34,6 +36,8 @@ pub fn slip_text(heading: Str, book: Book, averages: [ClassAverage?], row: Size)
 
 // Returns a line for each assignment.
 fn work_lines(book: Book, averages: [ClassAverage?], row: Size, standing: Standing) -> List<Text> {
+  proved require are_class_averages(averages, book)
+
   var rows = List<List<Text>>()
   for column, assignment in book.assignments {
     mark = book.students[row].marks[column]
