@@ -36,6 +36,8 @@ A file holds one class. It's created at the first change, and each change is sav
 
 A score in brackets is dropped, and `>100%` means that the next letter is out of reach.
 
+The top line ends with the class average of the assignment at the cursor, as in `Class average 81.71%`. That's the mean of its scores, with missing work as zero and dropped scores included, rounded down. A slip has it on each assignment's line, **except where just one classmate has a score**, since it would give that mark away.
+
 A student's or an assignment's name that's too long for the grid is cut in the middle, as in `Home…k 12`. Names that differ only in the middle can still look alike, so the line under the grid spells out those at the cursor.
 
 The `slips` folder is beside the class's file, wherever the program was started. `--slips FOLDER` replaces it. Classes of the same name mustn't share a `--slips` folder, or one's slips will replace the other's.
@@ -61,7 +63,7 @@ Student,Homework: HW 1 /10,Homework: HW 2 /10,Tests: Test 1 /50,Grade,Letter
 NOTES.md has the finer rules.
 
 ## What's proved
-These hold for any book and any student's marks. src/rules.stet defines a grade from the marks, without calling the code that works one out.
+These hold for any book and any student's marks. src/rules.stet defines a grade and a class average from the marks, without calling the code that works one out.
 
 - Excused and ungraded work is left out of a student's grade. Missing work counts as zero out of its full points, and late work loses exactly its penalty.
 - A category's average is the points earned over the points possible, without the scores that are listed as dropped. The grade is exactly the weighted mean of those averages, so it lies between the lowest and the highest. There's a grade just when some work counts in a category that has a weight.
@@ -69,8 +71,10 @@ These hold for any book and any student's marks. src/rules.stet defines a grade 
 - A student's letter is the best one whose boundary their exact grade reaches. Rounded down to two decimals, the grade is on the same side of every boundary.
 - The letter that's aimed for is the one just above theirs. There's one unless they have the top letter, or no work left.
 - If points of at least the needed average are then entered on each remaining assignment, the student has that letter or a better one. At a tenth of a percent less on each, or lower, they don't. If it's out of reach, no points up to full marks get there. Nothing is claimed of scores that are above the needed average on some assignments and below it on others.
+- An assignment has a class average just when someone has a score on it. It's exactly the mean of those scores, dropped or not, over the points possible, and it's rounded down as a grade is. A slip is given the averages of the very book that it's made from.
+- An average is judged to give a classmate's mark away just when exactly one other student has a score.
 
-Those proofs stop at the numbers, letters and columns that `standing_for` returns. These are about changes:
+Those proofs stop at what `standing_for` and src/class_average.stet return. These are about changes:
 
 - Setting a mark in the book changes that cell alone. When a student, an assignment or a category is added, edited, moved or removed, all other marks stay with their students and assignments. A change that's refused leaves them as they were.
 - Each entry, edit, import, undo and redo that changes the book asks for a save, and a save that succeeds has written the book that it was given.
@@ -88,11 +92,12 @@ The proofs cover calls that return. They don't rule out a panic, as from an over
 - That points stay in their cell through any move, whatever is held with it, and how a long name is cut.
 - Which cell or item a key changes, what the forms accept and refuse, the order of the students, the warning about extra credit, and where undo and redo go. Runs of 150 actions are compared with a plain model after each one.
 - That the save which is asked for is made before the screen shows the change, and that a change which can't be saved is taken back. The same model follows two windows on one file, through full disks and power cuts, and checks that one which is behind the file neither accepts an entry nor exports slips. Other tests have failing disks, and two windows that save at the same moment.
-- The slips, including that nothing about a classmate reaches one. That the slips folder is beside the class's file, so that classes in different folders keep their own. Finding old slips and warning of them, on disks that do and don't ignore case.
+- That the top line and each line of a slip show the right assignment's class average, and that a slip leaves out those which would give a mark away. The teacher's model checks the top line after each action in two windows, and the slips at each export.
+- The slips, including that nothing about a classmate reaches one apart from the class averages. That the slips folder is beside the class's file, so that classes in different folders keep their own. Finding old slips and warning of them, on disks that do and don't ignore case.
 - What an exported sheet holds, its name and its folder. That it imports as no change, and rebuilds the class in an empty one, with names full of colons, slashes and quotes.
 - Reading a sheet, what's refused and at which row, and which student and assignment each cell goes to. That an import as a whole keeps the marks that the sheet leaves alone, and the preview's words, including extra credit. The teacher's model checks imports among other changes, with a second window and full disks.
 - That the rules in src/rules.stet are the ones that were meant. Standings are also compared with a separate model, on terms with up to five categories, decimal points and weights, and their own letters.
-- The built program. test/run.stet types into it, with classes in other folders, and with 2,000 students and 600 assignments, whose sheet is exported and imported.
+- The built program. test/run.stet types into it, with classes in other folders, and with 2,000 students and 600 assignments, whose slips are written and whose sheet is exported and imported.
 
 ## What's checked at run time
 - A file is checked as it's read, and one that isn't a whole gradebook is left alone.
@@ -103,7 +108,8 @@ The proofs cover calls that return. They don't rule out a panic, as from an over
 |-|-|
 | marks, book | what the teacher has entered, and the ways to change it |
 | scores, drops, tally, grade, scale, standing | from marks to a grade, a letter and a needed average |
-| rules, fractions, proofs/ | what the claims mean by a grade, and their lemmas. None of it runs |
+| class_average | how the whole class did on an assignment |
+| rules, fractions, proofs/ | what the claims mean by a grade or an average, and their lemmas. None of it runs |
 | wording, slip, export | the slips, and the files that are exported |
 | headings, sheet_writer, sheet_reader, preview | a sheet's text, and what importing one would change |
 | app, forms | the state of the interface |
