@@ -66,24 +66,31 @@ NOTES.md has the finer rules.
 These hold for any book and any student's marks. src/rules.stet defines a grade and a class average from the marks, without calling the code that works one out.
 
 - Excused and ungraded work is left out of a student's grade. Missing work counts as zero out of its full points, and late work loses exactly its penalty.
-- A category's average is the points earned over the points possible, without the scores that are listed as dropped. The grade is exactly the weighted mean of those averages, so it lies between the lowest and the highest. There's a grade just when some work counts in a category that has a weight.
-- In each category, as many scores are dropped as the policy allows, but never the last. No other drops that it allows give a higher grade, and nor does dropping none. The search for them ends.
+- A category's average is the points earned over the points possible, without the scores that are listed as dropped. The grade is exactly the weighted mean of those averages, so it lies between the lowest and the highest. A student has a grade once some of their work counts in a category that has a weight, and not before.
+- In each category, as many scores are dropped as the policy allows, except that one is always kept. No other drops that it allows give a higher grade, and nor does dropping none. The search for them ends.
 - A student's letter is the best one whose boundary their exact grade reaches. Rounded down to two decimals, the grade is on the same side of every boundary.
-- The letter that's aimed for is the one just above theirs. There's one unless they have the top letter, or no work left.
-- If points of at least the needed average are then entered on each remaining assignment, the student has that letter or a better one. At a tenth of a percent less on each, or lower, they don't. If it's out of reach, no points up to full marks get there. Nothing is claimed of scores that are above the needed average on some assignments and below it on others.
-- An assignment has a class average just when someone has a score on it. It's exactly the mean of those scores, dropped or not, over the points possible, and it's rounded down as a grade is. A slip is given the averages of the very book that it's made from.
-- An average is judged to give a classmate's mark away just when exactly one other student has a score.
+- The letter that's aimed for is the one just above theirs. Every student who has a grade gets one to aim for, unless they have the top letter or no work left.
+- A student who scores at least the needed average on each remaining assignment gets that letter or a better one. At a tenth of a percent less on each, or lower, they don't. If it's out of reach, even full marks don't get there. This supposes that nothing else changes, so no more work is added or marked late. Nothing is claimed of scores that are above the needed average on some assignments and below it on others.
+- An assignment has a class average once someone has a score on it, and not before. It's exactly the mean of those scores, dropped or not, over the points possible, and it's rounded down as a grade is. A slip is given the averages of the same book that its marks come from.
+- The check for leaving an average off a slip says yes when exactly one other student has a score, and no otherwise. It isn't proved that the other averages keep classmates' marks private, and some don't: `0.00%` tells what they all got.
 
-Those proofs stop at what `standing_for` and src/class_average.stet return. These are about changes:
+Those proofs cover working out the answers. Showing them on the screen and the slips is only tested.
+
+These are about changes and files:
 
 - Setting a mark in the book changes that cell alone. When a student, an assignment or a category is added, edited, moved or removed, all other marks stay with their students and assignments. A change that's refused leaves them as they were.
 - Each entry, edit, import, undo and redo that changes the book asks for a save, and a save that succeeds has written the book that it was given.
 - A save only asks to replace the bytes that this window last read or saved, or the very ones that it's writing. Only saves and the two exports write to files.
-- Exporting a sheet only creates a file under a name that's free, so it replaces and deletes nothing. Its path begins with that of the folder which it's given. That rests on the library's `save_new`, which on a few shared disks can't rule out another program taking the name at the same instant.
-- An export of slips only makes folders and saves files, so it deletes nothing. Each path that it writes begins with that of the slips folder which it's given. The claims are all that confine the program's writes, since package.stet has to allow a slip beside any file.
-- A preview compares two books: the class with its new students and assignments, and that book with the sheet's marks entered. They differ only in marks. Between them, it counts exactly the marks that are filled, and holds each replaced mark once and no others. It has as many more students and assignments than the class as it calls new, and the same categories and letters.
-- Accepting a preview makes the book that second one, as one step for undo, or leaves it alone if the preview has nothing to import.
-- A cell that's read as empty keeps its mark, points keep late work late, `L` keeps any points, and no cell makes a mark ungraded.
+- Exporting a sheet only creates a file under a name that's free, so it replaces and deletes nothing. That rests on the library's `save_new`, which on a few shared disks can't rule out another program taking the name at the same instant.
+- Exporting slips only makes folders and saves files. It deletes nothing, but it does replace a file that has a slip's name.
+- Each path that an export writes begins with that of the folder which it's given. It's only tested that a name such as `../Ada` can't lead back out of it. package.stet adds no limit, since it has to allow a slip beside any file.
+
+These are about imports:
+
+- A preview holds a "before" book and an "after" book, which differ only in marks. It counts exactly the marks that are filled between them, and holds each replaced mark once and no others. It's only tested that "before" has the class's marks, and that "after" has the sheet's entered over them.
+- The "after" book has the class's categories and letters, and as many more students and assignments as the preview calls new.
+- Accepting a preview either makes the class that "after" book, as one step for undo, or changes nothing. Deciding whether there's anything to import is only tested.
+- An empty cell keeps its mark, points keep late work late, and `L` keeps any points. No cell clears a mark back to `·`, but `L` over missing or excused work leaves it late and not graded yet, so a missing zero stops counting. What `9.5L`, `M` and `EX` enter is only tested, as is applying each cell to the right mark.
 
 The proofs cover calls that return. They don't rule out a panic, as from an overflow, which is checked for at run time.
 
