@@ -36,3 +36,51 @@ All of it was typed into the built program, and none showed a bug.
 - 42 odd names, for both students and assignments, with formulas, quotes, slashes, `..` and 300 bytes. Each student got a slip, and the sheet imported as no change and rebuilt the class. Also 24 odd or faulty sheets, odd paths to the class, and time zones.
 - Two windows, with a change during a form, a preview or a quit. A file that was cut short, empty or reached through a link, and a slip that was a link to the class's file.
 - 2,000 students and 600 assignments, on a screen of 160 by 50. All graded, with 10 drops, `p` took 1 s and a move about 15 ms. With 100 ungraded and 100 drops, they took 7 s and about 180 ms.
+
+## 2027-01-06, a second review, at 0e21152
+This one looked at the forms, alerts, long sessions and interrupted saves. It found two more bugs, both with a key that's pressed in a dialog while Alt, Shift or Ctrl is held. The code hasn't changed since the review above, so its two bugs still stand.
+
+Each example starts from this class, on a screen of 80 by 24, with the cursor on Ada's Test 1. Both tests are out of 100, in the category Tests.
+
+| Student | Test 1 | Test 2 |
+|-|-|-|
+| Ada | 45 | 90 |
+| Ben | 60 | 70 |
+| Cy | 80 | 85 |
+
+### Bugs
+**1. A key with Alt held closes a form or an alert, and what's typed next overwrites marks.**
+- Input: `s`, `An`, Alt-Backspace to erase the word, `Emmy`, Enter. Alt-Backspace is the bytes `1b 7f`, as tmux sends for `M-BSpace`.
+- Right answer: the form stays open until Esc, whether or not it knows that key, and no mark changes. The teacher was only typing a name.
+- What it did: the form closed, and nobody was added. Ada's 45 and Ben's 60 were both saved as missing, with no message. Ada fell from `67.50% D` to `45.00% F`, and Ben from `65.00% D` to `35.00% F`. Undo only helps if that's noticed before quitting.
+- One key can be enough. `S`, Home, Alt-D (`1b 64`, a shell's key to delete a word) closed the form and erased Ada's 45, giving her `90.00% A`.
+- `a`, `Quiz`, Tab, `10`, Alt-Enter, `8`, Enter added no quiz, and replaced Ben's 60 for Test 1 with 8. With a plain Enter, it adds the quiz and gives Ada 8 for it.
+- Alt-Enter also closes "Not saved", though NOTES.md says that only Esc does. After a change in a second window, `5`, Enter brought up the alert. Then `6`, Alt-Enter, `7`, Enter went past it, and gave Ben the 7 that was meant for Cy.
+
+**2. In a form, Enter or Down with Shift or Ctrl held is ignored, so two numbers are saved as one.**
+- Input: `c`, `HW`, Tab, `30`, Shift-Down (`1b 5b 31 3b 32 42`), `1`, Enter.
+- Right answer: HW has weight 30 and one drop, as a plain Down gives. NOTES.md says that a key that moves, Enter included, does the same with Shift or Ctrl held, and that Ctrl-J counts as Enter. The ticket behind that rule spoke only of the grid, but joined digits were its complaint.
+- What it did: it saved a weight of 301 and no drops, with no message. Ctrl-Down does the same.
+- Likewise `a`, `Quiz`, Tab, `10`, Ctrl-J, `8`, Enter saved a quiz out of 108 with no marks, where Ada should have 8 of 10. So did Ctrl-Enter and Shift-Enter, sent as `ESC [13;5u` and `ESC [13;2u`. And `s`, `Dee`, Ctrl-J, `Eve`, Ctrl-J, Enter added one student, `DeeEve`.
+
+### For the owner to decide
+Each of these was seen. They may be deliberate, but could hurt.
+1. **`m` and `x` move down, but `l` and `d` don't,** and neither the help, README.md nor NOTES.md says so. `m`, then `d` to take it back, leaves Ada missing and erases Ben's 60. `m`, Enter, `7`, Enter skips Ben, and gives his 7 to Cy.
+2. **Tab, Enter after correcting a name removes the student.** The hint says `Enter save  Tab next field`, but the next field is the Remove button, which asks nothing. Space presses it too: `S`, Down, ` Kim` removed Ada and her marks, and the letters after the space wiped the message that said so.
+3. **In the last row, Enter stays put.** `1`, `2`, `3` and `4`, each with Enter, leave Cy with 4. Nothing warns that there was one mark too many.
+4. **Typing `50l` on work that's already late makes it on time,** with no message. In a sheet, `50L` always means late.
+5. **An older sheet can count a test twice.** Export, rename Test 1 to Midterm, and import that sheet. Test 1 comes back beside Midterm, and Ada falls to `60.00% D`. Moving it to another category does the same. The preview does call it a new assignment.
+6. **A sheet's column for an assignment named `Letter` is left out without a word,** if it's headed by that name alone. README.md says that `Letter` is ignored, but the preview doesn't list it as skipped, even when the class has such an assignment.
+7. **Lowering the points possible gives no warning of extra credit.** With Test 1 changed to be out of 10, all three have an A.
+8. **An odd first character is dropped from typed points, and the rest is saved.** `−5` with a Unicode minus, and `７5` with a full-width 7, each saved 5.
+9. **A pasted roster becomes one student.** Three lines pasted at `s`, and Enter, added `Dee Eve Fay`.
+10. **Long letters hide the Dropped column at 80 columns.** That was in a class with one drop and a student named Alexandra Smith, under `Distinction 85, Merit 70, Pass 50, Fail 0`. Her dropped score was scrolled out of sight, so her row didn't show it at all.
+
+### What else was tried
+All of it was typed into the built program, and none showed a bug.
+- 150 runs of 400 random keys and short actions, with forms, removals, imports and undo. Each was sent one at a time and in one burst. None panicked, and both ways left the same book.
+- 3,000 marks typed ahead in a class of 150, then all undone and all redone. The file was right each time.
+- 20 kills during a run of saves, after each of which the class opened and saved again. SIGTERM and SIGHUP, which lose only half-typed points, and points followed by `q` in a window that's behind the file.
+- Files edited by hand to hold a third decimal, negative or huge points, or an unknown mark, which were all refused. A class in a folder that doesn't exist, and a slip that can't be written, which were both reported. Three names that compete for a slip's file.
+- Sheets with lines that end in CR alone, stray quotes and terminal escapes. A list of 14 categories, and the order of 26 names with letters such as Ł, Đ and Æ.
+- 2,000 students and 600 assignments: an entry took about 0.1 s, and previewing, importing and undoing 1,200,000 replaced marks took under a second each. Each assignment that was added kept about 14 MB more in memory.
