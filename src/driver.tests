@@ -17,7 +17,10 @@ pub const shift_down = "\x1b[1;2B"
 pub const ctrl_right = "\x1b[1;5C"
 pub const delete = "\x1b[3~"
 pub const backspace = "\x7f"
-pub const escape = "\x1b"
+
+// Unlike the bare byte, this spelling of Esc can't be taken for Alt when a key comes right behind
+// it.
+pub const escape = "\x1b[27u"
 
 pub data Driver { app: App, session: ui.Session }
 

@@ -46,7 +46,8 @@ fn session(file: Str, steps: [(Str, Str)]) {
 fn new_class() {
   session("Class.json", [
     ("sAda\r", "Added Ada."),
-    ("\x1bcQuizzes\t100\t1\raQuiz 1\t10\r0\raQuiz 2\t100\r50\r", "50.00% F"),
+    ("\x1b", "Press c"),
+    ("cQuizzes\t100\t1\raQuiz 1\t10\r0\raQuiz 2\t100\r50\r", "50.00% F"),
     ("aQuiz 3\t100\r100\r", "90.90% A"),
   ])
   session("Class.json", [("", "90.90% A")])
@@ -59,7 +60,7 @@ fn classes_elsewhere() {
     folders: List<Path> = ["period1", "year/term/period2", "{far}/period3"]
     for folder in folders {
       io.make_folders(folder)
-      session("{folder.display()}/Algebra.json", [("sAda\r\x1bp", "Wrote 1 slip")])
+      session("{folder.display()}/Algebra.json", [("sAda\r\x1b", "Press c"), ("p", "Wrote 1 slip")])
       day = io.list_names("{folder}/slips")[0]
       if not io.exists("{folder}/slips/{day}/Ada.txt") { panic("the slip isn't beside its class") }
 
@@ -80,9 +81,11 @@ fn sheets_elsewhere() {
     io.save("roster.csv", "Student\nCy")
     session("period1/Algebra.json", [
       ("i{far.display()}/roster.csv\r", "New student: Bo"),
-      ("\x1bi../roster.csv\r", "New student: Cy"),
+      ("\x1b", "q quit"),
+      ("i../roster.csv\r", "New student: Cy"),
       ("\ri/dev/zero\r", "Couldn't read the sheet"),
-      ("\x1bu", "Undone"),
+      ("\x1b", "Press c"),
+      ("u", "Undone"),
     ])
   })
 }
