@@ -18,6 +18,9 @@ pub const ctrl_right = "\x1b[1;5C"
 pub const delete = "\x1b[3~"
 pub const backspace = "\x7f"
 
+// Most terminals send this before a key that's pressed with Alt held.
+pub const alt = "\x1b"
+
 // Unlike the bare byte, this spelling of Esc can't be taken for Alt when a key comes right behind
 // it.
 pub const escape = "\x1b[27u"

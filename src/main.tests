@@ -14,7 +14,8 @@ import ./algebra { algebra_file, algebra_sheet }
 import ./app { Notice }
 import ./biology { biology }
 import ./class_average { class_averages }
-import ./driver { ctrl_right, down, escape, left, shift_down, shift_tab, up }
+import ./driver { alt, backspace, ctrl_right, down, escape, home, left, shift_down, shift_tab, up }
+import ./geometry { geometry, geometry_marks }
 import ./marks { Mark }
 import ./slip { slip_text }
 import ./teacher { Contents, Offer, Register, Teacher }
@@ -931,6 +932,67 @@ test "the class average follows an import, and stays out of the sheet" with scen
     sheet = read_file("Maths {time.date(Clock.now())}.csv") else panic("it was exported")
     expect sheet.lines().size == 9 and sheet.lines().all(line => line.count(",") == 6)
     expect not sheet.contains("average") and not sheet.contains("80.00%")
+  })
+}
+
+// The cursor is on Ada's Test 1.
+fn open_geometry() -> HostProcess {
+  write_file("Maths.json", json.encode(geometry()))
+  open_window()
+}
+
+// Types the keys, pauses, and returns the screen. It's for keys that may rightly change nothing.
+fn screen_after(window: HostProcess, keys: Str) -> Text {
+  window.type_text(keys)
+  wait(1s)
+  screen(window)
+}
+
+// Returns the class's marks with the first of Test 1's replaced by these.
+fn with_first_marks(marks: [Mark]) -> List<List<Mark>> {
+  var rows = copy geometry_marks
+  for row, mark in marks { rows[row][0] = mark }
+  rows
+}
+
+test "Alt-Backspace erases a word in a form, and what's typed next stays there" with scenarios {
+  scenarios.run(main, autostart: false, () => {
+    press(open_geometry(), "sAn{alt}{backspace}Emmy\r", "Added Emmy.")
+    expect saved_rows() == geometry_marks + [[:ungraded, :ungraded]]
+  })
+}
+
+test "Alt-D erases no mark, from a form or on the grid" with scenarios {
+  scenarios.run(main, autostart: false, () => {
+    window = open_geometry()
+    expect screen_after(window, "S{home}{alt}d").contains("Edit student")
+    expect not screen_after(window, "\x1b").contains("Edit student")
+    expect screen_after(window, "{alt}d").contains("Ada · Test 1: 45 / 100")
+    expect read_file("Maths.json") == json.encode(geometry())
+  })
+}
+
+test "a move with Alt enters the typed points, or stays put if they're refused" with scenarios {
+  move = alt + each("\r", down)
+  scenarios.run(main, autostart: false, () => {
+    window = open_geometry()
+    press(window, "9{move}8\r", "Cy · Test 1:")
+    press(window, "{up}{up}9,5{move}", "two decimals at most")
+    expect screen(window).contains("Ada · Test 1:")
+    expect saved_rows() == with_first_marks([:on_time(9), :on_time(8)])
+  })
+}
+
+test "neither Alt-Enter nor Alt-Esc gets past an alert" with scenarios {
+  key = alt + each("\r", "\x1b")
+  scenarios.run(main, autostart: false, () => {
+    window = open_geometry()
+    set_disk_fault(:full)
+    press(window, "5\r", "Not saved")
+    set_disk_fault(:ok)
+    expect screen_after(window, "6{key}").contains("Not saved")
+    expect screen_after(window, "7\r").contains("Not saved")
+    expect saved_rows() == geometry_marks
   })
 }
 
