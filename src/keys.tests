@@ -1,6 +1,8 @@
 import extra/tui { Mods }
 import ./book { Book }
-import ./driver { Driver, backspace, delete, down, end, escape, home, left, page_down, right, up }
+import ./driver {
+  Driver, alt, backspace, delete, down, end, escape, home, left, page_down, right, up,
+}
 import ./marks { Number }
 
 // Ada, Bo and Cy, with two assignments of 10 points each. The cursor is on Ada's first.
@@ -46,12 +48,12 @@ fn Move.keys(self, held: Mods) -> Text { "{@prefix}{Int(held) + 1}{@suffix}" }
 type Digit = Int where 0 <= it <= 9
 
 test "points stay in the cell where they were typed, whatever is held with the move after them" (
-  steps: [(Digit, Move, Mods); 12],
+  steps: [(Digit, Move, Mods, Bool); 12],
 ) {
   var driver = small_class(), row = 0, column = 0
   var marks = List.filled(3, List.filled(2, Mark.ungraded))
-  for (digit, move, held) in steps {
-    _ = driver.press("{digit}{move.keys(held)}")
+  for (digit, move, held, has_alt_first) in steps {
+    _ = driver.press("{digit}{if has_alt_first { alt } else { "" }}{move.keys(held)}")
     marks[row][column] = :on_time(Number.units(digit * 100))
     columns = if move is :tab and held.has_shift { -1 } else { move.columns }
     (row, column) = ((row + move.rows).clamp(0, 2), (column + columns).clamp(0, 1))
@@ -61,7 +63,7 @@ test "points stay in the cell where they were typed, whatever is held with the m
 }
 
 test "every move stays put if the points are refused, and shows any warning about them" {
-  keys = each(Move.all).keys(each(Mods.plain, :shift, :ctrl, :ctrl_shift))
+  keys = each("", alt) + each(Move.all).keys(each(Mods.plain, :shift, :ctrl, :ctrl_shift))
   var driver = small_class()
   _ = driver.press(down + each("", right))
   cursor = (driver.app.row, driver.app.column)

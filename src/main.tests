@@ -996,6 +996,54 @@ test "neither Alt-Enter nor Alt-Esc gets past an alert" with scenarios {
   })
 }
 
+// Every ASCII key and some others, as terminals send them with Alt held, apart from Enter.
+fn alt_keys() -> List<Text> {
+  ascii = List.filled_by(128, byte => "{Char(u8(byte))}").filter(key => key != "\r" and key != "\n")
+  others: List<Text> = ["é", up, down, left, home, shift_tab, driver.delete, "\x1bOP", "\x1b[E"]
+  (ascii + others).map(key => alt + key) + ["\x1b[27;3u", "\x1b[27;3;27~"]
+}
+
+test "whatever is typed with Alt, a dialog stays open and the class stays as it was"
+    with scenarios {
+  (opening, title) = each(
+    ("s", "New student"),
+    ("S", "Edit student"),
+    ("A", "Edit assignment"),
+    ("C", "Categories"),
+    ("C\r", "Edit category"),
+    ("g", "Letter boundaries"),
+    ("i", "Import a sheet"),
+    ("iin.csv\r", "New student: Di"),
+    ("v", "Slip"),
+    ("?", "Keys"),
+    ("5\r", "Not saved"),
+  )
+  scenarios.run(main, autostart: false, () => {
+    window = open_geometry()
+    write_file("in.csv", "Student\nDi")
+    set_disk_fault(:full)
+    press(window, opening, title)
+    set_disk_fault(:ok)
+    for key in alt_keys() { expect screen_after(window, key).contains(title) }
+    expect not screen_after(window, "\x1b").contains(title)
+    expect read_file("Maths.json") == json.encode(geometry())
+  })
+}
+
+test "on the grid, a character with Alt does nothing, whether or not points are typed"
+    with scenarios {
+  typed = each("", "9")
+  scenarios.run(main, autostart: false, () => {
+    window = open_geometry()
+    before = screen_after(window, typed)
+    for byte in 0x1b..0x7f {
+      expect screen_after(window, "{alt}{Char(u8(byte))}") == before
+    }
+
+    expect read_file("Maths.json") == json.encode(geometry())
+  })
+}
+
 test "Ctrl-C isn't a success" with scenarios {
   scenarios.run(main, autostart: false, () => {
     window = open_window()
