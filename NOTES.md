@@ -19,6 +19,7 @@
 13. Exporting a sheet never replaces a file.
 14. A class average that's shown is the exact mean of the scores as they stand, rounded down.
 15. A class average never affects a student's grade, letter, dropped scores or needed average.
+16. Nothing that's typed in a form or an alert reaches the grid, unless it was first closed by a key that's meant to close it.
 
 ## Other rules
 - Within a category, points are added up, so a 100-point test counts ten times as much as a 10-point one.
@@ -33,6 +34,7 @@
 - Points and weights go up to 1,000,000, with two decimals, which keeps the arithmetic exact. Anything else is refused, and never rounded.
 - Points above what's possible are extra credit, and get a warning as they're entered. A key that would hide the warning, such as `p` or `q`, only enters the points, and has to be pressed again.
 - A key that moves, Enter included, does the same with Shift, Ctrl, Alt or Super held, except that Shift turns Tab around. Ctrl-J counts as Enter, since some terminals send it for Ctrl-Enter. Every move enters the typed points first, and stays put if they're refused.
+- On the grid, a digit or Delete with Alt does nothing, as a letter does, and leaves any typed points as they are.
 - Work can be marked late before it's graded, and stays late when its points are entered. Points for missing work aren't late until it's marked so.
 - The letters begin as A 90, B 80, C 70, D 60 and F 0. The lowest always begins at 0. Only the first word of a letter's name can begin with a number, since a later one looks like a lost comma. So `Level 4` has to be written `Level-4`.
 - Students are listed alphabetically, whatever their order in the file. An accented letter is sorted as the plain one, so Ø is among the Os. Two students, two categories or two assignments in one category can't share a name, whatever its case.

@@ -21,7 +21,7 @@ A file holds one class. It's created at the first change, and each change is sav
 
 | Key | What it does |
 |-|-|
-| arrows, Tab, Home, End, Page Up, Page Down | move, with or without Shift or Ctrl. Shift-Tab moves left |
+| arrows, Tab, Home, End, Page Up, Page Down | move, with or without Shift, Ctrl or Alt. Shift-Tab moves left |
 | a number, then Enter or any move | enters points |
 | `m` `x` `l` `d` | marks the work missing (M), excused (EX), late (L) or ungraded (·) |
 | `s` `a` `c` | adds a student, an assignment or a category |
@@ -33,6 +33,8 @@ A file holds one class. It's created at the first change, and each change is sav
 | `e` | exports the marks and grades as a spreadsheet, as in `Algebra 2027-01-06.csv` |
 | `i` | imports marks, students and assignments from a spreadsheet |
 | `?` `q` | lists the keys, quits |
+
+Esc closes a form or a message, and cancels typed points. A key with Alt held never does, and on the grid a letter with Alt does nothing. **Most terminals send Alt as Esc with the key right behind it,** so an Esc that's followed by another key within 50 ms, or while the program is busy, is taken as Alt. Even a second Esc is. Let Esc take effect before you type on.
 
 A score in brackets is dropped, and `>100%` means that the next letter is out of reach.
 
@@ -121,5 +123,6 @@ The proofs cover calls that return. They don't rule out a panic, as from an over
 | headings, sheet_writer, sheet_reader, preview | a sheet's text, and what importing one would change |
 | app, forms | the state of the interface |
 | view, grid, dialogs, keys | the screen |
+| keyboard | which key the terminal's bytes mean |
 | storage, main | the file and the terminal |
 | model.tests, teacher.tests | the plain models of a standing, and of a teacher's keys |

@@ -3,6 +3,7 @@ import extra/term_ui as ui
 import extra/tui { Frame }
 import ./app { App }
 import ./book { Book }
+import ./keyboard { Keyboard }
 import ./view
 
 pub const up = "\x1b[A"
@@ -37,6 +38,14 @@ pub fn Driver.frame(edit self) -> Frame {
 
 // Types the keys, and returns the text on the screen.
 pub fn Driver.press(edit self, keys: Str) -> Text {
-  @session.send_keys(keys, uses_alt: false)
+  type_into(edit @session, keys)
   @frame().text()
+}
+
+// Sends the keys all at once, and then pauses.
+pub fn type_into(edit session: ui.Session, keys: Str) {
+  var keyboard = Keyboard.new()
+  keyboard.receive(keys)
+  keyboard.pause()
+  session.send_keys(keyboard.hand_on(Size.largest()).utf8() else panic("keys are text"))
 }

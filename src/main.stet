@@ -14,6 +14,7 @@ import ./app { App, Attempt }
 import ./book { Book }
 import ./export
 import ./forms { Invalid }
+import ./keyboard { Keyboard, Keys, SettledScreen }
 import ./preview { Preview }
 import ./sheet_reader { read_sheet }
 import ./storage { BookFile }
@@ -154,12 +155,13 @@ fn catch_up(edit state: State, failure: io.Error) -> Text {
 
 // Takes over the terminal, runs the view until it ends, and then puts the terminal back.
 fn run_on_screen(edit state: State) -> ui.Ending {
-  // Without Alt, a quick key after Esc is a key of its own.
-  screen_options = ui.Options { uses_mouse: false, uses_alt: false }
+  options = ui.Options { uses_mouse: false }
   (ending, received) = terminal.full_screen(time_to_stop, screen => with ScreenIo = screen.io() {
-    ui.run(edit state, screen_options, (edit draft, edit provider) => with ui.View = edit provider {
-      step(edit draft)
-    })
+    with Keys = Keyboard.new(), ScreenIo = SettledScreen {} {
+      ui.run(edit state, options, (edit draft, edit provider) => with ui.View = edit provider {
+        step(edit draft)
+      })
+    }
   })
 
   // If a signal stopped the program, it exits by that signal once main has returned.

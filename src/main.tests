@@ -229,7 +229,7 @@ fn Desk.open(saved: Register?) -> Desk {
 }
 
 fn Desk.press(edit self, keys: Str) {
-  @session.send_keys(keys, uses_alt: false)
+  driver.type_into(edit @session, keys)
   _ = @screen()
 }
 
@@ -1021,7 +1021,7 @@ test "whatever is typed with Alt, a dialog stays open and the class stays as it 
   scenarios.run(main, autostart: false, () => {
     window = open_geometry()
     write_file("in.csv", "Student\nDi")
-    set_disk_fault(:full)
+    set_disk_fault(:full, optional: true)  // It's only there to raise the alert.
     press(window, opening, title)
     set_disk_fault(:ok)
     for key in alt_keys() { expect screen_after(window, key).contains(title) }
