@@ -1044,6 +1044,31 @@ test "on the grid, a character with Alt does nothing, whether or not points are 
   })
 }
 
+test "Shift-Down moves to a form's next field" with scenarios {
+  scenarios.run(main, autostart: false, () => {
+    _ = screen_after(open_geometry(), "cHW\t30{shift_down}1\r")
+    added = saved_contents(read_file("Maths.json")).categories[1]
+    expect (added.name, added.weight, added.drops) == ("HW", 30, 1)
+  })
+}
+
+test "Ctrl-J and Alt-Enter save a form" with scenarios {
+  enter = each("\n", "{alt}\r")
+  scenarios.run(main, autostart: false, () => {
+    window = open_geometry()
+    press(window, "aQuiz\t10{enter}8\r{up}", "Ada · Quiz: 8 / 10\n")
+    press(window, "sDee{enter}Eve{enter}", "Added Eve.")
+    saved = saved_contents(read_file("Maths.json"))
+    expect saved.students.map(((name, _)) => name) == ["Ada", "Ben", "Cy", "Dee", "Eve"]
+    expect saved.assignments[2].possible == 10
+    expect saved_rows()[..3] == [
+      geometry_marks[0] + [:on_time(8)],
+      geometry_marks[1] + [:ungraded],
+      geometry_marks[2] + [:ungraded],
+    ]
+  })
+}
+
 test "Ctrl-C isn't a success" with scenarios {
   scenarios.run(main, autostart: false, () => {
     window = open_window()
