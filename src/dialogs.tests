@@ -1,4 +1,7 @@
-import ./driver { Driver, down, escape, right }
+import random
+import extra/tui { Mods }
+import ./driver { Driver, Move, alt, down, escape, right, shift_tab, up }
+import ./sheet_reader { read_sheet }
 
 const clear = "\x15"
 
@@ -42,4 +45,47 @@ test "only an empty category can be removed" {
   expect driver.press("C\r\t\t\t\t\r").contains("assignments first")
   expect driver.press("{escape}C{down}\r\t\t\t\t\r").contains("Removed Tests.")
   expect driver.app.book.categories.map(category => category.name) == ["Work"]
+}
+
+// Returns Enter, Tab, Up or Down as a terminal may send it with anything held, and the plain key
+// that it should act as.
+fn some_held_key(edit rng: random.Rng) -> (Text, Text) {
+  held = Mods.all[rng.below(Mods.all.size)]
+  (keys, plain): (Text, Text) = match rng.below(9) {
+    0 => (["\r", "\n", "\x1b[106;5u", "\x1b[106;6u"][rng.below(4)], "\r")
+    1 => (Move.enter.keys(held), "\r")
+    2..=3 => (Move.tab.keys(held), if held.has_shift { shift_tab } else { "\t" })
+    4..=6 => (Move.up.keys(held), up)
+    else => (Move.down.keys(held), down)
+  }
+
+  (if rng.chance(0.3) { alt + keys } else { keys }, plain)
+}
+
+test "in every form, and the list of categories, a held key does just what the plain one does" (
+  seed: u64,
+) {
+  var rng = random.new(seed)
+
+  // Letters that wrap give Up and Down somewhere to go in that form.
+  letters = "A+ 97, A 93, A- 90, B+ 87, B 83, B- 80, C+ 77, C 73, C- 70, D+ 67, D 63, F 0"
+  for opening in ["s", "S", "aQuiz", "A", "cLabs", "C", "C\r", "g{clear}{letters}", "i"] {
+    var held = small_class(), plain = small_class()
+    _ = (held.press(opening), plain.press(opening))
+    for digit in 1..=5 {
+      (held_keys, plain_keys) = some_held_key(edit rng)
+      expect held.press("{held_keys}{digit}") == plain.press("{plain_keys}{digit}")
+      expect held.app.dialog == plain.app.dialog and held.app.book == plain.app.book
+      expect held.app.request == plain.app.request
+    }
+  }
+}
+
+test "an import is only accepted by a plain Enter" {
+  var driver = small_class()
+  book = driver.app.book
+  driver.app.show_preview(Preview.of(book, read_sheet(book, "Student\nCy")))
+  _ = driver.press(each("\n", "{alt}\r", Move.enter.keys(:shift)))
+  expect driver.app.dialog is some(:preview(_)) and driver.app.book == book
+  expect driver.press("\r").contains("Imported")
 }

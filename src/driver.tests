@@ -1,6 +1,6 @@
 // Runs the screen with no terminal, for the tests of the modules that draw it.
 import extra/term_ui as ui
-import extra/tui { Frame }
+import extra/tui { Frame, Mods }
 import ./app { App }
 import ./book { Book }
 import ./keyboard { Keyboard }
@@ -25,6 +25,23 @@ pub const alt = "\x1b"
 // Unlike the bare byte, this spelling of Esc can't be taken for Alt when a key comes right behind
 // it.
 pub const escape = "\x1b[27u"
+
+// A terminal sends the number of the modifiers between `prefix` and `suffix`. Ten rows or columns
+// are enough to reach an edge of a small class.
+pub table Move  | prefix: Str | suffix: Str | rows: Int | columns: Int {
+  up        | "\x1b[1;"   | "A"         | -1        | 0
+  down      | "\x1b[1;"   | "B"         | 1         | 0
+  right     | "\x1b[1;"   | "C"         | 0         | 1
+  left      | "\x1b[1;"   | "D"         | 0         | -1
+  home      | "\x1b[1;"   | "H"         | 0         | -10
+  end       | "\x1b[1;"   | "F"         | 0         | 10
+  page_up   | "\x1b[5;"   | "~"         | -10       | 0
+  page_down | "\x1b[6;"   | "~"         | 10        | 0
+  tab       | "\x1b[9;"   | "u"         | 0         | 1
+  enter     | "\x1b[13;"  | "u"         | 1         | 0
+}
+
+pub fn Move.keys(self, held: Mods) -> Text { "{@prefix}{Int(held) + 1}{@suffix}" }
 
 pub data Driver { app: App, session: ui.Session }
 

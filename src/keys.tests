@@ -1,7 +1,7 @@
 import extra/tui { Mods }
 import ./book { Book }
 import ./driver {
-  Driver, alt, backspace, delete, down, end, escape, home, left, page_down, right, up,
+  Driver, Move, alt, backspace, delete, down, end, escape, home, left, page_down, right, up,
 }
 import ./marks { Number }
 
@@ -27,23 +27,6 @@ test "moving away enters the points where they were typed" {
   expect column_after("8{right}6{left}") == [:on_time(8), :ungraded, :ungraded]
   expect column_after("8{right}6{left}", column: 1) == [:on_time(6), :ungraded, :ungraded]
 }
-
-// A terminal sends the number of the modifiers between `prefix` and `suffix`. Ten rows or columns
-// are enough to reach an edge of the small class.
-table Move  | prefix: Str | suffix: Str | rows: Int | columns: Int {
-  up        | "\x1b[1;"   | "A"         | -1        | 0
-  down      | "\x1b[1;"   | "B"         | 1         | 0
-  right     | "\x1b[1;"   | "C"         | 0         | 1
-  left      | "\x1b[1;"   | "D"         | 0         | -1
-  home      | "\x1b[1;"   | "H"         | 0         | -10
-  end       | "\x1b[1;"   | "F"         | 0         | 10
-  page_up   | "\x1b[5;"   | "~"         | -10       | 0
-  page_down | "\x1b[6;"   | "~"         | 10        | 0
-  tab       | "\x1b[9;"   | "u"         | 0         | 1
-  enter     | "\x1b[13;"  | "u"         | 1         | 0
-}
-
-fn Move.keys(self, held: Mods) -> Text { "{@prefix}{Int(held) + 1}{@suffix}" }
 
 type Digit = Int where 0 <= it <= 9
 
