@@ -33,7 +33,8 @@
 - Where the top line is too narrow, the class's name is cut at its end with a `…`. The average is only cut once none of the name is left.
 - Points and weights go up to 1,000,000, with two decimals, which keeps the arithmetic exact. Anything else is refused, and never rounded.
 - Points above what's possible are extra credit, and get a warning as they're entered. A key that would hide the warning, such as `p` or `q`, only enters the points, and has to be pressed again.
-- A key that moves, Enter included, does the same with Shift, Ctrl, Alt or Super held, except that Shift turns Tab around. Ctrl-J counts as Enter, since some terminals send it for Ctrl-Enter. Every move enters the typed points first, and stays put if they're refused.
+- On the grid, a key that moves, Enter included, does the same with Shift, Ctrl, Alt or Super held, except that Shift turns Tab around. Ctrl-J counts as Enter, since some terminals send it for Ctrl-Enter. Every move enters the typed points first, and stays put if they're refused.
+- In a form and in the list of categories, that goes for Enter, Ctrl-J, Tab, Up and Down. Up and Down also scroll a slip, the help or a preview whatever is held, but only a plain Enter accepts an import.
 - On the grid, a digit or Delete with Alt does nothing, as a letter does, and leaves any typed points as they are.
 - Work can be marked late before it's graded, and stays late when its points are entered. Points for missing work aren't late until it's marked so.
 - The letters begin as A 90, B 80, C 70, D 60 and F 0. The lowest always begins at 0. Only the first word of a letter's name can begin with a number, since a later one looks like a lost comma. So `Level 4` has to be written `Level-4`.

@@ -34,6 +34,8 @@ A file holds one class. It's created at the first change, and each change is sav
 | `i` | imports marks, students and assignments from a spreadsheet |
 | `?` `q` | lists the keys, quits |
 
+In a form, Tab, Up and Down choose a field and Enter saves it, whatever is held with them. Shift-Tab goes back.
+
 Esc closes a form or a message, and cancels typed points. A key with Alt held never does, and on the grid a letter with Alt does nothing. **Most terminals send Alt as Esc with the key right behind it,** so an Esc that's followed by another key within 50 ms, or while the program is busy, is taken as Alt. Even a second Esc is. Let Esc take effect before you type on.
 
 A score in brackets is dropped, and `>100%` means that the next letter is out of reach.

@@ -105,7 +105,7 @@ fn category_list(edit selected: Size, book: Book) -> Choice? {
       })
 
       hint("↑↓ choose  Enter edit  Esc close")
-      if ui.is_pressed(:enter) { choice = :edit_category(selected) }
+      if is_entered() { choice = :edit_category(selected) }
       if ui.is_pressed(:escape) { choice = :close }
     }),
   )
@@ -114,83 +114,77 @@ fn category_list(edit selected: Size, book: Book) -> Choice? {
 }
 
 fn student_form(edit form: StudentForm, notice: Notice?) -> Choice? {
-  item_form("student", form.editing, notice, () => [field("Name", edit form.name)])
+  item_form("student", form.editing, notice, () => field("Name", edit form.name))
 }
 
 fn category_form(edit form: CategoryForm, notice: Notice?) -> Choice? {
-  item_form("category", form.editing, notice, () => [
-    field("Name", edit form.name, "such as Homework"),
-    field("Weight", edit form.weight, "its share of the grade, such as 30"),
-    field("Scores to drop", edit form.drops, "0"),
-    field("Late penalty %", edit form.late_penalty, "0"),
-  ])
+  item_form("category", form.editing, notice, () => {
+    field("Name", edit form.name, "such as Homework")
+    field("Weight", edit form.weight, "its share of the grade, such as 30")
+    field("Scores to drop", edit form.drops, "0")
+    field("Late penalty %", edit form.late_penalty, "0")
+  })
 }
 
 fn assignment_form(edit form: AssignmentForm, book: Book, notice: Notice?) -> Choice? {
-  item_form("assignment", form.editing, notice, () => [
-    field("Name", edit form.name),
-    field("Points possible", edit form.possible),
-    category_field(edit form.category, book),
-  ])
+  item_form("assignment", form.editing, notice, () => {
+    field("Name", edit form.name)
+    field("Points possible", edit form.possible)
+    category_field(edit form.category, book)
+  })
 }
 
 fn scale_form(edit form: ScaleForm, notice: Notice?) -> Choice? {
   form_dialog("Letter boundaries", notice, () => {
     hint("Each letter, and the percentage at which it begins:")
-    [ui.text_input("letters", edit form.letters, max_rows: 4)]
+    _ = ui.text_input("letters", edit form.letters, max_rows: 4)
   })
 }
 
 fn path_form(edit typed: Text, notice: Notice?) -> Choice? {
   form_dialog("Import a sheet", notice, keys_hint: "Enter preview  Esc close", () => {
     hint("The path of a CSV file, from the class's folder:")
-    [ui.text_input("path", edit typed)]
+    _ = ui.text_input("path", edit typed)
   })
 }
 
-// Returns true when Enter is pressed.
-fn category_field(edit chosen: Size, book: Book) -> Bool {
-  var is_entered = false
+fn category_field(edit chosen: Size, book: Book) {
   ui.control("Category", has_focus => ui.row(() => {
     count = book.categories.size
     if ui.is_pressed(:left) { chosen = (chosen + count - 1) % count }
     if ui.is_pressed(:right) { chosen = (chosen + 1) % count }
-    is_entered = ui.is_pressed(:enter)
     ui.label("Category", style: Style { bold: has_focus }, width: label_width)
     ui.label("‹ {book.categories[chosen].name} ›", style: Style { reverse: has_focus })
   }))
-
-  is_entered
 }
 
 // A form that adds something, or that edits it and has a button to remove it.
-fn item_form(noun: Str, editing: Size?, notice: Notice?, fields: fn() -> List<Bool>) -> Choice? {
+fn item_form(noun: Str, editing: Size?, notice: Notice?, fields: fn()) -> Choice? {
   var is_removing = false
   choice = form_dialog(if editing is none { "New {noun}" } else { "Edit {noun}" }, notice, () => {
-    entered = fields()
+    fields()
     if editing is not none {
       ui.row(() => {
         ui.spacer()
         is_removing = ui.button("remove", "Remove {noun}")
       })
     }
-
-    entered
   })
 
-  if is_removing { :remove } else { choice }
+  if is_removing or (choice == :submit and ui.has_focus("remove")) { :remove } else { choice }
 }
 
-// `fields` draws the form's fields, and says for each whether Enter was pressed in it.
+// `fields` draws the form's fields.
 fn form_dialog(
   title: Str,
   notice: Notice?,
   keys_hint: Str = "Enter save  Tab next field  Esc close",
-  fields: fn() -> List<Bool>,
+  fields: fn(),
 ) -> Choice? {
   var choice: Choice? = none
   ui.dialog(title, title, width: width, () => ui.column(padding: (1, 0), () => {
-    if fields().has(true) { choice = :submit }
+    fields()
+    if is_entered() { choice = :submit }
     notice_line(notice)
     hint(keys_hint)
     if ui.is_pressed(:escape) { choice = :close }
@@ -199,15 +193,22 @@ fn form_dialog(
   choice
 }
 
-// Returns true when Enter is pressed.
-fn field(title: Str, edit value: Text, placeholder: Str = "") -> Bool {
-  var is_entered = false
-  ui.row(() => {
-    ui.label(title, style: Style { bold: ui.has_focus(title) }, width: label_width)
-    is_entered = ui.text_input(title, edit value, placeholder: placeholder)
+// Returns true when Enter is pressed, whatever is held. No field or button gets that key.
+fn is_entered() -> Bool {
+  var is_enter = false
+  ui.intercept_keys(event => {
+    is_enter = event is :key(:enter, _)
+    is_enter
   })
 
-  is_entered
+  is_enter
+}
+
+fn field(title: Str, edit value: Text, placeholder: Str = "") {
+  ui.row(() => {
+    ui.label(title, style: Style { bold: ui.has_focus(title) }, width: label_width)
+    _ = ui.text_input(title, edit value, placeholder: placeholder)
+  })
 }
 
 fn hint(text: Str) { ui.text(text, style: Style { dim: true }) }

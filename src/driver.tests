@@ -28,17 +28,17 @@ pub const escape = "\x1b[27u"
 
 // A terminal sends the number of the modifiers between `prefix` and `suffix`. Ten rows or columns
 // are enough to reach an edge of a small class.
-pub table Move  | prefix: Str | suffix: Str | rows: Int | columns: Int {
-  up        | "\x1b[1;"   | "A"         | -1        | 0
-  down      | "\x1b[1;"   | "B"         | 1         | 0
-  right     | "\x1b[1;"   | "C"         | 0         | 1
-  left      | "\x1b[1;"   | "D"         | 0         | -1
-  home      | "\x1b[1;"   | "H"         | 0         | -10
-  end       | "\x1b[1;"   | "F"         | 0         | 10
-  page_up   | "\x1b[5;"   | "~"         | -10       | 0
-  page_down | "\x1b[6;"   | "~"         | 10        | 0
-  tab       | "\x1b[9;"   | "u"         | 0         | 1
-  enter     | "\x1b[13;"  | "u"         | 1         | 0
+pub table Move | prefix: Str | suffix: Str | rows: Int | columns: Int {
+  up           | "\x1b[1;"   | "A"         | -1        | 0
+  down         | "\x1b[1;"   | "B"         | 1         | 0
+  right        | "\x1b[1;"   | "C"         | 0         | 1
+  left         | "\x1b[1;"   | "D"         | 0         | -1
+  home         | "\x1b[1;"   | "H"         | 0         | -10
+  end          | "\x1b[1;"   | "F"         | 0         | 10
+  page_up      | "\x1b[5;"   | "~"         | -10       | 0
+  page_down    | "\x1b[6;"   | "~"         | 10        | 0
+  tab          | "\x1b[9;"   | "u"         | 0         | 1
+  enter        | "\x1b[13;"  | "u"         | 1         | 0
 }
 
 pub fn Move.keys(self, held: Mods) -> Text { "{@prefix}{Int(held) + 1}{@suffix}" }

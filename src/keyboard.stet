@@ -40,6 +40,14 @@ fn settled(event: Event, sent: [u8]) -> List<u8> {
   match event {
     // No pause followed this, so it's Alt.
     :key(:escape, _) if sent == "\x1b" => []
+
+    // A widget would ignore these with anything held, which joins the digits before and after them.
+    :key(:up, _) => "\x1b[A"
+    :key(:down, _) => "\x1b[B"
+    :key(:tab, held) => if held.has_shift { "\x1b[Z" } else { "\t" }
+
+    // This is how some terminals send Ctrl-Enter.
+    :key(:char('j' | 'J'), held) if held.has_ctrl => "\x1b[13;5u"
     :key(_, _) => sent
     :paste(text) => concat(["\x1b[200~", text, "\x1b[201~"])
     else => []

@@ -42,9 +42,6 @@ pub fn listen(edit app: App) {
 // since ignoring it would join the points before it to those after it.
 fn plain_key(key: Key, held: Mods) -> Key? {
   if key is :tab and held.has_shift { return :left }
-
-  // This is how some terminals send Ctrl-Enter.
-  if key is :char('j') and held is :ctrl { return :enter }
   is_move = command_for(key) is some(command) and command.is_move()
   if held is :plain or is_move { key } else { none }
 }
