@@ -1069,6 +1069,22 @@ test "Ctrl-J and Alt-Enter save a form" with scenarios {
   })
 }
 
+test "erased points don't join the next ones, and erasing nothing changes no mark" with scenarios {
+  (key, after_97): (Text, Mark) = each(
+    ("\x08", :on_time(98)),
+    ("{alt}{backspace}", :on_time(8)),
+    ("\x15", :on_time(8)),
+    ("\x17", :on_time(8)),
+  )
+  scenarios.run(main, autostart: false, () => {
+    window = open_geometry()
+    press(window, "{key}\r", "Ben · Test 1:")
+    expect saved_rows() == geometry_marks
+    press(window, "{up}97{key}8\r7{key}8\r", "Cy · Test 1:")
+    expect saved_rows() == with_first_marks([after_97, :on_time(8)])
+  })
+}
+
 test "Ctrl-C isn't a success" with scenarios {
   scenarios.run(main, autostart: false, () => {
     window = open_window()
