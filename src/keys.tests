@@ -69,6 +69,61 @@ test "typing can be corrected or abandoned, and a mark cleared" {
   expect column_after("8\r{up}{each(delete, "d")}")[0] == :ungraded
 }
 
+// The ways in which terminals send Backspace and what's held with it.
+type Spelling = byte_7f | byte_08 | kitty_7f | kitty_08 | xterm_7f | xterm_08 | ctrl_h
+
+// A single byte can only show Alt.
+fn Spelling.keys(self, held: Mods) -> Text {
+  (prefix, number) = (if held.has_alt { alt } else { "" }, Int(held) + 1)
+  match self {
+    :byte_7f => "{prefix}\x7f"
+    :byte_08 => "{prefix}\x08"
+    :kitty_7f => "\x1b[127;{number}u"
+    :kitty_08 => "\x1b[8;{number}u"
+    :xterm_7f => "\x1b[27;{number};127~"
+    :xterm_08 => "\x1b[27;{number};8~"
+    :ctrl_h => "{prefix}\x1b[104;{if held.has_shift { 6 } else { 5 }}u"
+  }
+}
+
+type Stroke = digit(Digit) | backspace(Spelling, Mods) | ctrl_u | ctrl_w
+
+test "the points that are entered are just the digits that weren't erased" (strokes: [Stroke; 6]) {
+  var driver = small_class(), digits = ""
+  _ = driver.press("4\r{up}")
+  for stroke in strokes {
+    (keys, left_over): (Text, Text) = match stroke {
+      :digit(digit) => ("{digit}", "{digits}{digit}")
+      :backspace(spelling, held) if held.has_alt => (spelling.keys(held), "")
+      :backspace(spelling, held) => (spelling.keys(held), digits[..max(digits.size - 1, 0)])
+      :ctrl_u => ("\x15", "")
+      :ctrl_w => ("\x17", "")
+    }
+
+    _ = driver.press(keys)
+    digits = left_over
+    expect driver.app.typed == digits and driver.app.mark() == :on_time(4)
+  }
+
+  _ = driver.press("\r{up}")
+  expect driver.app.mark() == :on_time(Number.units((digits.to_int() else 4) * 100))
+}
+
+test "Backspace erases on the grid and in a form, however it's sent and whatever is held" {
+  var driver = small_class()
+  for spelling in Spelling.all {
+    for held in Mods.all {
+      keys = "97{spelling.keys(held)}8\r"
+      _ = driver.press("{keys}{up}C\r\t\x15{keys}")
+      expect driver.app.mark() == :on_time(if held.has_alt { 8 } else { 98 })
+
+      // In a form, Ctrl-Backspace erases a word, if it can be told from Backspace.
+      is_word = held.has_alt or (held.has_ctrl and spelling is not :byte_7f | :byte_08 | :ctrl_h)
+      expect driver.app.book.categories[0].weight == if is_word { 8 } else { 98 }
+    }
+  }
+}
+
 test "missing work can be handed in late, and graded afterward" {
   expect column_after("m{up}l")[0] == :late(none)
   expect column_after("m{up}l6\r")[0] == :late(6)
