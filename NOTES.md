@@ -20,6 +20,7 @@
 14. A class average that's shown is the exact mean of the scores as they stand, rounded down.
 15. A class average never affects a student's grade, letter, dropped scores or needed average.
 16. Nothing that's typed in a form or an alert reaches the grid, unless it was first closed by a key that's meant to close it.
+17. Digits that were erased, or left by a move, never join those that are typed next, on the grid or in a form.
 
 ## Other rules
 - Within a category, points are added up, so a 100-point test counts ten times as much as a 10-point one.
@@ -35,6 +36,7 @@
 - Points above what's possible are extra credit, and get a warning as they're entered. A key that would hide the warning, such as `p` or `q`, only enters the points, and has to be pressed again.
 - On the grid, a key that moves, Enter included, does the same with Shift, Ctrl, Alt or Super held, except that Shift turns Tab around. Ctrl-J counts as Enter, since some terminals send it for Ctrl-Enter. Every move enters the typed points first, and stays put if they're refused.
 - In a form and in the list of categories, that goes for Enter, Ctrl-J, Tab, Up and Down. Up and Down also scroll a slip, the help or a preview whatever is held, but only a plain Enter accepts an import.
+- Ctrl-H counts as Backspace, and Backspace erases whatever is held. In a form, Alt-Backspace erases a word, and so does Ctrl-Backspace where the terminal sends it as a key of its own.
 - On the grid, a digit or Delete with Alt does nothing, as a letter does, and leaves any typed points as they are.
 - Work can be marked late before it's graded, and stays late when its points are entered. Points for missing work aren't late until it's marked so.
 - The letters begin as A 90, B 80, C 70, D 60 and F 0. The lowest always begins at 0. Only the first word of a letter's name can begin with a number, since a later one looks like a lost comma. So `Level 4` has to be written `Level-4`.

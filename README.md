@@ -23,6 +23,7 @@ A file holds one class. It's created at the first change, and each change is sav
 |-|-|
 | arrows, Tab, Home, End, Page Up, Page Down | move, with or without Shift, Ctrl or Alt. Shift-Tab moves left |
 | a number, then Enter or any move | enters points |
+| Backspace | erases the last typed character. Alt-Backspace, Ctrl-U and Ctrl-W erase all of the typed points |
 | `m` `x` `l` `d` | marks the work missing (M), excused (EX), late (L) or ungraded (·) |
 | `s` `a` `c` | adds a student, an assignment or a category |
 | `S` `A` `C` | edits or removes one |
@@ -36,7 +37,7 @@ A file holds one class. It's created at the first change, and each change is sav
 
 In a form, Tab, Up and Down choose a field and Enter saves it, whatever is held with them. Shift-Tab goes back.
 
-Esc closes a form or a message, and cancels typed points. A key with Alt held never does, and on the grid a letter with Alt does nothing. **Most terminals send Alt as Esc with the key right behind it,** so an Esc that's followed by another key within 50 ms, or while the program is busy, is taken as Alt. Even a second Esc is. Let Esc take effect before you type on.
+Esc closes a form or a message, and cancels typed points. A key with Alt held is never taken for Esc, and on the grid a letter with Alt does nothing. **Most terminals send Alt as Esc with the key right behind it,** so an Esc that's followed by another key within 50 ms, or while the program is busy, is taken as Alt. Even a second Esc is. Let Esc take effect before you type on.
 
 A score in brackets is dropped, and `>100%` means that the next letter is out of reach.
 

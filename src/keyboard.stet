@@ -4,7 +4,7 @@
 import screen_io { ScreenIo }
 import tasks
 import extra/term_ui as ui
-import extra/tui { Event, InputParser }
+import extra/tui { Event, InputParser, Mods }
 
 // `ready` is what has been settled, and hasn't been handed on yet.
 pub shared type Keyboard { parser: InputParser, ready: List<u8> = [] }
@@ -37,6 +37,11 @@ pub fn Keyboard.hand_on(edit self, max_bytes: Size) -> List<u8> {
 
 // Returns the bytes to hand on for an event, which the terminal sent as `sent`.
 fn settled(event: Event, sent: [u8]) -> List<u8> {
+  // A field only erases with these three.
+  if held_with_backspace(event) is some(held) {
+    return if held.has_alt { "\x1b\x7f" } else if held.has_ctrl { "\x1b[127;5u" } else { "\x7f" }
+  }
+
   match event {
     // No pause followed this, so it's Alt.
     :key(:escape, _) if sent == "\x1b" => []
@@ -51,6 +56,19 @@ fn settled(event: Event, sent: [u8]) -> List<u8> {
     :key(_, _) => sent
     :paste(text) => concat(["\x1b[200~", text, "\x1b[201~"])
     else => []
+  }
+}
+
+// Returns none unless the event is Backspace. Some terminals give that key Ctrl-H's code, 8, and
+// the library doesn't know the sequences that have it.
+fn held_with_backspace(event: Event) -> Mods? {
+  match event {
+    :key(:backspace, held) => held
+    :key(:char('h' | 'H'), held) if held.has_ctrl => if held.has_alt { :alt } else { :plain }
+    :unknown(sent) => Mods.all.first_where(
+      held => sent == "\x1b[8;{Int(held) + 1}u" or sent == "\x1b[27;{Int(held) + 1};8~"
+    )
+    else => none
   }
 }
 

@@ -38,10 +38,15 @@ pub fn listen(edit app: App) {
   })
 }
 
-// Returns the key that does the same with nothing held, if there is one. A move always has one,
-// since ignoring it would join the points before it to those after it.
+// Returns the key that does the same with nothing held, if there is one. A key that moves or erases
+// always has one, since ignoring it would join the points before it to those after it.
 fn plain_key(key: Key, held: Mods) -> Key? {
   if key is :tab and held.has_shift { return :left }
+  if key is :backspace {
+    return if held.has_alt { :escape } else { :backspace }
+  }
+
+  if key is :char('u' | 'w') and held is :ctrl { return :escape }
   is_move = command_for(key) is some(command) and command.is_move()
   if held is :plain or is_move { key } else { none }
 }

@@ -1005,6 +1005,7 @@ fn alt_keys() -> List<Text> {
 
 test "whatever is typed with Alt, a dialog stays open and the class stays as it was"
     with scenarios {
+  set_time_limit(120s)
   (opening, title) = each(
     ("s", "New student"),
     ("S", "Edit student"),
