@@ -14,7 +14,9 @@ import ./algebra { algebra_file, algebra_sheet }
 import ./app { Notice }
 import ./biology { biology }
 import ./class_average { class_averages }
-import ./driver { alt, backspace, ctrl_right, down, escape, home, left, shift_down, shift_tab, up }
+import ./driver {
+  alt, backspace, ctrl_right, down, escape, home, left, right, shift_down, shift_tab, up,
+}
 import ./geometry { geometry, geometry_marks }
 import ./marks { Mark }
 import ./slip { slip_text }
@@ -1083,6 +1085,58 @@ test "erased points don't join the next ones, and erasing nothing changes no mar
     expect saved_rows() == geometry_marks
     press(window, "{up}97{key}8\r7{key}8\r", "Cy · Test 1:")
     expect saved_rows() == with_first_marks([after_97, :on_time(8)])
+  })
+}
+
+const moved = "The cursor has moved."
+
+test "the cursor stays on its student when another window adds one" with scenarios {
+  (keys, failure) = each(
+    ("20\r", "Not saved"),
+    ("p", "Not exported"),
+    ("e", "Not exported"),
+    ("iin.csv\r", "Not imported"),
+  )
+  scenarios.run(main, autostart: false, () => {
+    window = open_geometry()
+    press(window, down, "Ben · Test 1:")
+    press(open_window(), "sAbe\r", "Added Abe.")
+    press(window, keys, failure)
+    expect not screen(window).contains(moved) and screen(window).contains("Ben · Test 1:")
+    press(window, "{escape}20\r", "Cy · Test 1:")
+    expect summary_of(window, "Ben").starts_with("45.00% F")
+    expect saved_rows()[1..] == with_first_marks([:on_time(45), :on_time(20)])
+  })
+}
+
+test "the alert says that the cursor has moved, if its student or assignment is gone"
+    with scenarios {
+  (change, shown) = each(
+    ("{down}S\t\r", "Removed Ben."),
+    ("A\t\t\t\r", "Removed Test 1."),
+    ("{down}Sji\r", "Benji · Test 1:"),
+    ("Ab\r", "Ada · Test 1b:"),
+    ("cOral\t1\rA\t\t{right}\r", "Oral 45.00%"),
+    ("C\r!\r", "Tests! 67.50%"),
+  )
+  scenarios.run(main, autostart: false, () => {
+    window = open_geometry()
+    press(window, down, "Ben · Test 1:")
+    press(open_window(), change, shown)
+    press(window, "20\r", "Not saved")
+    expect screen(window).contains(moved)
+    expect not saved_rows().any(marks => marks.has(:on_time(20)))
+  })
+}
+
+test "the cursor stays on its assignment when another window removes an earlier one"
+    with scenarios {
+  scenarios.run(main, autostart: false, () => {
+    window = open_geometry()
+    press(window, "{down}{right}", "Ben · Test 2:")
+    press(open_window(), each("", "aTest 3\t100\r{home}") + "A\t\t\t\r", "Removed Test 1.")
+    press(window, "20\r", "Not saved")
+    expect not screen(window).contains(moved) and screen(window).contains("Ben · Test 2:")
   })
 }
 
