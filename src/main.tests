@@ -256,8 +256,9 @@ fn Desk.check_outcome(edit self, before: Teacher, edit saved: Register?, is_disk
   if @teacher.has_saved {
     if is_behind {
       (@teacher, @seen, @unsaved) = (before, held, none)
-      @teacher.catch_up(saved else panic("the other window saved"))
+      @catch_up(saved)
     } else if is_disk_full {
+      expect not @screen().contains(moved)
       (@teacher, @unsaved) = (before, wanted)
     } else {
       saved = copy @teacher.register
@@ -275,6 +276,15 @@ fn Desk.check_outcome(edit self, before: Teacher, edit saved: Register?, is_disk
   expect text_after(@screen().lines()[0], "Class average ") == average
 }
 
+const moved = "The cursor has moved."
+
+// Checks the cursor and the alert of a window that has just taken up the other one's change.
+fn Desk.catch_up(edit self, saved: Register?) {
+  has_moved = @teacher.catch_up(saved else panic("the other window saved"))
+  expect (@state.app.row, @state.app.column) == (@teacher.row, @teacher.column)
+  expect @screen().contains(moved) == has_moved
+}
+
 fn text_after(line: Str, words: Str) -> Text? { line.cut_text(words).1 }
 
 // Checks that there's an alert just if the window was behind the file, and closes it.
@@ -283,7 +293,7 @@ fn Desk.was_behind(edit self, saved: Register?) -> Bool {
   expect (@state.app.dialog is some(:alert(_, _))) == is_behind
   if is_behind {
     (@seen, @unsaved) = (contents_of(saved), none)
-    @teacher.catch_up(saved else panic("the other window saved"))
+    @catch_up(saved)
     @press(escape)
   }
 
@@ -1087,8 +1097,6 @@ test "erased points don't join the next ones, and erasing nothing changes no mar
     expect saved_rows() == with_first_marks([after_97, :on_time(8)])
   })
 }
-
-const moved = "The cursor has moved."
 
 test "the cursor stays on its student when another window adds one" with scenarios {
   (keys, failure) = each(

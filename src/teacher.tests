@@ -111,10 +111,25 @@ pub type Teacher {
 
 pub fn Teacher.new(register: Register) -> Teacher { Teacher { register } }
 
-// The window has found that another one changed the file.
-pub fn Teacher.catch_up(edit self, register: Register) {
-  self = Teacher { register, row: @row, column: @column }
-  @go_to(@row, @column)
+// The window has found that another one changed the file. Returns whether the teacher has to be told
+// that the cursor has moved. She goes by names, since the ids aren't on her screen.
+pub fn Teacher.catch_up(edit self, register: Register) -> Bool {
+  var row = @row, column = @column, has_moved = false
+  if @register.rows().get(@row) is some(pupil) {
+    found = register.rows().find_where(other => other.name.equals_no_case_ascii(pupil.name))
+    (row, has_moved) = (found else row, found is none)
+  }
+
+  if @register.columns().get(@column) is some(task) {
+    found = register.columns().find_where(
+      other => other.name == task.name and register.category_of(other) == @register.category_of(task)
+    )
+    (column, has_moved) = (found else column, has_moved or found is none)
+  }
+
+  self = Teacher { register }
+  @go_to(row, column)
+  has_moved
 }
 
 fn Teacher.go_to(edit self, row: Int, column: Int) {
