@@ -21,6 +21,7 @@
 15. A class average never affects a student's grade, letter, dropped scores or needed average.
 16. Nothing that's typed in a form or an alert reaches the grid, unless it was first closed by a key that's meant to close it.
 17. Digits that were erased, or left by a move, never join those that are typed next, on the grid or in a form.
+18. When another window's change appears, the cursor is on the same student and assignment, or the alert says that it has moved.
 
 ## Other rules
 - Within a category, points are added up, so a 100-point test counts ten times as much as a 10-point one.
@@ -46,6 +47,7 @@
 - Undo goes back to when the file was opened. Ctrl-C drops points that are half typed, and `q` enters them.
 - Turning late on and off again leaves missing or excused work ungraded. Undo brings the mark back.
 - A change that can't be saved is taken back, along with any points typed for it, with a message that only Esc closes. If another window has changed the file, the grid then shows that version, and undo starts again from it.
+- The cursor follows another window's change by name, whatever its case. If just its student or its assignment is gone, it still follows the other, and keeps the lost one's row or column, or the last if there are fewer now. A name that's there twice, in a file that was edited by hand, counts as gone.
 - A window only notices that the file has changed at an entry, an edit, an undo, a redo, an export or an import. Until then its grid shows the old marks. An export that finds a change writes no slips or sheet, and an import that finds one shows no preview or imports nothing. Each has to be asked for again.
 - A window won't overwrite a file that was damaged while it was open, so it doesn't save, export or import. Once the file is moved away, it can write its book again.
 - If a save reached the file and then failed to sync, the same change can be made again. Any other finds the file changed, since that can't be told from another window's save.

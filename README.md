@@ -43,6 +43,8 @@ A score in brackets is dropped, and `>100%` means that the next letter is out of
 
 The top line ends with the class average of the assignment at the cursor, as in `Class average 81.71%`. That's the mean of its scores, with missing work as zero and dropped scores included, rounded down. A slip has it on each assignment's line, **except where just one classmate has a score**, since it would give that mark away.
 
+If another window has changed the file, this one says so at your next change, export or import, and shows the new version. The cursor stays on the student of the same name, and on the assignment with the same name and category. If either is gone, the message adds `The cursor has moved.`
+
 A student's or an assignment's name that's too long for the grid is cut in the middle, as in `Home…k 12`. Names that differ only in the middle can still look alike, so the line under the grid spells out those at the cursor.
 
 The `slips` folder is beside the class's file, wherever the program was started. `--slips FOLDER` replaces it. Classes of the same name mustn't share a `--slips` folder, or one's slips will replace the other's.

@@ -1,4 +1,5 @@
 // The state of the interface, and what the teacher can do to it. Nothing here knows the screen.
+import unicode { name_key }
 import ./book { Book, Refusal }
 import ./class_average { class_averages }
 import ./forms { AssignmentForm, CategoryForm, Invalid, ScaleForm, StudentForm }
@@ -101,13 +102,48 @@ fn App.restore(edit self, version: Version) {
 
 pub fn App.warn(edit self, message: Str) { @notice = :problem(message) }
 
-// Switches to a book that was changed elsewhere. The cursor may now be on another student, so any
-// points that were being typed are dropped. So is the history, since undo would erase that change.
-pub fn App.replace_book(edit self, take book: Book) {
+// Switches to a book that was changed elsewhere. Returns true if the cursor has moved, because its
+// student or assignment can't be found there. Since it may have, any points that were being typed
+// are dropped. So is the history, since undo would erase that change.
+pub fn App.replace_book(edit self, take book: Book) -> Bool {
+  claim @book.value == old book
+
+  // Unless it's reported as moved, the cursor is on the same student and the same assignment.
+  claim if not result and (old @book).students.get(old @row) is some(before) {
+    @book.students.get(@row) is some(after) and name_key(after.name) == name_key(before.name)
+  }
+
+  claim if not result and (old @book).assignments.get(old @column) is some(before) {
+    @book.assignments.get(@column) is some(after)
+      and name_key(after.name) == name_key(before.name)
+      and name_key(@book.categories[after.category].name)
+        == name_key((old @book).categories[before.category].name)
+  }
+
+  row = follow(@row, row_keys(@book), row_keys(book))
+  column = follow(@column, column_keys(@book), column_keys(book))
   @book = Frozen.of(book)
   @typed.clear()
   (@earlier, @later) = ([], [])
-  @move_to(@row, @column)
+  @move_to(row else @row, column else @column)
+  row is none or column is none
+}
+
+fn row_keys(book: Book) -> List<Text> { book.students.map(student => name_key(student.name)) }
+
+fn column_keys(book: Book) -> List<(Text, Text)> {
+  book.assignments.map(each => (name_key(book.categories[each.category].name), name_key(each.name)))
+}
+
+// Returns where the key at `position` is afterward, or 0 if the cursor had nothing to be on. It's
+// none if that key is gone, or if it's there twice, as it can be in a file that was edited by hand.
+fn follow<K: Equal>(position: Size, before: [K], after: [K]) -> Size? {
+  key = before.get(position) else return 0
+  if before.count(other => other == key) > 1 or after.count(other => other == key) > 1 {
+    return none
+  }
+
+  after.find(key)
 }
 
 // Moves the cursor, which stops at the edges of the grid.

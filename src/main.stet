@@ -149,8 +149,9 @@ fn catch_up(edit state: State, failure: io.Error) -> Text {
   }
 
   book = newer else return "The file is gone. The next change writes it again."
-  state.app.replace_book(book)
-  "Something else has changed the file. The grid now shows what it holds."
+  has_moved = state.app.replace_book(book)
+  reason = "Something else has changed the file. The grid now shows what it holds."
+  if has_moved { "{reason} The cursor has moved." } else { reason }
 }
 
 // Takes over the terminal, runs the view until it ends, and then puts the terminal back.

@@ -577,7 +577,7 @@ test "an export reports just the .txt files that it left unwritten, and deletes 
       _ = book.add_student(slip_names[rng.below(slip_names.size)]) catch _ { 0 }
     }
 
-    desk.state.app.replace_book(book)
+    _ = desk.state.app.replace_book(book)
     Fs.write_file("slips/{day}/{stray_files[rng.below(stray_files.size)]}", "stray")
     var stale = List<Text>()
     names = mark_stale("slips/{day}")
@@ -1145,6 +1145,21 @@ test "the cursor stays on its assignment when another window removes an earlier 
     press(open_window(), each("", "aTest 3\t100\r{home}") + "A\t\t\t\r", "Removed Test 1.")
     press(window, "20\r", "Not saved")
     expect not screen(window).contains(moved) and screen(window).contains("Ben · Test 2:")
+  })
+}
+
+test "a name is followed whatever its case, but not if a file that was edited by hand has it twice"
+    with scenarios {
+  (before, after, is_found) = each(("Cy", "Cy", true), ("Cy", "BEN", false), ("BEN", "Cy", false))
+  scenarios.run(main, autostart: false, () => {
+    class = json.encode(geometry())
+    write_file("Maths.json", class.replace("Cy", before))
+    window = open_window()
+    press(window, down, "Ben · Test 1:")
+    write_file("Maths.json", class.replace("Cy", after).replace("Ada", "Di").replace("Ben", "ben"))
+    press(window, "20\r", "Not saved")
+    expect screen(window).contains(moved) != is_found
+    if is_found { expect screen(window).contains("ben · Test 1:") }
   })
 }
 

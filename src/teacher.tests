@@ -111,8 +111,8 @@ pub type Teacher {
 
 pub fn Teacher.new(register: Register) -> Teacher { Teacher { register } }
 
-// The window has found that another one changed the file. Returns whether the teacher has to be told
-// that the cursor has moved. She goes by names, since the ids aren't on her screen.
+// The window has found that another one changed the file. Returns whether the teacher has to be
+// told that the cursor has moved. She goes by names, since the ids aren't on her screen.
 pub fn Teacher.catch_up(edit self, register: Register) -> Bool {
   var row = @row, column = @column, has_moved = false
   if @register.rows().get(@row) is some(pupil) {
@@ -122,7 +122,8 @@ pub fn Teacher.catch_up(edit self, register: Register) -> Bool {
 
   if @register.columns().get(@column) is some(task) {
     found = register.columns().find_where(
-      other => other.name == task.name and register.category_of(other) == @register.category_of(task)
+      other => other.name == task.name
+        and register.category_of(other) == @register.category_of(task)
     )
     (column, has_moved) = (found else column, has_moved or found is none)
   }
