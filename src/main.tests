@@ -1163,6 +1163,44 @@ test "a name is followed whatever its case, but not if a file that was edited by
   })
 }
 
+// Exports the slips, and checks the end of an assignment's line on this one, viewed and in its
+// file. The cursor has to be in the student's row.
+fn expect_slip_line(window: HostProcess, student: Str, assignment: Str, ending: Str) {
+  press(window, "v", "Progress slip for {student}")
+  viewed = screen(window).lines().map(line => Text(line.cut_text("│").1 else ""))
+  press(window, "{escape}p", "Wrote 3 slips")
+  exported = read_file("slips/Maths {time.date(Clock.now())}/{student}.txt") else panic("no slip")
+  expect exported.lines().first_where(line => line.starts_with("  {assignment}")) is some(line)
+    and line.ends_with(ending)
+    and viewed.any(other => other.contains("{line}   "))
+}
+
+test "a slip has no class average while every classmate's score is zero" with scenarios {
+  scenarios.run(main, autostart: false, () => {
+    window = open_geometry()
+    press(window, "{right}{down}mm{up}{up}", "Class average 30.00%")
+    expect_slip_line(window, "Ada", "Test 2", " 90 / 100")
+    for student in ["Ada", "Ben", "Cy"] {
+      expect_slip_line(window, student, "Test 1", "100  class average 61.66%")
+      window.type_text(down)
+    }
+
+    window.type_text(up)
+    expect_slip_line(window, "Ben", "Test 2", "100  missing, class average 30.00%")
+  })
+}
+
+test "a class average of zero is on the grid, and on nobody's slip" with scenarios {
+  cys_key = each("m", "d")
+  scenarios.run(main, autostart: false, () => {
+    window = open_geometry()
+    press(window, "{right}d{down}m{cys_key}{up}{up}", "Class average 0.00%")
+    expect_slip_line(window, "Ada", "Test 2", "100  not graded yet")
+    window.type_text(down)
+    expect_slip_line(window, "Ben", "Test 2", "100  missing")
+  })
+}
+
 test "Ctrl-C isn't a success" with scenarios {
   scenarios.run(main, autostart: false, () => {
     window = open_window()
