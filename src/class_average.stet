@@ -1,7 +1,7 @@
 // How the whole class did on an assignment. It isn't stored, so it can't fall behind the marks.
 import ./book { Book }
 import ./grade { Grade }
-import ./rules { mean_among, scores_among, work_at }
+import ./rules { above_zero_among, mean_among, scores_among, work_at }
 import ./scores { Score, Total, score_for }
 
 pub data ClassAverage { mean: Grade, score_count: Size }
@@ -56,7 +56,10 @@ pub fn ClassAverage.reveals_classmate(self, book: Book, row: Size, column: Size)
   require row < book.students.size, column < book.assignments.size
   proved require is_class_average(self, book, column)
 
-  claim result == (scores_among(book, book.students.without(row), column) == 1)
+  // A slip may have it just if two classmates have a score, and one of those is above zero.
+  spec classmates = book.students.without(row)
+  claim result
+    == not (scores_among(book, classmates, column) >= 2 and above_zero_among(book, classmates, column) >= 1)
 
   @score_count == if score_at(book, row, column) is none { 1 } else { 2 }
 }

@@ -345,8 +345,9 @@ fn expect_class_averages(slip: Str, student: Str, contents: Contents) {
   work = slip.lines().filter(line => line.starts_with("  "))
   expect work.size == contents.assignments.size
   for column, line in work {
-    classmates = contents.scores(column).count(((name, _)) => name != student)
-    expected = if classmates == 1 { none } else { contents.class_average(column) }
+    classmates = contents.scores(column).filter(((name, _)) => name != student)
+    is_given = classmates.size >= 2 and classmates.any(((_, score)) => score > 0)
+    expected = if is_given { contents.class_average(column) } else { none }
     expect text_after(line, "class average ") == expected
   }
 }

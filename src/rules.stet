@@ -147,6 +147,13 @@ pub spec fn scores_among(book: Book, students: [Frozen<Student>], column: Int) -
   students.count(student => work_at(book, student.marks, none, column).counts)
 }
 
+// How many of them have a score that's above zero, after any penalty.
+pub spec fn above_zero_among(book: Book, students: [Frozen<Student>], column: Int) -> Int {
+  require 0 <= column < book.assignments.size
+
+  students.count(student => work_at(book, student.marks, none, column).earned > 0)
+}
+
 // The mean of their scores, over its points possible. Drops play no part.
 pub spec fn mean_among(book: Book, students: [Frozen<Student>], column: Int) -> Fraction {
   require 0 <= column < book.assignments.size

@@ -89,6 +89,29 @@ test "a slip is the same whatever an only classmate scored" (points: [Points; 5]
   expect slip_for(book, 0) == before
 }
 
+// Late work loses all of its points in the test below.
+table NoPoints | mark: Mark {
+  ungraded     | :ungraded
+  excused      | :excused
+  handed_in    | :late(none)
+  missing      | :missing
+  zero         | :on_time(0)
+  late         | :late(7)
+}
+
+test "a slip doesn't tell whether classmates have zeros or no scores" (
+  own: Mark,
+  classmates: [NoPoints; 4],
+) {
+  var book = sample_book()
+  for name in ["Cy", "Di", "Eve"] { _ = book.add_student(name) }
+  book.change_category(1, Category { name: "Tests", weight: 60, late_penalty: 100 })
+  book.set_mark(0, 4, own)
+  before = slip_for(book, 0)
+  for at, each in classmates { book.set_mark(at + 1, 4, each.mark) }
+  expect slip_for(book, 0) == before
+}
+
 fn without_class_average(line: Str) -> Text {
   (start, some(percent)) = line.cut_text(" class average ") else return line
   expect percent.trim_suffix("%").to_float() is not none
