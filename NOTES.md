@@ -1,7 +1,7 @@
 # Notes
 
 ## Open questions about the spec
-1. May a slip show a class average that gives away a classmate's mark? If just one other student has a score on an assignment, the average is that score, or gives it once the slip's own is taken out. The ticket asks for an average on every line, but rule 7 keeps other students' marks off a slip. For now that line has no average, whether the slip is viewed or exported, and the grid still has it. With two or more classmates' scores it's shown, though it can still say a lot about them, as `0.00%` does.
+None.
 
 ## Rules that must always hold
 1. Excused and ungraded work never counts as zero. Missing work does.
@@ -10,7 +10,7 @@
 4. A student who scores the "needed" average on each remaining assignment does reach the next letter.
 5. A mark stays with the student and the assignment that it was entered for.
 6. A change that the screen has accepted is in the file, and nothing that's in the file is overwritten unseen.
-7. An exported slip has one student's marks, as the file holds them, and nobody else's.
+7. An exported slip has one student's marks, as the file holds them, and nobody else's. A slip only gives an assignment's class average where at least two of that student's classmates have a score on it, and at least one of those is above zero after any penalty.
 8. Points that are typed before a move stay in the cell where they were typed, and never join those that are typed after it.
 9. Without `--slips`, an export never replaces the slips of a class whose file is in another folder.
 10. An export deletes nothing, and never reports plain success while an old slip is in that day's folder.

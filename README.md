@@ -41,7 +41,7 @@ Esc closes a form or a message, and cancels typed points. A key with Alt held is
 
 A score in brackets is dropped, and `>100%` means that the next letter is out of reach.
 
-The top line ends with the class average of the assignment at the cursor, as in `Class average 81.71%`. That's the mean of its scores, with missing work as zero and dropped scores included, rounded down. A slip has it on each assignment's line, **except where just one classmate has a score**, since it would give that mark away.
+The top line ends with the class average of the assignment at the cursor, as in `Class average 81.71%`. That's the mean of its scores, with missing work as zero and dropped scores included, rounded down. A slip has it on an assignment's line **only where at least two of that student's classmates have a score, and at least one of those is above zero** after any penalty. Otherwise it could give their marks away. Whatever else can be worked out from averages isn't hidden. For example, two slips from before and after a classmate was graded give that classmate's score.
 
 If another window has changed the file, this one says so at your next change, export or import, and shows the new version. The cursor stays on the student of the same name, and on the assignment with the same name and category. If either is gone, the message adds `The cursor has moved.`
 
@@ -79,7 +79,7 @@ These hold for any book and any student's marks. src/rules.stet defines a grade 
 - The letter that's aimed for is the one just above theirs. Every student who has a grade gets one to aim for, unless they have the top letter or no work left.
 - A student who scores at least the needed average on each remaining assignment gets that letter or a better one. At a tenth of a percent less on each, or lower, they don't. If it's out of reach, even full marks don't get there. This supposes that nothing else changes, so no more work is added or marked late. Nothing is claimed of scores that are above the needed average on some assignments and below it on others.
 - An assignment has a class average once someone has a score on it, and not before. It's exactly the mean of those scores, dropped or not, over the points possible, and it's rounded down as a grade is. A slip is given the averages of the same book that its marks come from.
-- The check for leaving an average off a slip says yes when exactly one other student has a score, and no otherwise. It isn't proved that the other averages keep classmates' marks private, and some don't: `0.00%` tells what they all got.
+- The check for putting an average on a slip says yes just when at least two other students have a score, and at least one of those is above zero after any penalty. It isn't claimed that nothing can be worked out from the averages that are shown.
 
 Those proofs cover working out the answers. Showing them on the screen and the slips is only tested.
 
@@ -106,7 +106,7 @@ The proofs cover calls that return. They don't rule out a panic, as from an over
 - That points stay in their cell through any move, whatever is held with it, and how a long name is cut.
 - Which cell or item a key changes, what the forms accept and refuse, the order of the students, the warning about extra credit, and where undo and redo go. Runs of 150 actions are compared with a plain model after each one.
 - That the save which is asked for is made before the screen shows the change, and that a change which can't be saved is taken back. The same model follows two windows on one file, through full disks and power cuts, and checks that one which is behind the file neither accepts an entry nor exports slips. Other tests have failing disks, and two windows that save at the same moment.
-- That the top line and each line of a slip show the right assignment's class average, and that a slip leaves out those which would give a mark away. The teacher's model checks the top line after each action in two windows, and the slips at each export.
+- That the top line and each line of a slip show the right assignment's class average, and that a slip leaves out those which fail that check. A slip is the same whether the classmates have zeros or no scores. The teacher's model checks the top line after each action in two windows, and the slips at each export.
 - The slips, including that nothing about a classmate reaches one apart from the class averages. That the slips folder is beside the class's file, so that classes in different folders keep their own. Finding old slips and warning of them, on disks that do and don't ignore case.
 - What an exported sheet holds, its name and its folder. That it imports as no change, and rebuilds the class in an empty one, with names full of colons, slashes and quotes.
 - Reading a sheet, what's refused and at which row, and which student and assignment each cell goes to. That an import as a whole keeps the marks that the sheet leaves alone, and the preview's words, including extra credit. The teacher's model checks imports among other changes, with a second window and full disks.

@@ -4,16 +4,17 @@ import ./grade { Grade }
 import ./rules { above_zero_among, mean_among, scores_among, work_at }
 import ./scores { Score, Total, score_for }
 
-pub data ClassAverage { mean: Grade, score_count: Size }
+pub data ClassAverage { mean: Grade, score_count: Size, above_zero_count: Size }
 
 // There's an average just when someone has a score, and it's exactly the mean of the scores.
 spec fn is_class_average(average: ClassAverage?, book: Book, column: Int) -> Bool {
   require 0 <= column < book.assignments.size
 
   count = scores_among(book, book.students, column)
-  ClassAverage { mean, score_count } = average else return count == 0
+  ClassAverage { mean, score_count, above_zero_count } = average else return count == 0
   count > 0
     and score_count == count
+    and above_zero_count == above_zero_among(book, book.students, column)
     and mean.fraction().equals(mean_among(book, book.students, column))
 }
 
@@ -28,9 +29,10 @@ pub fn class_average_for(book: Book, column: Size) -> ClassAverage? {
 
   claim is_class_average(result, book, column)
 
-  var earned = 0, possible = 0, score_count = 0
+  var earned = 0, possible = 0, score_count = 0, above_zero_count = 0
   for row in 0..book.students.size {
     invariant score_count == scores_among(book, book.students[..row], column)
+    invariant above_zero_count == above_zero_among(book, book.students[..row], column)
     invariant earned == mean_among(book, book.students[..row], column).top
     invariant possible == mean_among(book, book.students[..row], column).bottom
 
@@ -38,9 +40,14 @@ pub fn class_average_for(book: Book, column: Size) -> ClassAverage? {
     earned += score.earned
     possible += score.possible
     score_count += 1
+    if score.earned > 0 { above_zero_count += 1 }
   }
 
-  ClassAverage { mean: try Grade.of_total(Total { earned, possible }), score_count }
+  ClassAverage {
+    mean: try Grade.of_total(Total { earned, possible }),
+    score_count,
+    above_zero_count,
+  }
 }
 
 // Returns one for each of the book's assignments.
@@ -50,18 +57,21 @@ pub fn class_averages(book: Book) -> List<ClassAverage?> {
   List.filled_by(book.assignments.size, column => class_average_for(book, column))
 }
 
-// If just one classmate has a score, the average is that score, or gives it once the student's own
-// is taken out. So it can't go on the slip of the student in this row.
-pub fn ClassAverage.reveals_classmate(self, book: Book, row: Size, column: Size) -> Bool {
+// Whether the average may go on the slip of the student in this row. Once their own score is taken
+// out, it would give away an only classmate's, or that every classmate has zero.
+pub fn ClassAverage.may_go_on_slip(self, book: Book, row: Size, column: Size) -> Bool {
   require row < book.students.size, column < book.assignments.size
   proved require is_class_average(self, book, column)
 
-  // A slip may have it just if two classmates have a score, and one of those is above zero.
   spec classmates = book.students.without(row)
   claim result
-    == not (scores_among(book, classmates, column) >= 2 and above_zero_among(book, classmates, column) >= 1)
+    == (scores_among(book, classmates, column) >= 2
+      and above_zero_among(book, classmates, column) >= 1)
 
-  @score_count == if score_at(book, row, column) is none { 1 } else { 2 }
+  own = score_at(book, row, column)
+  scores = @score_count - if own is none { 0 } else { 1 }
+  above_zero = @above_zero_count - if own is some(score) and score.earned > 0 { 1 } else { 0 }
+  scores >= 2 and above_zero >= 1
 }
 
 fn score_at(book: Book, row: Size, column: Size) -> Score? {

@@ -42,7 +42,7 @@ fn work_lines(book: Book, averages: [ClassAverage?], row: Size, standing: Standi
   for column, assignment in book.assignments {
     mark = book.students[row].marks[column]
     var notes = mark_notes(mark, book.categories[assignment.category], standing.dropped.has(column))
-    if averages[column] is some(average) and not average.reveals_classmate(book, row, column) {
+    if averages[column] is some(average) and average.may_go_on_slip(book, row, column) {
       if not notes.is_empty() { notes.add(", ") }
       notes.add("class average {average.mean.percent_text()}")
     }

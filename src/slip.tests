@@ -30,9 +30,9 @@ test "a slip shows how the grade came about" {
     Scoring 94.4% on each remaining assignment would reach A.
 
     Homework: 83.50% (weight 40, drops up to 1, late work loses 10%)
-      Sheet 1  9.5 / 10  class average 95.00%
-      Sheet 2    0 / 10  missing, dropped, class average 0.00%
-      Sheet 3    8 / 10  late (less 10%), class average 72.00%
+      Sheet 1  9.5 / 10
+      Sheet 2    0 / 10  missing, dropped
+      Sheet 3    8 / 10  late (less 10%)
       Sheet 4    - / 10  excused
 
     Tests: no marks (weight 60)
@@ -66,10 +66,10 @@ test "the class average is the last of a line's notes, whatever the student's ow
   expect notes_for(book, 4, "HW 3") == "late (less 10%), not graded yet"
 }
 
-test "a slip leaves out a class average that has just one classmate's score in it" {
+test "a slip leaves out a class average until two classmates have a score" {
   var book = biology()
   book.set_mark(0, 2, :on_time(10))
-  expect notes_for(book, 0, "HW 3") == "class average 100.00%"
+  expect notes_for(book, 0, "HW 3") == ""
   expect notes_for(book, 1, "HW 3") == "not graded yet"
   expect notes_for(book, 2, "HW 3") == "excused"
 
@@ -79,6 +79,13 @@ test "a slip leaves out a class average that has just one classmate's score in i
 
   book.set_mark(3, 2, :missing)
   expect notes_for(book, 0, "HW 3") == "class average 56.66%"
+}
+
+test "any points that a classmate keeps are above zero, however few" {
+  var book = biology()
+  book.set_mark(1, 2, :missing)
+  book.set_mark(3, 2, :late(0.01))
+  expect notes_for(book, 0, "HW 3") == "not graded yet, class average 0.04%"
 }
 
 test "a slip is the same whatever an only classmate scored" (points: [Points; 5]) {
