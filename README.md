@@ -37,7 +37,7 @@ A file holds one class. It's created at the first change, and each change is sav
 
 In a form, Tab, Up and Down choose a field and Enter saves it, whatever is held with them. Shift-Tab goes back.
 
-Esc closes a form or a message, and cancels typed points. A key with Alt held is never taken for Esc, and on the grid a letter with Alt does nothing. **Most terminals send Alt as Esc with the key right behind it,** so an Esc that's followed by another key within 50 ms, or while the program is busy, is taken as Alt. Even a second Esc is. Let Esc take effect before you type on.
+Esc closes a form or a message, and cancels typed points. A key with Alt held doesn't count as Esc, and on the grid a letter with Alt does nothing. **Most terminals send Alt as Esc with the key right behind it,** so Esc and another key, even a second Esc, are taken as Alt and that key if they come within 50 ms, or while the program is busy. Let Esc take effect before you type on. A link so slow that it parts the two can make Alt look like Esc.
 
 A score in brackets is dropped, and `>100%` means that the next letter is out of reach.
 
@@ -87,6 +87,7 @@ These are about changes and files:
 
 - Setting a mark in the book changes that cell alone. When a student, an assignment or a category is added, edited, moved or removed, all other marks stay with their students and assignments. A change that's refused leaves them as they were.
 - Each entry, edit, import, undo and redo that changes the book asks for a save, and a save that succeeds has written the book that it was given.
+- When a window takes up a changed book, either it finds that the cursor has moved, or the cursor is on a student of the same name, and an assignment with the same name and category, apart from case. It's only tested that the alert then says so, and that it doesn't while both are still there.
 - A save only asks to replace the bytes that this window last read or saved, or the very ones that it's writing. Only saves and the two exports write to files.
 - Exporting a sheet only creates a file under a name that's free, so it replaces and deletes nothing. That rests on the library's `save_new`, which on a few shared disks can't rule out another program taking the name at the same instant.
 - Exporting slips only makes folders and saves files. It deletes nothing, but it does replace a file that has a slip's name.
@@ -104,8 +105,9 @@ The proofs cover calls that return. They don't rule out a panic, as from an over
 ## What's only tested
 - That the screen and the slips show what the proved code works out, in the right student's row, and how a percentage is written.
 - That points stay in their cell through any move, whatever is held with it, and how a long name is cut.
+- That no dialog closes for a key with Alt, apart from Enter in a form or the list of categories. That Enter, Tab, Up and Down do just what the plain keys do there, whatever is held. That erased digits are gone, on the grid and in a form, in seven spellings of Backspace.
 - Which cell or item a key changes, what the forms accept and refuse, the order of the students, the warning about extra credit, and where undo and redo go. Runs of 150 actions are compared with a plain model after each one.
-- That the save which is asked for is made before the screen shows the change, and that a change which can't be saved is taken back. The same model follows two windows on one file, through full disks and power cuts, and checks that one which is behind the file neither accepts an entry nor exports slips. Other tests have failing disks, and two windows that save at the same moment.
+- That the save which is asked for is made before the screen shows the change, and that a change which can't be saved is taken back. The same model follows two windows on one file, through full disks and power cuts, and checks that one which is behind the file neither accepts an entry nor exports slips, and where its cursor then is. Other tests have failing disks, and two windows that save at the same moment.
 - That the top line and each line of a slip show the right assignment's class average, and that a slip leaves out those which fail that check. A slip is the same whether the classmates have zeros or no scores. The teacher's model checks the top line after each action in two windows, and the slips at each export.
 - The slips, including that nothing about a classmate reaches one apart from the class averages. That the slips folder is beside the class's file, so that classes in different folders keep their own. Finding old slips and warning of them, on disks that do and don't ignore case.
 - What an exported sheet holds, its name and its folder. That it imports as no change, and rebuilds the class in an empty one, with names full of colons, slashes and quotes.
