@@ -10,15 +10,15 @@ import server/scenarios {
   HostProcess, becomes_true, main_host, power_loss, read_file, remove_file, run_command,
   set_disk_fault, start_command, wait, write_file,
 }
-import ./algebra { algebra_file, algebra_sheet }
 import ./app { Notice }
-import ./biology { biology }
 import ./class_average { class_averages }
 import ./driver {
   alt, backspace, ctrl_right, down, escape, home, left, right, shift_down, shift_tab, up,
 }
-import ./geometry { geometry, geometry_marks }
 import ./marks { Mark }
+import ./samples {
+  every_mark, every_mark_sheet, file_text, many_scores, two_tests, two_tests_marks,
+}
 import ./slip { slip_text }
 import ./teacher { Contents, Offer, Register, Teacher }
 
@@ -65,7 +65,7 @@ test "a mark that's on the screen survives a power cut" with scenarios {
 }
 
 // Ada and Ben have two tests, which aren't graded. The cursor is on Ada's second.
-const two_tests = "sAda\rBen\r{escape}cTests\t1\raTest 1\t100\raTest 2\t100\r"
+const ungraded_tests = "sAda\rBen\r{escape}cTests\t1\raTest 1\t100\raTest 2\t100\r"
 
 fn saved_rows() -> List<List<Mark>> {
   saved_contents(read_file("Maths.json")).students.map(((_, marks)) => marks)
@@ -73,7 +73,7 @@ fn saved_rows() -> List<List<Mark>> {
 
 test "Shift-Tab enters the points and moves left" with scenarios {
   scenarios.run(main, autostart: false, () => {
-    press(open_window(), "{two_tests}9{shift_tab}8\r", "Ben · Test 1:")
+    press(open_window(), "{ungraded_tests}9{shift_tab}8\r", "Ben · Test 1:")
     expect saved_rows() == [[:on_time(8), :on_time(9)], [:ungraded, :ungraded]]
   })
 }
@@ -81,7 +81,7 @@ test "Shift-Tab enters the points and moves left" with scenarios {
 test "an arrow moves with Shift or Ctrl held, and refused points hold the cursor" with scenarios {
   scenarios.run(main, autostart: false, () => {
     window = open_window()
-    press(window, "{two_tests}{left}9{shift_down}8{ctrl_right}7\r", "Ben · Test 2: 7 / 100")
+    press(window, "{ungraded_tests}{left}9{shift_down}8{ctrl_right}7\r", "Ben · Test 2: 7 / 100")
     press(window, "9,5{shift_tab}", "two decimals at most")
     expect screen(window).contains("Ben · Test 2: 7 / 100")
     expect saved_rows() == [[:on_time(9), :ungraded], [:on_time(8), :on_time(7)]]
@@ -637,7 +637,10 @@ test "slips that can't be written aren't reported as written" with scenarios {
 
 // Opens the class that the tests of sheets start from, in a folder such as "period1/".
 fn open_algebra(folder: Str = "") -> HostProcess {
-  if read_file("{folder}Algebra.json") is none { write_file("{folder}Algebra.json", algebra_file) }
+  if read_file("{folder}Algebra.json") is none {
+    write_file("{folder}Algebra.json", file_text(every_mark()))
+  }
+
   window = start_command("{folder}Algebra.json", has_terminal: true)
   press(window, "", "q quit")
   window
@@ -653,11 +656,11 @@ test "e writes a sheet beside the class's file, under the first name that's free
     write_file(folder + sheet_name(" (3)"), "the office's own")
     press(window, "e", "Wrote {sheet_name(" (2)")}")
     press(window, "7e", "Wrote {sheet_name(" (4)")}")
-    expect read_file(folder + sheet_name()) == algebra_sheet
-    expect read_file(folder + sheet_name(" (2)")) == algebra_sheet
+    expect read_file(folder + sheet_name()) == every_mark_sheet
+    expect read_file(folder + sheet_name(" (2)")) == every_mark_sheet
     expect read_file(folder + sheet_name(" (3)")) == "the office's own"
     expect read_file(folder + sheet_name(" (4)"))
-      == algebra_sheet.replace("Ben,,,,,,", "Ben,7,,,,70.00%,C")
+      == every_mark_sheet.replace("Ben,,,,,,", "Ben,7,,,,70.00%,C")
   })
 }
 
@@ -685,8 +688,8 @@ test "two windows that export at once get a sheet each" with scenarios {
     press(second, "e", "Wrote")
     press(first, "", "Wrote")
     expect screen(first).contains("(2)") != screen(second).contains("(2)")
-    expect read_file(sheet_name()) == algebra_sheet
-    expect read_file(sheet_name(" (2)")) == algebra_sheet
+    expect read_file(sheet_name()) == every_mark_sheet
+    expect read_file(sheet_name(" (2)")) == every_mark_sheet
   })
 }
 
@@ -702,10 +705,10 @@ test "a crash or a failing disk leaves a whole sheet or none, and the earlier on
 
     was_reported = screen(window).contains("Wrote")
     power_loss()
-    expect read_file(sheet_name()) == algebra_sheet
+    expect read_file(sheet_name()) == every_mark_sheet
     second = read_file(sheet_name(" (2)"))
     if was_reported or second is not none {
-      expect second == algebra_sheet.replace("Ben,", "Ben,EX")
+      expect second == every_mark_sheet.replace("Ben,", "Ben,EX")
     }
   })
 }
@@ -757,7 +760,7 @@ test "i finds a sheet from the class's folder, or by its absolute path" with sce
       press(window, "i{name}\r", "Nothing to import")
     }
 
-    expect read_file("{folder}Algebra.json") == algebra_file
+    expect read_file("{folder}Algebra.json") == file_text(every_mark())
     write_file("/srv/quiz/in.csv", "Student\nCleo")
     press(window, "i/srv/quiz/in.csv \r", "New student: Cleo")
     write_file("{folder}quiz/in.csv", "Student\nDi")
@@ -775,7 +778,7 @@ test "an import waits for Enter, and is one change to undo and redo" with scenar
     }
 
     press(window, "{escape}u", "nothing to undo")
-    expect read_file("Algebra.json") == algebra_file
+    expect read_file("Algebra.json") == file_text(every_mark())
 
     offer(window, lines, "New students 1")
     press(window, "\r", "Imported")
@@ -791,7 +794,7 @@ test "an import waits for Enter, and is one change to undo and redo" with scenar
     imported = saved_algebra()
     expect imported.students[2].marks == [:on_time(8), :missing, :late(9), :on_time(44)]
     press(window, "u", "Undone")
-    expect saved_algebra() == algebra.algebra()
+    expect saved_algebra() == every_mark()
     press(window, "r", "Redone")
     expect saved_algebra() == imported
   })
@@ -818,7 +821,7 @@ test "a sheet that's refused, or has nothing to import, changes nothing" with sc
     offer(window, "Student,ID|Ben,7", "Nothing to import")
     expect screen(window).contains("Skipped column: ID")
     press(window, "\ru", "nothing to undo")
-    expect read_file("Algebra.json") == algebra_file
+    expect read_file("Algebra.json") == file_text(every_mark())
   })
 }
 
@@ -873,7 +876,7 @@ test "a crash or a failing disk leaves all of an import or none of it" with scen
     was_reported = screen(window).contains("Imported")
     power_loss()
     book = saved_algebra()
-    if was_reported or book != algebra.algebra() {
+    if was_reported or book != every_mark() {
       expect book.students[0].marks[0] == :on_time(7) and book.students[1].marks[4] == :on_time(80)
     }
   })
@@ -886,12 +889,13 @@ test "an import that can't be saved is taken back" with scenarios {
     set_disk_fault(:full)
     press(window, "\r", "Not saved")
     press(window, "{escape}u", "nothing to undo")
-    expect not screen(window).contains("Cleo") and read_file("Algebra.json") == algebra_file
+    expect not screen(window).contains("Cleo")
+      and read_file("Algebra.json") == file_text(every_mark())
   })
 }
 
 fn open_biology() -> HostProcess {
-  write_file("Maths.json", json.encode(biology()))
+  write_file("Maths.json", file_text(many_scores()))
   open_window()
 }
 
@@ -914,7 +918,7 @@ test "a slip has the class averages, whether it's viewed or exported" with scena
     press(window, "{escape}p", "Wrote 8 slips")
     path = "slips/Maths {time.date(Clock.now())}/Ada.txt"
     expect slip_says(path, grade) and slip_says(path, "\n{work}\n")
-    expect read_file("Maths.json") == json.encode(biology())
+    expect read_file("Maths.json") == file_text(many_scores())
 
     press(window, "{down}x{up}{up}v", "8 / 10  dropped, class average 80.16%")
     press(window, "{escape}p", "Wrote 8 slips")
@@ -950,7 +954,7 @@ test "the class average follows an import, and stays out of the sheet" with scen
 
 // The cursor is on Ada's Test 1.
 fn open_geometry() -> HostProcess {
-  write_file("Maths.json", json.encode(geometry()))
+  write_file("Maths.json", file_text(two_tests()))
   open_window()
 }
 
@@ -963,7 +967,7 @@ fn screen_after(window: HostProcess, keys: Str) -> Text {
 
 // Returns the class's marks with the first of Test 1's replaced by these.
 fn with_first_marks(marks: [Mark]) -> List<List<Mark>> {
-  var rows = copy geometry_marks
+  var rows = copy two_tests_marks
   for row, mark in marks { rows[row][0] = mark }
   rows
 }
@@ -971,7 +975,7 @@ fn with_first_marks(marks: [Mark]) -> List<List<Mark>> {
 test "Alt-Backspace erases a word in a form, and what's typed next stays there" with scenarios {
   scenarios.run(main, autostart: false, () => {
     press(open_geometry(), "sAn{alt}{backspace}Emmy\r", "Added Emmy.")
-    expect saved_rows() == geometry_marks + [[:ungraded, :ungraded]]
+    expect saved_rows() == two_tests_marks + [[:ungraded, :ungraded]]
   })
 }
 
@@ -981,7 +985,7 @@ test "Alt-D erases no mark, from a form or on the grid" with scenarios {
     expect screen_after(window, "S{home}{alt}d").contains("Edit student")
     expect not screen_after(window, "\x1b").contains("Edit student")
     expect screen_after(window, "{alt}d").contains("Ada · Test 1: 45 / 100")
-    expect read_file("Maths.json") == json.encode(geometry())
+    expect read_file("Maths.json") == file_text(two_tests())
   })
 }
 
@@ -1005,7 +1009,7 @@ test "neither Alt-Enter nor Alt-Esc gets past an alert" with scenarios {
     set_disk_fault(:ok)
     expect screen_after(window, "6{key}").contains("Not saved")
     expect screen_after(window, "7\r").contains("Not saved")
-    expect saved_rows() == geometry_marks
+    expect saved_rows() == two_tests_marks
   })
 }
 
@@ -1040,7 +1044,7 @@ test "whatever is typed with Alt, a dialog stays open and the class stays as it 
     set_disk_fault(:ok)
     for key in alt_keys() { expect screen_after(window, key).contains(title) }
     expect not screen_after(window, "\x1b").contains(title)
-    expect read_file("Maths.json") == json.encode(geometry())
+    expect read_file("Maths.json") == file_text(two_tests())
   })
 }
 
@@ -1054,7 +1058,7 @@ test "on the grid, a character with Alt does nothing, whether or not points are 
       expect screen_after(window, "{alt}{Char(u8(byte))}") == before
     }
 
-    expect read_file("Maths.json") == json.encode(geometry())
+    expect read_file("Maths.json") == file_text(two_tests())
   })
 }
 
@@ -1076,9 +1080,9 @@ test "Ctrl-J and Alt-Enter save a form" with scenarios {
     expect saved.students.map(((name, _)) => name) == ["Ada", "Ben", "Cy", "Dee", "Eve"]
     expect saved.assignments[2].possible == 10
     expect saved_rows()[..3] == [
-      geometry_marks[0] + [:on_time(8)],
-      geometry_marks[1] + [:ungraded],
-      geometry_marks[2] + [:ungraded],
+      two_tests_marks[0] + [:on_time(8)],
+      two_tests_marks[1] + [:ungraded],
+      two_tests_marks[2] + [:ungraded],
     ]
   })
 }
@@ -1093,7 +1097,7 @@ test "erased points don't join the next ones, and erasing nothing changes no mar
   scenarios.run(main, autostart: false, () => {
     window = open_geometry()
     press(window, "{key}\r", "Ben · Test 1:")
-    expect saved_rows() == geometry_marks
+    expect saved_rows() == two_tests_marks
     press(window, "{up}97{key}8\r7{key}8\r", "Cy · Test 1:")
     expect saved_rows() == with_first_marks([after_97, :on_time(8)])
   })
@@ -1153,7 +1157,7 @@ test "a name is followed whatever its case, but not if a file that was edited by
     with scenarios {
   (before, after, is_found) = each(("Cy", "Cy", true), ("Cy", "BEN", false), ("BEN", "Cy", false))
   scenarios.run(main, autostart: false, () => {
-    class = json.encode(geometry())
+    class = file_text(two_tests())
     write_file("Maths.json", class.replace("Cy", before))
     window = open_window()
     press(window, down, "Ben · Test 1:")

@@ -1,13 +1,13 @@
 import random
 import ./book { Category }
-import ./marks { Number, Possible }
-import ./algebra { algebra, algebra_sheet }
 import ./forms
+import ./marks { Number, Possible }
+import ./samples { every_mark, every_mark_sheet }
 import ./sheet_reader { read_sheet }
 import ./sheet_writer { sheet_text }
 
 // A | stands for the end of a line.
-fn preview_of(lines: Str, book: Book = algebra()) -> Preview {
+fn preview_of(lines: Str, book: Book = every_mark()) -> Preview {
   Preview.of(book, read_sheet(book, lines.replace("|", "\n")))
 }
 
@@ -56,7 +56,7 @@ test "headings alone lay out a term, and the marks stay under their assignments"
 }
 
 test "the exported form picks one of two assignments that share a name" {
-  var book = algebra()
+  var book = every_mark()
   for category in 0..2 {
     _ = book.add_assignment(Assignment { name: "Review", category, possible: 20 })
   }
@@ -78,13 +78,13 @@ test "a sheet that changes nothing only has its skipped columns named" {
   book = preview_of("Student,HW 1|Ben,11").after
   expect lines_of(preview_of("Student,ID,HW 1|Ben,3,11", book))
     == ["Nothing to import", "Skipped column: ID"]
-  expect lines_of(preview_of(algebra_sheet)) == ["Nothing to import"]
+  expect lines_of(preview_of(every_mark_sheet)) == ["Nothing to import"]
 }
 
 test "an exported sheet fills an empty class with the same categories" {
-  preview = preview_of(algebra_sheet, without_anyone(algebra()))
+  preview = preview_of(every_mark_sheet, without_anyone(every_mark()))
   expect preview.summary() == "New students 3, new assignments 4, marks filled 7, marks replaced 0"
-  expect sheet_text(preview.after) == algebra_sheet
+  expect sheet_text(preview.after) == every_mark_sheet
 }
 
 // These pieces mean something in CSV, in a heading or in a formula.

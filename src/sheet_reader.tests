@@ -1,8 +1,8 @@
 import json
-import ./algebra { algebra, algebra_file }
+import ./samples { every_mark, file_text }
 
 // A | stands for the end of a line.
-fn read(lines: Str) -> Sheet { read_sheet(algebra(), lines.replace("|", "\n")) }
+fn read(lines: Str) -> Sheet { read_sheet(every_mark(), lines.replace("|", "\n")) }
 
 fn refusal(lines: Str) -> Text {
   _ = read(lines) catch e { return e.message }
@@ -13,7 +13,7 @@ test "columns come in any order, empty rows are ignored, and a short row ends in
   lines =
     "ID,test 1,Student,HW 3|17,45,\"NÚÑEZ, ANA\",8|12, 44 ,\"Ito, Haruki\"|| ,,|31,52, Cleo ,m, ,"
   sheet = read(each("", "|", "\u{feff}") + lines.replace("|", each("|", "\r|")) + each("", "|"))
-  expect sheet.assignments == [algebra().assignments[3], algebra().assignments[2]]
+  expect sheet.assignments == [every_mark().assignments[3], every_mark().assignments[2]]
   expect sheet.skipped == ["ID"]
   expect sheet.rows == [
     Row { name: "NÚÑEZ, ANA", entries: [:points(45), :points(8)] },
@@ -71,18 +71,18 @@ test "a faulty sheet is refused with the reason, and its first faulty row" {
 }
 
 test "a sheet in another encoding is refused where that shows" {
-  expect read_sheet(algebra(), concat(["Student\nBen\nNu", [0xf1], "ez\n"])) fails Invalid {
+  expect read_sheet(every_mark(), concat(["Student\nBen\nNu", [0xf1], "ez\n"])) fails Invalid {
     message,
   } and message.starts_with("Row 3: This isn't UTF-8 CSV")
 }
 
 test "a row isn't given to one of two students of the same name" {
-  book = json.decode_saved<Book>(algebra_file.replace("Ito, Haruki", "BEN"))
+  book = json.decode_saved<Book>(file_text(every_mark()).replace("Ito, Haruki", "BEN"))
   expect read_sheet(book, "Student\nBen") fails Invalid {
     message: "Row 2: The class has several students named Ben.",
   }
 }
 
 test "any bytes are read or refused, without a panic" (bytes: List<u8>) {
-  _ = read_sheet(algebra(), concat([each("", "Student,HW 1,Note\n"), bytes])) catch _ { return }
+  _ = read_sheet(every_mark(), concat([each("", "Student,HW 1,Note\n"), bytes])) catch _ { return }
 }

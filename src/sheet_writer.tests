@@ -1,7 +1,7 @@
-import ./algebra { algebra, algebra_sheet }
+import ./samples { every_mark, every_mark_sheet }
 
 test "a sheet has each student's marks, grade and letter" {
-  expect sheet_text(algebra()) == algebra_sheet
+  expect sheet_text(every_mark()) == every_mark_sheet
 }
 
 test "a class with no students has just its headings" {

@@ -1,27 +1,12 @@
-import ./biology { biology }
-import ./book { Assignment, Category }
+import ./book { Category }
 import ./class_average { class_averages }
 import ./marks { Mark, Points }
-
-// Ada is in row 0, and Bo in row 1.
-fn sample_book() -> Book {
-  var book = Book.new()
-  for name in ["Ada", "Bo"] { _ = book.add_student(name) }
-  book.add_category(Category { name: "Homework", weight: 40, drops: 1, late_penalty: 10 })
-  book.add_category(Category { name: "Tests", weight: 60 })
-  for at, mark in [Mark.on_time(9.5), :missing, :late(8), :excused] {
-    column = book.add_assignment(Assignment { name: "Sheet {at + 1}", category: 0, possible: 10 })
-    book.set_mark(0, column, mark)
-  }
-
-  _ = book.add_assignment(Assignment { name: "Final", category: 1, possible: 100 })
-  book
-}
+import ./samples { many_scores, only_ada_graded }
 
 fn slip_for(book: Book, row: Size) -> Text { slip_text("Maths", book, class_averages(book), row) }
 
 test "a slip shows how the grade came about" {
-  book = sample_book()
+  book = only_ada_graded()
   expect slip_for(book, 0) == """
     Progress slip for Ada
     Maths
@@ -45,7 +30,7 @@ test "a slip shows how the grade came about" {
 }
 
 test "a student with no marks has no grade, rather than an F" {
-  book = sample_book()
+  book = only_ada_graded()
   expect slip_for(book, 1).contains("There's no grade yet.")
 }
 
@@ -58,7 +43,7 @@ fn notes_for(book: Book, row: Size, assignment: Str) -> Text {
 }
 
 test "the class average is the last of a line's notes, whatever the student's own mark" {
-  book = biology()
+  book = many_scores()
   expect notes_for(book, 1, "HW 1") == "missing, dropped, class average 68.71%"
   expect notes_for(book, 2, "HW 1") == "late (less 10%), class average 68.71%"
   expect notes_for(book, 3, "HW 1") == "excused, class average 68.71%"
@@ -67,7 +52,7 @@ test "the class average is the last of a line's notes, whatever the student's ow
 }
 
 test "a slip leaves out a class average until two classmates have a score" {
-  var book = biology()
+  var book = many_scores()
   book.set_mark(0, 2, :on_time(10))
   expect notes_for(book, 0, "HW 3") == ""
   expect notes_for(book, 1, "HW 3") == "not graded yet"
@@ -82,14 +67,14 @@ test "a slip leaves out a class average until two classmates have a score" {
 }
 
 test "any points that a classmate keeps are above zero, however few" {
-  var book = biology()
+  var book = many_scores()
   book.set_mark(1, 2, :missing)
   book.set_mark(3, 2, :late(0.01))
   expect notes_for(book, 0, "HW 3") == "not graded yet, class average 0.04%"
 }
 
 test "a slip is the same whatever an only classmate scored" (points: [Points; 5]) {
-  var book = sample_book()
+  var book = only_ada_graded()
   for column in 0..5 { book.set_mark(1, column, :missing) }
   before = slip_for(book, 0)
   for column, each in points { book.set_mark(1, column, :on_time(each)) }
@@ -110,7 +95,7 @@ test "a slip doesn't tell whether classmates have zeros or no scores" (
   own: Mark,
   classmates: [NoPoints; 4],
 ) {
-  var book = sample_book()
+  var book = only_ada_graded()
   for name in ["Cy", "Di", "Eve"] { _ = book.add_student(name) }
   book.change_category(1, Category { name: "Tests", weight: 60, late_penalty: 100 })
   book.set_mark(0, 4, own)
@@ -128,7 +113,7 @@ fn without_class_average(line: Str) -> Text {
 test "nothing about a classmate reaches a slip, apart from the class averages" (
   marks: [(Mark, Mark); 5],
 ) {
-  var book = sample_book()
+  var book = only_ada_graded()
   before = slip_for(book, 0)
   _ = book.add_student("Cy")
   for column, (bos, cys) in marks {

@@ -1,5 +1,6 @@
 import io
 import system { FakeDisk }
+import ./samples { every_mark }
 
 with Fs, Disk, FileInfo, FileControl = FakeDisk.new()
 
@@ -67,4 +68,23 @@ test "a roster that was saved in another order is alphabetical when it's opened"
   book = open("Maths.json").1 else panic("it was saved")
   expect book.students.map(student => (student.name, student.marks[0]))
     == [("López", :excused), ("Lowe", :missing)]
+}
+
+test "a file can spell every kind of mark, and leave out what has a default" {
+  io.save(
+    "Maths.json",
+    """
+      \{"categories":[
+        \{"name":"Homework","weight":40,"drops":1,"late_penalty":10},\{"name":"Tests","weight":60}],
+      "assignments":[
+        \{"name":"HW 1","category":0,"possible":10},\{"name":"HW 2","category":0,"possible":10},
+        \{"name":"HW 3","category":0,"possible":10},\{"name":"Test 1","category":1,"possible":50}],
+      "students":[
+        \{"name":"Ben","marks":["ungraded","ungraded","ungraded","ungraded"]},
+        \{"name":"Ito, Haruki","marks":[\{"on_time":8},"missing",\{"late":9},\{"on_time":41}]},
+        \{"name":"Núñez, Ana","marks":["excused",\{"on_time":9.5},\{"late":null},"ungraded"]}]}
+      """,
+  )
+
+  expect open("Maths.json").1 == every_mark()
 }

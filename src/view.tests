@@ -1,8 +1,8 @@
 import random
 import unicode
-import ./biology { biology }
 import ./driver { Driver, delete, down, end, escape, home, left, page_down, right, up }
 import ./marks { Mark, Number, Points, number_text }
+import ./samples { many_scores }
 
 test "a roster is typed a name at a time, and the cursor stops at its ends" {
   var driver = Driver.new()
@@ -262,7 +262,7 @@ test "each row shows its own student's marks and standing, however far the grid 
 fn after_name(screen: Str) -> Text { screen.lines()[0].trim_prefix(" Maths").trim() }
 
 test "the top line has the class average of the assignment at the cursor, in any row" {
-  var driver = Driver.new(biology())
+  var driver = Driver.new(many_scores())
   expect after_name(driver.press(down.repeat(each(0..8)))) == "Class average 68.71%"
   expect after_name(driver.press(right)) == "Class average 77.50%"
   expect after_name(driver.press(right)) == ""
@@ -270,7 +270,7 @@ test "the top line has the class average of the assignment at the cursor, in any
 }
 
 test "the class average follows each mark once it's entered, and undo" {
-  var driver = Driver.new(biology())
+  var driver = Driver.new(many_scores())
   expect after_name(driver.press("{down}x")) == "Class average 80.16%"
   expect after_name(driver.press("u")) == "Class average 68.71%"
   expect after_name(driver.press("5")) == "Class average 68.71%"
@@ -278,7 +278,7 @@ test "the class average follows each mark once it's entered, and undo" {
 }
 
 test "the class average follows the late penalty and the points possible" {
-  var driver = Driver.new(biology())
+  var driver = Driver.new(many_scores())
   expect after_name(driver.press("C\r\t\t\t\x1550\r")) == "Class average 63.57%"
   expect after_name(driver.press("{end}A\t\x1540\r")) == "Class average 102.14%"
 }
@@ -301,13 +301,13 @@ test "the class average is at the right edge, and the class's name is cut to mak
     (21, " Class average 68.71%"),
     (18, " Class average 68…"),
   )
-  var driver = Driver.new(biology(), size: (columns, 24))
+  var driver = Driver.new(many_scores(), size: (columns, 24))
   expect driver.press("").lines()[0] == expected
   expect ui.highlighted_text(driver.frame()).contains(expected.trim())
 }
 
 test "a long name of wide characters leaves the class average whole" {
-  var driver = Driver.new(biology())
+  var driver = Driver.new(many_scores())
   driver.app.class_name = "界".repeat(60)
   expect driver.press("").lines()[0] == " {"界".repeat(28)}…  Class average 68.71%"
 }
