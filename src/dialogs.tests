@@ -1,39 +1,37 @@
 import random
 import extra/tui { Mods }
-import ./driver { Driver, Move, alt, down, escape, right, shift_tab, up }
+import ./driver { Driver, Move, alt, ctrl_u, down, escape, right, shift_tab, up }
 import ./sheet_reader { read_sheet }
 
-const clear = "\x15"
-
 // Ada has 8 out of 10 for Work, and Bo has 5. The cursor is on Bo, and Tests is empty.
-fn small_class() -> Driver {
+fn on_graded_essay() -> Driver {
   var driver = Driver.new()
   _ = driver.press("sAda\rBo\r{escape}cWork\t1\t2\t15\rcTests\t1\raEssay\t10\r8\r5\r")
   driver
 }
 
 test "a form that's saved untouched, or closed, changes nothing" {
-  var driver = small_class()
+  var driver = on_graded_essay()
   before = driver.app.book
   _ = driver.press(each("S\r", "A\r", "C\r\r", "g\r", "Sby{escape}", "A\t0{escape}", "C{escape}"))
   expect driver.app.dialog is none and driver.app.book == before
 }
 
 test "the cursor follows a student who's renamed" {
-  var driver = small_class()
-  expect driver.press("S{clear}Abe\r").contains("Abe · Essay: 5 / 10") and driver.app.row == 0
+  var driver = on_graded_essay()
+  expect driver.press("S{ctrl_u}Abe\r").contains("Abe · Essay: 5 / 10") and driver.app.row == 0
 }
 
 test "grades follow a change to an assignment or a category" {
-  var driver = small_class()
-  expect driver.press("A\t{clear}20\t{right}\r").contains("Work no marks · Tests 25.00%")
+  var driver = on_graded_essay()
+  expect driver.press("A\t{ctrl_u}20\t{right}\r").contains("Work no marks · Tests 25.00%")
   expect driver.press("C").contains("Work: weight 1, drops up to 2, late work loses 15%")
-  expect driver.press("\r\t\t\t{clear}50\rl").contains("Work no marks · Tests 12.50%")
+  expect driver.press("\r\t\t\t{ctrl_u}50\rl").contains("Work no marks · Tests 12.50%")
 }
 
 test "a student or an assignment is removed by its form's button, and undo brings it back" {
   (keys, notice) = each(("S\t\r", "Removed Bo."), ("A\t\t\t\r", "Removed Essay."))
-  var driver = small_class()
+  var driver = on_graded_essay()
   before = driver.app.book
   expect driver.press(keys).contains(notice)
   expect driver.app.book.students.size + driver.app.book.assignments.size == 2
@@ -41,7 +39,7 @@ test "a student or an assignment is removed by its form's button, and undo bring
 }
 
 test "only an empty category can be removed" {
-  var driver = small_class()
+  var driver = on_graded_essay()
   expect driver.press("C\r\t\t\t\t\r").contains("assignments first")
   expect driver.press("{escape}C{down}\r\t\t\t\t\r").contains("Removed Tests.")
   expect driver.app.book.categories.map(category => category.name) == ["Work"]
@@ -69,8 +67,8 @@ test "in every form, and the list of categories, a held key does just what the p
 
   // Letters that wrap give Up and Down somewhere to go in that form.
   letters = "A+ 97, A 93, A- 90, B+ 87, B 83, B- 80, C+ 77, C 73, C- 70, D+ 67, D 63, F 0"
-  for opening in ["s", "S", "aQuiz", "A", "cLabs", "C", "C\r", "g{clear}{letters}", "i"] {
-    var held = small_class(), plain = small_class()
+  for opening in ["s", "S", "aQuiz", "A", "cLabs", "C", "C\r", "g{ctrl_u}{letters}", "i"] {
+    var held = on_graded_essay(), plain = on_graded_essay()
     _ = (held.press(opening), plain.press(opening))
     for digit in 1..=5 {
       (held_keys, plain_keys) = some_held_key(edit rng)
@@ -82,7 +80,7 @@ test "in every form, and the list of categories, a held key does just what the p
 }
 
 test "an import is only accepted by a plain Enter" {
-  var driver = small_class()
+  var driver = on_graded_essay()
   book = driver.app.book
   driver.app.show_preview(Preview.of(book, read_sheet(book, "Student\nCy")))
   _ = driver.press(each("\n", "{alt}\r", Move.enter.keys(:shift)))

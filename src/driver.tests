@@ -18,6 +18,8 @@ pub const shift_down = "\x1b[1;2B"
 pub const ctrl_right = "\x1b[1;5C"
 pub const delete = "\x1b[3~"
 pub const backspace = "\x7f"
+pub const ctrl_u = "\x15"  // erases a field, or the typed points
+pub const ctrl_w = "\x17"
 
 // Most terminals send this before a key that's pressed with Alt held.
 pub const alt = "\x1b"

@@ -1,19 +1,20 @@
 import extra/tui { Mods }
 import ./book { Book }
 import ./driver {
-  Driver, Move, alt, backspace, delete, down, end, escape, home, left, page_down, right, up,
+  Driver, Move, alt, backspace, ctrl_u, ctrl_w, delete, down, end, escape, home, left, page_down,
+  right, up,
 }
 import ./marks { Number }
 
 // Ada, Bo and Cy, with two assignments of 10 points each. The cursor is on Ada's first.
-fn small_class() -> Driver {
+fn on_blank_grid() -> Driver {
   var driver = Driver.new()
   _ = driver.press("sAda\rBo\rCy\r{escape}cWork\t1\raOne\t10\raTwo\t10\r{left}")
   driver
 }
 
 fn column_after(keys: Str, column: Size = 0) -> List<Mark> {
-  var driver = small_class()
+  var driver = on_blank_grid()
   _ = driver.press(keys)
   driver.app.book.students.map(student => student.marks[column])
 }
@@ -33,7 +34,7 @@ type Digit = Int where 0 <= it <= 9
 test "points stay in the cell where they were typed, whatever is held with the move after them" (
   steps: [(Digit, Move, Mods, Bool); 12],
 ) {
-  var driver = small_class(), row = 0, column = 0
+  var driver = on_blank_grid(), row = 0, column = 0
   var marks = List.filled(3, List.filled(2, Mark.ungraded))
   for (digit, move, held, has_alt_first) in steps {
     _ = driver.press("{digit}{if has_alt_first { alt } else { "" }}{move.keys(held)}")
@@ -47,7 +48,7 @@ test "points stay in the cell where they were typed, whatever is held with the m
 
 test "every move stays put if the points are refused, and shows any warning about them" {
   keys = each("", alt) + each(Move.all).keys(each(Mods.plain, :shift, :ctrl, :ctrl_shift))
-  var driver = small_class()
+  var driver = on_blank_grid()
   _ = driver.press(down + each("", right))
   cursor = (driver.app.row, driver.app.column)
   expect driver.press("9,5{keys}").contains("two decimals at most")
@@ -60,7 +61,7 @@ test "Ctrl-Enter moves down on a terminal that sends it as a line feed" {
 }
 
 test "a letter with Ctrl isn't that letter's command" {
-  expect column_after("8\r{up}{each("\x04", "\x0c", "\x15", "\x18")}")[0] == :on_time(8)
+  expect column_after("8\r{up}{each("\x04", "\x0c", ctrl_u, "\x18")}")[0] == :on_time(8)
 }
 
 test "typing can be corrected or abandoned, and a mark cleared" {
@@ -89,15 +90,15 @@ fn Spelling.keys(self, held: Mods) -> Text {
 type Stroke = digit(Digit) | backspace(Spelling, Mods) | ctrl_u | ctrl_w
 
 test "the points that are entered are just the digits that weren't erased" (strokes: [Stroke; 6]) {
-  var driver = small_class(), digits = ""
+  var driver = on_blank_grid(), digits = ""
   _ = driver.press("4\r{up}")
   for stroke in strokes {
     (keys, left_over): (Text, Text) = match stroke {
       :digit(digit) => ("{digit}", "{digits}{digit}")
       :backspace(spelling, held) if held.has_alt => (spelling.keys(held), "")
       :backspace(spelling, held) => (spelling.keys(held), digits[..max(digits.size - 1, 0)])
-      :ctrl_u => ("\x15", "")
-      :ctrl_w => ("\x17", "")
+      :ctrl_u => (ctrl_u, "")
+      :ctrl_w => (ctrl_w, "")
     }
 
     _ = driver.press(keys)
@@ -110,11 +111,11 @@ test "the points that are entered are just the digits that weren't erased" (stro
 }
 
 test "Backspace erases on the grid and in a form, however it's sent and whatever is held" {
-  var driver = small_class()
+  var driver = on_blank_grid()
   for spelling in Spelling.all {
     for held in Mods.all {
       keys = "97{spelling.keys(held)}8\r"
-      _ = driver.press("{keys}{up}C\r\t\x15{keys}")
+      _ = driver.press("{keys}{up}C\r\t{ctrl_u}{keys}")
       expect driver.app.mark() == :on_time(if held.has_alt { 8 } else { 98 })
 
       // In a form, Ctrl-Backspace erases a word, if it can be told from Backspace.
@@ -130,14 +131,14 @@ test "missing work can be handed in late, and graded afterward" {
 }
 
 test "points that can't be read stay on the screen, and hold the cursor there" {
-  var driver = small_class()
+  var driver = on_blank_grid()
   screen = driver.press(each("1.234", "1..2", "1000001", "9,5", "-5", "9/10", "1o") + "\rq")
   expect screen.contains("two decimals at most") and not driver.session.has_quit()
   expect driver.app.row == 0 and driver.app.mark() == :ungraded and not driver.app.typed.is_empty()
 }
 
 test "more points than are possible are taken, with a warning" {
-  var driver = small_class()
+  var driver = on_blank_grid()
   expect not driver.press("10\r").contains("extra credit")
   expect driver.press("95\r").contains("Bo has 95 of 10: extra credit?")
   expect driver.app.book.students[1].marks[0] == :on_time(95) and driver.app.row == 2
@@ -146,7 +147,7 @@ test "more points than are possible are taken, with a warning" {
 test "whichever key enters too many points, the warning is seen before anything else happens" {
   printable = List.filled_by(95, at => "{Char(u8(at + 32))}")
   for key in printable + ["\r", "\t", up, down, left, right, home, end, page_down, delete] {
-    var driver = small_class()
+    var driver = on_blank_grid()
     screen = driver.press("95{key}")
     if driver.app.book.students[0].marks[0].points() == 95 {
       expect screen.contains("Ada has 95 of 10: extra credit?")
@@ -179,7 +180,7 @@ test "a new change ends redo, and one that changes nothing doesn't" {
 }
 
 test "undo reaches the empty book, and redo comes all the way back" {
-  var driver = small_class()
+  var driver = on_blank_grid()
   _ = driver.press("9\rm")
   full = driver.app.book
   expect driver.press("u".repeat(9)).contains("nothing to undo")

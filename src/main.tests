@@ -13,11 +13,13 @@ import server/scenarios {
 import ./app { Notice }
 import ./class_average { class_averages }
 import ./driver {
-  alt, backspace, ctrl_right, down, escape, home, left, right, shift_down, shift_tab, up,
+  alt, backspace, ctrl_right, ctrl_u, ctrl_w, down, escape, home, left, right, shift_down,
+  shift_tab, up,
 }
 import ./marks { Mark }
+import ./preview { lines_of }
 import ./samples {
-  every_mark, every_mark_sheet, file_text, many_scores, two_tests, two_tests_marks,
+  every_mark, every_mark_sheet, file_text, many_scores, sheet_of, two_tests, two_tests_marks,
 }
 import ./slip { slip_text }
 import ./teacher { Contents, Offer, Register, Teacher }
@@ -307,8 +309,7 @@ fn Desk.preview(edit self, edit rng: random.Rng, saved: Register?) -> Offer? {
   @press("iin.csv\r")
   if @was_behind(saved) { return none }
   some(:preview(preview)) = @state.app.dialog else panic("there's no preview")
-  lines = [preview.summary()] + List.filled_by(preview.line_count(), at => preview.line(at))
-  expect lines.sorted() == offer.lines.sorted()
+  expect lines_of(preview).sorted() == offer.lines.sorted()
   offer
 }
 
@@ -543,7 +544,7 @@ test "an export warns of old slips in its folder, and leaves them as they are" w
     press(window, "sAdda\rBen\r{escape}cWork\t1\raEssay\t100\r50p", "Wrote 2 slips")
     old_slip = read_file("{folder}/Adda.txt") else panic("it was exported")
 
-    press(window, "S\x15Ada\r90p", "\n Old slips remain: Adda.txt. Wrote 2 slips in {folder}\n")
+    press(window, "S{ctrl_u}Ada\r90p", "\n Old slips remain: Adda.txt. Wrote 2 slips in {folder}\n")
     press(window, "{down}S\t\rp", "\n Old slips remain: Adda.txt +1. Wrote 1 slip in {folder}\n")
     expect read_file("{folder}/Adda.txt") == old_slip
 
@@ -737,9 +738,9 @@ fn saved_algebra() -> Book {
   json.decode_saved<Book>(read_file("Algebra.json") else panic("it was written"))
 }
 
-// Opens the preview of a sheet, in which | stands for the end of a line.
+// Opens the preview of a sheet.
 fn offer(window: HostProcess, lines: Str, expected: Str) {
-  write_file("in.csv", lines.replace("|", "\n"))
+  write_file("in.csv", sheet_of(lines))
   press(window, "iin.csv\r", expected)
 }
 
@@ -814,9 +815,9 @@ test "a sheet that's refused, or has nothing to import, changes nothing" with sc
   scenarios.run(main, autostart: false, () => {
     window = open_algebra()
     offer(window, "Student,HW 1|Ben,7||Cleo,7.125", "Row 4: \"7.125\" under HW 1 isn't a mark.")
-    press(window, "\x15\r", "Type the sheet's path.")
+    press(window, "{ctrl_u}\r", "Type the sheet's path.")
     press(window, "gone.csv\r", "no such file")
-    press(window, "\x15.\r", "a folder")
+    press(window, "{ctrl_u}.\r", "a folder")
     window.type_text(escape)
     offer(window, "Student,ID|Ben,7", "Nothing to import")
     expect screen(window).contains("Skipped column: ID")
@@ -1091,8 +1092,8 @@ test "erased points don't join the next ones, and erasing nothing changes no mar
   (key, after_97): (Text, Mark) = each(
     ("\x08", :on_time(98)),
     ("{alt}{backspace}", :on_time(8)),
-    ("\x15", :on_time(8)),
-    ("\x17", :on_time(8)),
+    (ctrl_u, :on_time(8)),
+    (ctrl_w, :on_time(8)),
   )
   scenarios.run(main, autostart: false, () => {
     window = open_geometry()

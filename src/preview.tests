@@ -2,16 +2,15 @@ import random
 import ./book { Category }
 import ./forms
 import ./marks { Number, Possible }
-import ./samples { every_mark, every_mark_sheet }
+import ./samples { every_mark, every_mark_sheet, sheet_of }
 import ./sheet_reader { read_sheet }
 import ./sheet_writer { sheet_text }
 
-// A | stands for the end of a line.
 fn preview_of(lines: Str, book: Book = every_mark()) -> Preview {
-  Preview.of(book, read_sheet(book, lines.replace("|", "\n")))
+  Preview.of(book, read_sheet(book, sheet_of(lines)))
 }
 
-fn lines_of(preview: Preview) -> List<Text> {
+pub fn lines_of(preview: Preview) -> List<Text> {
   [preview.summary()] + List.filled_by(preview.line_count(), at => preview.line(at))
 }
 

@@ -1,4 +1,4 @@
-// The classes that tests start from. Each is named for what it shows.
+// The classes and sheets that tests start from. Each class is named for what it shows.
 import json
 import ./book { Assignment, Book, Category }
 import ./marks { Mark }
@@ -24,6 +24,9 @@ fn class_of(categories: [Category], assignments: [Assignment], rows: Rows) -> Bo
 
 // A save wouldn't write the line break, so a test can tell if this file has been saved again.
 pub fn file_text(book: Book) -> Text { json.encode(book) + "\n" }
+
+// A | stands for the end of a line.
+pub fn sheet_of(lines: Str) -> Text { lines.replace("|", "\n") }
 
 pub const two_tests_marks: List<List<Mark>> = [
   [:on_time(45), :on_time(90)],

@@ -1,8 +1,7 @@
 import json
-import ./samples { every_mark, file_text }
+import ./samples { every_mark, file_text, sheet_of }
 
-// A | stands for the end of a line.
-fn read(lines: Str) -> Sheet { read_sheet(every_mark(), lines.replace("|", "\n")) }
+fn read(lines: Str) -> Sheet { read_sheet(every_mark(), sheet_of(lines)) }
 
 fn refusal(lines: Str) -> Text {
   _ = read(lines) catch e { return e.message }

@@ -5,7 +5,9 @@
 // when rows or columns move. Nothing here calls the code that changes a book.
 import random { Rng }
 import ./book { Assignment, Book, Category }
-import ./driver { ctrl_right, delete, down, end, home, left, right, shift_down, shift_tab, up }
+import ./driver {
+  ctrl_right, ctrl_u, delete, down, end, home, left, right, shift_down, shift_tab, up,
+}
 import ./marks { Mark, Number, number_text }
 
 // All that a book holds, in a form that can be compared.
@@ -250,8 +252,6 @@ fn Teacher.return_to(edit self, past: Past) {
   @go_to(past.row, past.column)
 }
 
-const erase = "\x15"
-
 type Intent = add | change | remove
 
 // Adding is likelier than removing, so that the class grows.
@@ -281,7 +281,7 @@ fn Teacher.use_student_form(edit self, edit rng: Rng) -> Text {
     @go_to(register.rows().find_where(pupil => pupil.id == id) else panic("it was added"), @column)
   }
 
-  if intent is :add { "s{name}\r" } else { "S{erase}{name}\r" }
+  if intent is :add { "s{name}\r" } else { "S{ctrl_u}{name}\r" }
 }
 
 fn Teacher.use_assignment_form(edit self, edit rng: Rng) -> Text {
@@ -318,7 +318,7 @@ fn Teacher.use_assignment_form(edit self, edit rng: Rng) -> Text {
     @go_to(if intent is :add { 0 } else { @row }, column)
   }
 
-  "{if intent is :add { "a" } else { "A" }}{erase}{task.name}\t{erase}{text}\t{right.repeat(turns)}\r"
+  "{if intent is :add { "a" } else { "A" }}{ctrl_u}{task.name}\t{ctrl_u}{text}\t{right.repeat(turns)}\r"
 }
 
 fn Teacher.use_category_form(edit self, edit rng: Rng) -> Text {
@@ -347,13 +347,13 @@ fn Teacher.use_category_form(edit self, edit rng: Rng) -> Text {
     @change_to(register)
   }
 
-  "{opening}{erase}{name}\t{erase}{text}\t{erase}{category.drops}\t{erase}{category.late_penalty}\r"
+  "{opening}{ctrl_u}{name}\t{ctrl_u}{text}\t{ctrl_u}{category.drops}\t{ctrl_u}{category.late_penalty}\r"
 }
 
 fn Teacher.use_scale_form(edit self, edit rng: Rng) -> Text {
   letters = pick(edit rng, scales)
   @change_to(Register { ..@register, letters })
-  "g{erase}{letters}\r"
+  "g{ctrl_u}{letters}\r"
 }
 
 // A sheet, the lines of its preview in any order, and what importing it would leave.

@@ -1,6 +1,6 @@
 import random
 import unicode
-import ./driver { Driver, delete, down, end, escape, home, left, page_down, right, up }
+import ./driver { Driver, ctrl_u, delete, down, end, escape, home, left, page_down, right, up }
 import ./marks { Mark, Number, Points, number_text }
 import ./samples { many_scores }
 
@@ -45,8 +45,8 @@ test "assignments are shown under their categories" {
 test "a form refuses a number that makes no sense" {
   var driver = Driver.new()
   expect driver.press("cWork\tlots\r").contains("The weight must be a number")
-  expect driver.press("\x15 40\t\t101\r").contains("can't be over 100%")
-  _ = driver.press("\x15\r")
+  expect driver.press("{ctrl_u} 40\t\t101\r").contains("can't be over 100%")
+  _ = driver.press("{ctrl_u}\r")
   expect driver.press("aEssay\t0\r").contains("must be above 0")
   expect driver.app.book.assignments.is_empty()
 }
@@ -86,7 +86,7 @@ test "the letters can be changed" {
   _ = driver.press("sAda\r{escape}cWork\t1\raEssay\t200\r179\r")
   expect line_with(driver.press(""), "Ada").contains("89.50% B")
   expect driver.press("g").contains("A 90, B 80, C 70, D 60, F 0")
-  expect driver.press("\x15A- 89.5\r").contains("has to begin at 0")
+  expect driver.press("{ctrl_u}A- 89.5\r").contains("has to begin at 0")
   expect line_with(driver.press(", F 0\r"), "Ada").contains("89.50% A-")
 }
 
@@ -279,8 +279,8 @@ test "the class average follows each mark once it's entered, and undo" {
 
 test "the class average follows the late penalty and the points possible" {
   var driver = Driver.new(many_scores())
-  expect after_name(driver.press("C\r\t\t\t\x1550\r")) == "Class average 63.57%"
-  expect after_name(driver.press("{end}A\t\x1540\r")) == "Class average 102.14%"
+  expect after_name(driver.press("C\r\t\t\t{ctrl_u}50\r")) == "Class average 63.57%"
+  expect after_name(driver.press("{end}A\t{ctrl_u}40\r")) == "Class average 102.14%"
 }
 
 test "there's no class average until there's a score, which may be a zero or a huge one" {
