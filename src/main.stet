@@ -173,7 +173,7 @@ fn run_on_screen(edit state: State) -> ui.Ending {
 // A class is named after its file, so classes/Algebra 1.json is Algebra 1.
 fn class_name(path: Str) -> Str { (path.split('/').last() else path).trim_suffix(".json") }
 
-fn main() -> u8 {
+pub fn main() -> u8 {
   options = cli.read<Options>("gradebook") catch e { return cli.report(e) }
   (file, book) = storage.open(options.file.path()) catch e {
     return match e {

@@ -3,12 +3,10 @@ import file_details
 import random
 import sockets { FakeSignals }
 import system { FakeDisk, FakeEnv, FakeLog, FakeStdin, FakeStdout }
-import time
 import unix { FakeTerminal }
-import extra/tui
 import server/scenarios {
   HostProcess, becomes_true, main_host, power_loss, read_file, remove_file, run_command,
-  set_disk_fault, start_command, wait, write_file,
+  set_disk_fault, wait, write_file,
 }
 import ./app { Notice }
 import ./class_average { class_averages }
@@ -16,83 +14,51 @@ import ./driver {
   alt, backspace, ctrl_right, ctrl_u, ctrl_w, down, escape, home, left, right, shift_down,
   shift_tab, up,
 }
-import ./marks { Mark }
+import ./end_to_end/machine {
+  class_file, class_folders, dated, is_untouched, offer, on_machine, open_class, open_window, press,
+  saved_book, saved_marks, screen, screen_after, sheet_name, slip_path, slip_says, summary_of,
+}
+import ./marks { Mark, Number }
 import ./preview { lines_of }
 import ./samples {
-  every_mark, every_mark_sheet, file_text, many_scores, sheet_of, two_tests, two_tests_marks,
+  every_mark, every_mark_sheet, file_text, many_scores, one_essay, two_tests, two_tests_marks,
 }
 import ./slip { slip_text }
 import ./teacher { Contents, Offer, Register, Teacher }
 
-fn screen(window: HostProcess) -> Text {
-  var pane = tui.Pane.new(80, 24, 0)
-  _ = pane.push(window.terminal_output().bytes)
-  pane.frame(0).text()
-}
-
-// Types the keys, and waits for the screen to show the text.
-fn press(window: HostProcess, keys: Str, expected: Str) {
-  window.type_text(keys)
-  expect becomes_true(5s, () => screen(window).contains(expected))
-}
-
-fn open_window() -> HostProcess {
-  window = start_command("Maths.json", has_terminal: true)
-  press(window, "", "Maths")
-  window
-}
-
-// Opens a new book, and gives it Ada, Bo and an essay. The cursor is on Ada's.
-fn start_class() -> HostProcess {
-  window = open_window()
-  press(window, "sAda\rBo\r{escape}cWork\t1\raEssay\t100\r", "/100")
-  window
-}
-
-fn saved_marks() -> List<Mark> {
-  text = read_file("Maths.json") else panic("nothing was saved")
-  json.decode_saved<Book>(text).students.map(student => student.marks[0])
-}
-
 test "a mark that's on the screen survives a power cut" with scenarios {
-  scenarios.run(main, autostart: false, () => {
-    press(start_class(), "87.5l", "87.5L")
+  on_machine(() => {
+    press(open_window(), "sAda\rBo\r{escape}cWork\t1\raEssay\t100\r87.5l", "87.5L")
     power_loss()
     window = open_window()
     press(window, "", "87.5L")
     window.type_text("{down}64q")
     expect window.wait_for_exit(5s) == 0
-    expect saved_marks() == [:late(87.5), :on_time(64)]
+    expect saved_marks() == [[:late(87.5)], [:on_time(64)]]
   })
 }
 
-// Ada and Ben have two tests, which aren't graded. The cursor is on Ada's second.
-const ungraded_tests = "sAda\rBen\r{escape}cTests\t1\raTest 1\t100\raTest 2\t100\r"
-
-fn saved_rows() -> List<List<Mark>> {
-  saved_contents(read_file("Maths.json")).students.map(((_, marks)) => marks)
-}
-
 test "Shift-Tab enters the points and moves left" with scenarios {
-  scenarios.run(main, autostart: false, () => {
-    press(open_window(), "{ungraded_tests}9{shift_tab}8\r", "Ben · Test 1:")
-    expect saved_rows() == [[:on_time(8), :on_time(9)], [:ungraded, :ungraded]]
+  on_machine(() => {
+    press(open_class(two_tests()), "{right}9{shift_tab}8\r", "Ben · Test 1:")
+    expect saved_marks() == [[Mark.on_time(8), :on_time(9)]] + two_tests_marks[1..]
   })
 }
 
 test "an arrow moves with Shift or Ctrl held, and refused points hold the cursor" with scenarios {
-  scenarios.run(main, autostart: false, () => {
-    window = open_window()
-    press(window, "{ungraded_tests}{left}9{shift_down}8{ctrl_right}7\r", "Ben · Test 2: 7 / 100")
+  on_machine(() => {
+    window = open_class(two_tests())
+    press(window, "9{shift_down}8{ctrl_right}7\r{up}", "Ben · Test 2: 7 / 100")
     press(window, "9,5{shift_tab}", "two decimals at most")
     expect screen(window).contains("Ben · Test 2: 7 / 100")
-    expect saved_rows() == [[:on_time(9), :ungraded], [:on_time(8), :on_time(7)]]
+    expect saved_marks()
+      == [[:on_time(9), :on_time(90)], [:on_time(8), :on_time(7)], two_tests_marks[2]]
   })
 }
 
 test "a crash or a failing disk during a save leaves the old book or the new one" with scenarios {
-  scenarios.run(main, autostart: false, () => {
-    window = start_class()
+  on_machine(() => {
+    window = open_class(one_essay())
     press(window, "87\r", "87.00%")
     simulate(() => {
       window.type_text("64\r")
@@ -102,41 +68,41 @@ test "a crash or a failing disk during a save leaves the old book or the new one
     was_shown = screen(window).contains("64.00%")
     power_loss()
     marks = saved_marks()
-    expect marks == [:on_time(87), :on_time(64)] or marks == [:on_time(87), :ungraded]
-    if was_shown { expect marks[1] == :on_time(64) }
+    expect marks == [[:on_time(87)], [:on_time(64)]] or marks == [[:on_time(87)], [:ungraded]]
+    if was_shown { expect marks[1] == [:on_time(64)] }
   })
 }
 
 test "a change that can't be saved is taken back, even on the way out" with scenarios {
-  scenarios.run(main, autostart: false, () => {
-    window = start_class()
+  on_machine(() => {
+    window = open_class(one_essay())
     set_disk_fault(:full)
     press(window, "71q", "Not saved")
-    expect window.exit_code() is none and saved_marks() == [:ungraded, :ungraded]
+    expect window.exit_code() is none and saved_marks() == [[:ungraded], [:ungraded]]
 
     set_disk_fault(:ok)
     window.type_text("{escape}71q")
     expect window.wait_for_exit(5s) == 0
-    expect saved_marks() == [:on_time(71), :ungraded]
+    expect saved_marks() == [[:on_time(71)], [:ungraded]]
   })
 }
 
 test "points that weren't saved can be typed again, as the alert says" with scenarios {
-  scenarios.run(main, autostart: false, () => {
-    window = start_class()
+  on_machine(() => {
+    window = open_class(one_essay())
     set_disk_fault(:full)
     press(window, "7\r", "make the change again")
     set_disk_fault(:ok)
     press(window, "{escape}7\r", "no work left")
-    expect saved_marks() == [:on_time(7), :ungraded]
+    expect saved_marks() == [[:on_time(7)], [:ungraded]]
   })
 }
 
 test "of two windows that change a book at once, one is saved and the other is told"
     with scenarios {
   head_start = each(0ms, 1ms, 100ms)
-  scenarios.run(main, autostart: false, () => {
-    first = start_class()
+  on_machine(() => {
+    first = open_class(one_essay())
     second = open_window()
     second.type_text(down)
     wait(1s)
@@ -149,59 +115,55 @@ test "of two windows that change a book at once, one is saved and the other is t
     )
 
     if screen(first).contains("Not saved") {
-      expect saved_marks() == [:ungraded, :excused]
+      expect saved_marks() == [[:ungraded], [:excused]]
       press(first, "{escape}m", " M")
     } else {
-      expect saved_marks() == [:missing, :ungraded]
+      expect saved_marks() == [[:missing], [:ungraded]]
       press(second, "{escape}x", "EX")
     }
 
-    expect becomes_true(5s, () => saved_marks() == [:missing, :excused])
+    expect becomes_true(5s, () => saved_marks() == [[:missing], [:excused]])
   })
 }
 
 test "entering the mark that's shown isn't accepted if the file has another" with scenarios {
-  scenarios.run(main, autostart: false, () => {
-    first = start_class()
+  on_machine(() => {
+    first = open_class(one_essay())
     press(first, "80\r{up}", "80.00%")
     press(open_window(), "50\r", "50.00%")
     press(first, "80\r", "Not saved")
     press(first, "{escape}80\r", "80.00%")
-    expect saved_marks() == [:on_time(80), :ungraded]
+    expect saved_marks() == [[:on_time(80)], [:ungraded]]
   })
 }
 
 test "undo is saved, and can't erase what another window saved" with scenarios {
-  scenarios.run(main, autostart: false, () => {
-    first = start_class()
-    press(first, "mu", "Undone")
-    expect saved_marks() == [:ungraded, :ungraded]
+  on_machine(() => {
+    first = open_class(one_essay())
+    press(first, "5\r{up}mu", "Undone")
+    expect saved_marks() == [[:on_time(5)], [:ungraded]]
 
     press(open_window(), "x", "EX")
     press(first, "u", "Not saved")
     press(first, "{escape}u", "nothing to undo")
-    expect saved_marks() == [:excused, :ungraded]
+    expect saved_marks() == [[:excused], [:ungraded]]
   })
 }
 
 test "after each of a long run of changes, the file holds what the teacher did" (seed: u64)
     with scenarios {
-  scenarios.run(main, autostart: false, () => {
+  on_machine(() => {
     var rng = random.new(seed), teacher = Teacher.new(Register.new())
     window = open_window()
     for _ in 0..150 {
       window.type_text(teacher.act(edit rng) + escape)
       wait(1s)
-      expect saved_contents(read_file("Maths.json")) == teacher.register.contents()
+      expect Contents.of(saved_book()) == teacher.register.contents()
     }
 
     power_loss()
-    expect saved_contents(read_file("Maths.json")) == teacher.register.contents()
+    expect Contents.of(saved_book()) == teacher.register.contents()
   })
-}
-
-fn saved_contents(text: Str?) -> Contents {
-  Contents.of(if text is some(saved) { json.decode_saved<Book>(saved) } else { Book.new() })
 }
 
 // A window with no terminal, so that its book can be seen, beside a model of it.
@@ -218,7 +180,7 @@ data Desk {
 fn contents_of(saved: Register?) -> Contents? { saved.map(register => register.contents()) }
 
 fn Desk.open(saved: Register?) -> Desk {
-  (file, book) = storage.open("Maths.json")
+  (file, book) = storage.open(class_file)
   Desk {
     state: State {
       app: App.new("Maths", book else Book.new()),
@@ -331,13 +293,12 @@ fn Desk.export(edit self, saved: Register?) {
     return
   }
 
-  book = storage.open("Maths.json").1 else panic("the students were saved")
-  today = time.date(Clock.now())
-  folder = "Maths {today}"
+  book = storage.open(class_file).1 else panic("the students were saved")
+  folder = dated()
   for row, student in book.students {
     name = "{student.name}.txt"
     expect io.read_text("slips/{folder}/{name}")
-      == slip_text("Maths, {today}", book, class_averages(book), row)
+      == slip_text(dated("Maths,"), book, class_averages(book), row)
     expect_class_averages(io.read_text("slips/{folder}/{name}"), student.name, Contents.of(book))
   }
 }
@@ -372,7 +333,7 @@ test "two windows, their file and slips agree with the model, through full disks
       desks = [Desk.open(saved), Desk.open(saved)]
     }
 
-    expect storage.open("Maths.json").1.map(book => Contents.of(book)) == contents_of(saved)
+    expect storage.open(class_file).1.map(book => Contents.of(book)) == contents_of(saved)
   }
 }
 
@@ -403,17 +364,17 @@ test "each import does just what its preview and the model say, or nothing, amon
     }
 
     Disk.free_bytes = 1_000_000
-    expect storage.open("Maths.json").1.map(book => Contents.of(book)) == contents_of(saved)
+    expect storage.open(class_file).1.map(book => Contents.of(book)) == contents_of(saved)
   }
 }
 
 test "a book whose file is deleted stays open, and is written again" with scenarios {
-  scenarios.run(main, autostart: false, () => {
-    window = start_class()
-    remove_file("Maths.json")
+  on_machine(() => {
+    window = open_class(one_essay())
+    remove_file(class_file)
     press(window, "x", "Not saved")
     press(window, "{escape}x", "EX")
-    expect saved_marks() == [:excused, :ungraded]
+    expect saved_marks() == [[:excused], [:ungraded]]
   })
 }
 
@@ -426,122 +387,98 @@ test "a file that isn't a whole gradebook is left alone" with scenarios {
     `{"categories":[],"assignments":[],"students":[{"name":"Ada","marks":["missing"]}]}`,
     `{"categories":[],"assignments":[{"name":"A","category":0,"possible":1}],"students":[]}`,
   )
-  scenarios.run(main, autostart: false, () => {
-    write_file("Maths.json", contents)
-    result = run_command("Maths.json", input: "sAda\r", has_terminal: true)
-    expect result.exit_code == 1 and read_file("Maths.json") == contents
+  on_machine(() => {
+    write_file(class_file, contents)
+    result = run_command(class_file, input: "sAda\r", has_terminal: true)
+    expect result.exit_code == 1 and read_file(class_file) == contents
   })
 }
 
 test "p writes a slip for each student, with the points that were just typed" with scenarios {
-  scenarios.run(main, autostart: false, () => {
-    window = start_class()
-    folder = "slips/Maths {time.date(Clock.now())}"
+  on_machine(() => {
+    window = open_class(one_essay())
+    folder = "slips/{dated()}"
     press(window, "91\r55p", "Wrote 2 slips in {folder}")
-    expect read_file("{folder}/Ada.txt") is some(slip) and slip.contains("91.00% (A)")
-    expect read_file("{folder}/Bo.txt") is some(slip) and slip.contains("55.00% (F)")
+    expect slip_says("{folder}/Ada.txt", "91.00% (A)")
+    expect slip_says("{folder}/Bo.txt", "55.00% (F)")
   })
 }
 
 test "points above what's possible get their warning before they reach a slip" with scenarios {
-  scenarios.run(main, autostart: false, () => {
-    window = start_class()
-    slip = "slips/Maths {time.date(Clock.now())}/Ada.txt"
+  on_machine(() => {
+    window = open_class(one_essay())
+    slip = slip_path("Ada")
     press(window, "950p", "Ada has 950 of 100: extra credit?")
-    expect read_file(slip) is none and saved_marks()[0] == :on_time(950)
+    expect read_file(slip) is none and saved_marks()[0] == [:on_time(950)]
     press(window, "p", "Wrote 2 slips")
   })
 }
 
 test "a window that's behind the file doesn't replace the slips with old grades" with scenarios {
-  scenarios.run(main, autostart: false, () => {
-    first = start_class()
-    slip = "slips/Maths {time.date(Clock.now())}/Ada.txt"
+  on_machine(() => {
+    first = open_class(one_essay())
+    slip = slip_path("Ada")
     press(first, "80\r", "80.00%")
     press(open_window(), "50p", "Wrote 2 slips")
     first.type_text("p")
     wait(1s)
-    expect read_file(slip) is some(text) and text.contains("50.00% (F)")
+    expect slip_says(slip, "50.00% (F)")
     expect screen(first).contains("Not exported")
     press(first, "{escape}p", "Wrote 2 slips")
-    expect read_file(slip) is some(text) and text.contains("50.00% (F)")
+    expect slip_says(slip, "50.00% (F)")
   })
 }
 
-// Writes a class in which Ada has these points out of 100.
-fn write_class(file: Str, points: Int) {
-  write_file(file, """
-    \{"categories":[\{"name":"Work","weight":1}],
-    "assignments":[\{"name":"Essay","category":0,"possible":100}],
-    "students":[\{"name":"Ada","marks":[\{"on_time":{points}}]}]}
-    """)
-}
-
-// Runs the program with these arguments, exports, and checks where it says that the slip went.
-fn export_class(arguments: Str, folder: Str) {
-  window = start_command(arguments, has_terminal: true)
-  press(window, "", "Ada")
+// Gives Ada these points in the class's file, exports, and checks where it says that the slip went.
+fn export_class(file: Str, points: Int, folder: Str, options: Str = "") {
+  write_file(file, file_text(one_essay([("Ada", :on_time(Number.units(points * 100)))])))
+  window = open_window("{file} {options}".trim())
   press(window, "p", "Wrote 1 slip in {folder}")
   window.type_text("q")
   expect window.wait_for_exit(5s) == 0
 }
 
-fn slip_says(path: Str, grade: Str) -> Bool {
-  read_file(path) is some(slip) and slip.contains(grade)
-}
-
 test "classes of one name have their slips beside their own files" with scenarios {
-  scenarios.run(main, autostart: false, () => {
-    day = "Algebra {time.date(Clock.now())}"
-    write_class("period1/Algebra.json", 95)
-    write_class("period2/Algebra.json", 55)
-    export_class("period1/Algebra.json", "period1/slips/{day}")
-    export_class("period2/Algebra.json", "period2/slips/{day}")
+  on_machine(() => {
+    day = dated("Algebra")
+    export_class("period1/Algebra.json", 95, "period1/slips/{day}")
+    export_class("period2/Algebra.json", 55, "period2/slips/{day}")
     expect slip_says("period1/slips/{day}/Ada.txt", "95.00% (A)")
     expect slip_says("period2/slips/{day}/Ada.txt", "55.00% (F)")
     expect not main_host().edit_disk(disk => disk.is_folder("slips"))
 
-    export_class("period1/Algebra.json --slips out", "out/{day}")
+    export_class("period1/Algebra.json", 95, "out/{day}", options: "--slips out")
     expect slip_says("out/{day}/Ada.txt", "95.00% (A)")
   })
 }
 
-// These are all different folders, however they're reached from the starting one.
-const class_folders = ["", "period1/", "period1/late/", "slips/", "../period1/", "/srv/school/"]
-
 test "wherever the classes' files are, each keeps its own slips through any order of exports" (
   seed: u64,
 ) with scenarios {
-  scenarios.run(main, autostart: false, () => {
+  on_machine(() => {
     var rng = random.new(seed), exported = Map<Text, Int>()
-    day = "Algebra {time.date(Clock.now())}"
     for points in 50..58 {
       folder = class_folders[rng.below(class_folders.size)]
-      write_class("{folder}Algebra.json", points)
-      export_class("{folder}Algebra.json", "")
+      export_class(folder + class_file, points, "")
       exported[folder] = points
-      for other, latest in exported {
-        expect slip_says("{other}slips/{day}/Ada.txt", "{latest}.00%")
-      }
+      for other, latest in exported { expect slip_says(other + slip_path("Ada"), "{latest}.00%") }
     }
   })
 }
 
 test "--slips chooses the folder" with scenarios {
-  scenarios.run(main, autostart: false, () => {
-    window = start_command("Maths.json --slips reports", has_terminal: true)
-    press(window, "", "Maths")
+  on_machine(() => {
+    window = open_window("{class_file} --slips reports")
     press(window, "sAda\r{escape}p", "Wrote 1 slip in reports/Maths")
-    expect read_file("reports/Maths {time.date(Clock.now())}/Ada.txt") is not none
+    expect read_file("reports/{dated()}/Ada.txt") is not none
   })
 }
 
 test "an export warns of old slips in its folder, and leaves them as they are" with scenarios {
-  scenarios.run(main, autostart: false, () => {
-    folder = "slips/C {time.date(Clock.now())}"
-    window = start_command("C.json", has_terminal: true)
-    press(window, "", "Press s")
-    press(window, "sAdda\rBen\r{escape}cWork\t1\raEssay\t100\r50p", "Wrote 2 slips")
+  on_machine(() => {
+    folder = "slips/{dated()}"
+    window = open_class(one_essay([("Adda", :ungraded), ("Ben", :ungraded)]))
+    press(window, "50p", "Wrote 2 slips")
     old_slip = read_file("{folder}/Adda.txt") else panic("it was exported")
 
     press(window, "S{ctrl_u}Ada\r90p", "\n Old slips remain: Adda.txt. Wrote 2 slips in {folder}\n")
@@ -571,7 +508,7 @@ test "an export reports just the .txt files that it left unwritten, and deletes 
   run_as_written()  // Each export has to succeed.
   var rng = random.new(seed), desk = Desk.open(none)
   Disk.ignores_case = rng.chance(0.5)
-  day = "Maths {time.date(Clock.now())}"
+  day = dated()
   io.make_folders("slips/{day}/Sent.txt")
   for _ in 0..4 {
     var book = Book.new()
@@ -605,7 +542,7 @@ test "a link is an old slip, wherever it leads"
       Fs, Disk, FileInfo, FileControl = FakeDisk.new() {
   run_as_written()  // The export has to succeed.
   var desk = Desk.open(none)
-  folder = "Maths {time.date(Clock.now())}"
+  folder = dated()
   io.make_folders("slips/{folder}")
   io.save("sent.txt", "an old slip")
   targets: List<Path> = ["Ada.txt", "../../sent.txt", "nowhere"]
@@ -620,7 +557,7 @@ test "an export that can't look for old slips isn't a plain success"
       Fs, Disk, FileInfo, FileControl = FakeDisk.new() {
   run_as_written()  // Only the listing is to fail.
   var desk = Desk.open(none)
-  folder = "Maths {time.date(Clock.now())}"
+  folder = dated()
   io.make_folders("slips/{folder}")
   file_details.chmod("slips/{folder}", 0o300)
   desk.press("sAda\r{escape}p")
@@ -630,29 +567,16 @@ test "an export that can't look for old slips isn't a plain success"
 }
 
 test "slips that can't be written aren't reported as written" with scenarios {
-  scenarios.run(main, autostart: false, () => {
+  on_machine(() => {
     write_file("slips", "a file is in the way")
-    press(start_class(), "p", "Not all of the slips were written")
+    press(open_class(one_essay()), "p", "Not all of the slips were written")
   })
 }
 
-// Opens the class that the tests of sheets start from, in a folder such as "period1/".
-fn open_algebra(folder: Str = "") -> HostProcess {
-  if read_file("{folder}Algebra.json") is none {
-    write_file("{folder}Algebra.json", file_text(every_mark()))
-  }
-
-  window = start_command("{folder}Algebra.json", has_terminal: true)
-  press(window, "", "q quit")
-  window
-}
-
-fn sheet_name(suffix: Str = "") -> Text { "Algebra {time.date(Clock.now())}{suffix}.csv" }
-
 test "e writes a sheet beside the class's file, under the first name that's free" with scenarios {
   folder = each(class_folders)
-  scenarios.run(main, autostart: false, () => {
-    window = open_algebra(folder)
+  on_machine(() => {
+    window = open_class(every_mark(), folder + class_file)
     press(window, "e", "Wrote {sheet_name()}")
     write_file(folder + sheet_name(" (3)"), "the office's own")
     press(window, "e", "Wrote {sheet_name(" (2)")}")
@@ -670,7 +594,7 @@ test "a folder or a link takes a sheet's name, wherever it leads"
       Fs, Disk, FileInfo, FileControl = FakeDisk.new() {
   run_as_written()  // The export has to succeed.
   var desk = Desk.open(none)
-  stem = "Maths {time.date(Clock.now())}"
+  stem = dated()
   io.save("sent.csv", "an old sheet")
   io.make_folders("./{stem}.csv")
   targets: List<Path> = ["sent.csv", "nowhere", "../outside"]
@@ -682,8 +606,8 @@ test "a folder or a link takes a sheet's name, wherever it leads"
 
 test "two windows that export at once get a sheet each" with scenarios {
   head_start = each(0ms, 1ms, 100ms)
-  scenarios.run(main, autostart: false, () => {
-    (first, second) = (open_algebra(), open_algebra())
+  on_machine(() => {
+    (first, second) = (open_class(every_mark()), open_window())
     first.type_text("e")
     if head_start > 0ms { wait(head_start) }
     press(second, "e", "Wrote")
@@ -695,8 +619,8 @@ test "two windows that export at once get a sheet each" with scenarios {
 }
 
 test "a crash or a failing disk leaves a whole sheet or none, and the earlier one" with scenarios {
-  scenarios.run(main, autostart: false, () => {
-    window = open_algebra()
+  on_machine(() => {
+    window = open_class(every_mark())
     press(window, "e", "Wrote")
     press(window, "x", "Ito, Haruki ·")
     simulate(() => {
@@ -715,9 +639,9 @@ test "a crash or a failing disk leaves a whole sheet or none, and the earlier on
 }
 
 test "a window that's behind the file writes no sheet" with scenarios {
-  scenarios.run(main, autostart: false, () => {
-    first = open_algebra()
-    press(open_algebra(), "7\r", "70.00%")
+  on_machine(() => {
+    first = open_class(every_mark())
+    press(open_window(), "7\r", "70.00%")
     press(first, "e", "then e again")
     expect read_file(sheet_name()) is none
     press(first, "{escape}e", "Wrote")
@@ -726,42 +650,24 @@ test "a window that's behind the file writes no sheet" with scenarios {
 }
 
 test "a sheet that can't be written isn't reported as written" with scenarios {
-  scenarios.run(main, autostart: false, () => {
-    window = open_algebra()
+  on_machine(() => {
+    window = open_class(every_mark())
     set_disk_fault(:full)
     press(window, "e", "Couldn't write the sheet")
     expect read_file(sheet_name()) is none
   })
 }
 
-fn saved_algebra() -> Book {
-  json.decode_saved<Book>(read_file("Algebra.json") else panic("it was written"))
-}
-
-// Opens the preview of a sheet.
-fn offer(window: HostProcess, lines: Str, expected: Str) {
-  write_file("in.csv", sheet_of(lines))
-  press(window, "iin.csv\r", expected)
-}
-
-// Returns the end of a student's row on the grid, which begins with their grade.
-fn summary_of(window: HostProcess, name: Str) -> Text {
-  shown = screen(window)
-  row = shown.lines().first_where(line => line.starts_with(" {name}"))
-    else panic("there's no {name}")
-  (row.cut_text("│").1 else "").words().list().join(" ")
-}
-
 test "i finds a sheet from the class's folder, or by its absolute path" with scenarios {
   folder = each(class_folders)
-  scenarios.run(main, autostart: false, () => {
-    window = open_algebra(folder)
+  on_machine(() => {
+    window = open_class(every_mark(), folder + class_file)
     for name in [sheet_name(), sheet_name(" (2)")] {
       press(window, "e", "Wrote {name}")
       press(window, "i{name}\r", "Nothing to import")
     }
 
-    expect read_file("{folder}Algebra.json") == file_text(every_mark())
+    expect is_untouched(every_mark(), folder + class_file)
     write_file("/srv/quiz/in.csv", "Student\nCleo")
     press(window, "i/srv/quiz/in.csv \r", "New student: Cleo")
     write_file("{folder}quiz/in.csv", "Student\nDi")
@@ -770,8 +676,8 @@ test "i finds a sheet from the class's folder, or by its absolute path" with sce
 }
 
 test "an import waits for Enter, and is one change to undo and redo" with scenarios {
-  scenarios.run(main, autostart: false, () => {
-    window = open_algebra()
+  on_machine(() => {
+    window = open_class(every_mark())
     lines = "ID,test 1,Student,HW 3|17,45,\"NÚÑEZ, ANA\",8|12, 44 ,\"Ito, Haruki\"||31,52,Cleo,m"
     offer(window, lines, "New students 1, new assignments 0, marks filled 3, marks replaced 2")
     for text in ["student: Cleo", "column: ID", "41 → 44", "L → 8L", "52 of 50"] {
@@ -779,7 +685,7 @@ test "an import waits for Enter, and is one change to undo and redo" with scenar
     }
 
     press(window, "{escape}u", "nothing to undo")
-    expect read_file("Algebra.json") == file_text(every_mark())
+    expect is_untouched(every_mark())
 
     offer(window, lines, "New students 1")
     press(window, "\r", "Imported")
@@ -792,18 +698,18 @@ test "an import waits for Enter, and is one change to undo and redo" with scenar
       expect summary_of(window, name).starts_with(grade)
     }
 
-    imported = saved_algebra()
+    imported = saved_book()
     expect imported.students[2].marks == [:on_time(8), :missing, :late(9), :on_time(44)]
     press(window, "u", "Undone")
-    expect saved_algebra() == every_mark()
+    expect saved_book() == every_mark()
     press(window, "r", "Redone")
-    expect saved_algebra() == imported
+    expect saved_book() == imported
   })
 }
 
 test "imported assignments are work that remains" with scenarios {
-  scenarios.run(main, autostart: false, () => {
-    window = open_algebra()
+  on_machine(() => {
+    window = open_class(every_mark())
     expect summary_of(window, "Ito").contains("no work left")
     offer(window, "Student,Tests: Final /100,Homework: HW 4 /10,Labs: Lab 1 /20", "column: Labs")
     press(window, "\r", "Imported")
@@ -812,8 +718,8 @@ test "imported assignments are work that remains" with scenarios {
 }
 
 test "a sheet that's refused, or has nothing to import, changes nothing" with scenarios {
-  scenarios.run(main, autostart: false, () => {
-    window = open_algebra()
+  on_machine(() => {
+    window = open_class(every_mark())
     offer(window, "Student,HW 1|Ben,7||Cleo,7.125", "Row 4: \"7.125\" under HW 1 isn't a mark.")
     press(window, "{ctrl_u}\r", "Type the sheet's path.")
     press(window, "gone.csv\r", "no such file")
@@ -822,13 +728,13 @@ test "a sheet that's refused, or has nothing to import, changes nothing" with sc
     offer(window, "Student,ID|Ben,7", "Nothing to import")
     expect screen(window).contains("Skipped column: ID")
     press(window, "\ru", "nothing to undo")
-    expect read_file("Algebra.json") == file_text(every_mark())
+    expect is_untouched(every_mark())
   })
 }
 
 test "a long preview scrolls to its end" with scenarios {
-  scenarios.run(main, autostart: false, () => {
-    window = open_algebra()
+  on_machine(() => {
+    window = open_class(every_mark())
     offer(window, "Student|" + List.filled_by(50, at => "Kid {at}").join("|"), "Kid 0")
     expect not screen(window).contains("Kid 49")
     press(window, driver.end, "New student: Kid 49")
@@ -836,38 +742,38 @@ test "a long preview scrolls to its end" with scenarios {
 }
 
 test "Enter imports what the preview showed, even if the sheet has changed" with scenarios {
-  scenarios.run(main, autostart: false, () => {
-    window = open_algebra()
+  on_machine(() => {
+    window = open_class(every_mark())
     offer(window, "Student,Test 1|Ben,40", "marks filled 1")
     write_file("in.csv", "Student,Test 1\nBen,10")
     press(window, "\r", "Imported")
-    expect saved_algebra().students[0].marks[3] == :on_time(40)
+    expect saved_book().students[0].marks[3] == :on_time(40)
   })
 }
 
 test "Enter imports nothing if another window has changed the file" with scenarios {
-  scenarios.run(main, autostart: false, () => {
-    window = open_algebra()
+  on_machine(() => {
+    window = open_class(every_mark())
     offer(window, "Student,Test 1|Ben,40", "marks filled 1")
-    press(open_algebra(), "{driver.end}30\r", "60.00%")
+    press(open_window(), "{driver.end}30\r", "60.00%")
     press(window, "\r", "Something else has changed the file")
-    expect saved_algebra().students[0].marks[3] == :on_time(30)
+    expect saved_book().students[0].marks[3] == :on_time(30)
     press(window, "{escape}iin.csv\r", "30 → 40")
   })
 }
 
 test "a window that's behind the file doesn't say that there's nothing to import" with scenarios {
-  scenarios.run(main, autostart: false, () => {
-    window = open_algebra()
-    press(open_algebra(), "{down}5\r", "Núñez, Ana ·")
+  on_machine(() => {
+    window = open_class(every_mark())
+    press(open_window(), "{down}5\r", "Núñez, Ana ·")
     offer(window, "Student,HW 1|\"Ito, Haruki\",8", "Not imported")
     press(window, "{escape}iin.csv\r", "5 → 8")
   })
 }
 
 test "a crash or a failing disk leaves all of an import or none of it" with scenarios {
-  scenarios.run(main, autostart: false, () => {
-    window = open_algebra()
+  on_machine(() => {
+    window = open_class(every_mark())
     offer(window, "Student,HW 1,Tests: Final /100|Ben,7|Cleo,,80", "marks filled 2")
     simulate(() => {
       window.type_text("\r")
@@ -876,7 +782,7 @@ test "a crash or a failing disk leaves all of an import or none of it" with scen
 
     was_reported = screen(window).contains("Imported")
     power_loss()
-    book = saved_algebra()
+    book = saved_book()
     if was_reported or book != every_mark() {
       expect book.students[0].marks[0] == :on_time(7) and book.students[1].marks[4] == :on_time(80)
     }
@@ -884,20 +790,14 @@ test "a crash or a failing disk leaves all of an import or none of it" with scen
 }
 
 test "an import that can't be saved is taken back" with scenarios {
-  scenarios.run(main, autostart: false, () => {
-    window = open_algebra()
+  on_machine(() => {
+    window = open_class(every_mark())
     offer(window, "Student|Cleo", "New student: Cleo")
     set_disk_fault(:full)
     press(window, "\r", "Not saved")
     press(window, "{escape}u", "nothing to undo")
-    expect not screen(window).contains("Cleo")
-      and read_file("Algebra.json") == file_text(every_mark())
+    expect not screen(window).contains("Cleo") and is_untouched(every_mark())
   })
-}
-
-fn open_biology() -> HostProcess {
-  write_file("Maths.json", file_text(many_scores()))
-  open_window()
 }
 
 test "a slip has the class averages, whether it's viewed or exported" with scenarios {
@@ -911,15 +811,15 @@ test "a slip has the class averages, whether it's viewed or exported" with scena
       Test 1  45 / 50  class average 81.71%
     """
   grade = "Grade so far: 94.00% (A)"
-  scenarios.run(main, autostart: false, () => {
-    window = open_biology()
+  on_machine(() => {
+    window = open_class(many_scores())
     press(window, "v", grade)
     for line in work.lines() { expect screen(window).contains("{line}  ") }
 
     press(window, "{escape}p", "Wrote 8 slips")
-    path = "slips/Maths {time.date(Clock.now())}/Ada.txt"
+    path = slip_path("Ada")
     expect slip_says(path, grade) and slip_says(path, "\n{work}\n")
-    expect read_file("Maths.json") == file_text(many_scores())
+    expect is_untouched(many_scores())
 
     press(window, "{down}x{up}{up}v", "8 / 10  dropped, class average 80.16%")
     press(window, "{escape}p", "Wrote 8 slips")
@@ -929,8 +829,8 @@ test "a slip has the class averages, whether it's viewed or exported" with scena
 
 test "v has the points that were just typed in its class average, unless they weren't saved"
     with scenarios {
-  scenarios.run(main, autostart: false, () => {
-    window = open_biology()
+  on_machine(() => {
+    window = open_class(many_scores())
     set_disk_fault(:full)
     press(window, "{down}5v", "Not saved")
     expect screen(window).contains("Class average 68.71%")
@@ -941,29 +841,16 @@ test "v has the points that were just typed in its class average, unless they we
 }
 
 test "the class average follows an import, and stays out of the sheet" with scenarios {
-  scenarios.run(main, autostart: false, () => {
-    window = open_biology()
+  on_machine(() => {
+    window = open_class(many_scores())
     press(window, driver.end, "Class average 81.71%")
     offer(window, "Student,Test 1|Eli,34", "marks filled 1")
     press(window, "\r", "Class average 80.00%")
     press(window, "e", "Wrote")
-    sheet = read_file("Maths {time.date(Clock.now())}.csv") else panic("it was exported")
+    sheet = read_file(sheet_name()) else panic("it was exported")
     expect sheet.lines().size == 9 and sheet.lines().all(line => line.count(",") == 6)
     expect not sheet.contains("average") and not sheet.contains("80.00%")
   })
-}
-
-// The cursor is on Ada's Test 1.
-fn open_geometry() -> HostProcess {
-  write_file("Maths.json", file_text(two_tests()))
-  open_window()
-}
-
-// Types the keys, pauses, and returns the screen. It's for keys that may rightly change nothing.
-fn screen_after(window: HostProcess, keys: Str) -> Text {
-  window.type_text(keys)
-  wait(1s)
-  screen(window)
 }
 
 // Returns the class's marks with the first of Test 1's replaced by these.
@@ -974,43 +861,43 @@ fn with_first_marks(marks: [Mark]) -> List<List<Mark>> {
 }
 
 test "Alt-Backspace erases a word in a form, and what's typed next stays there" with scenarios {
-  scenarios.run(main, autostart: false, () => {
-    press(open_geometry(), "sAn{alt}{backspace}Emmy\r", "Added Emmy.")
-    expect saved_rows() == two_tests_marks + [[:ungraded, :ungraded]]
+  on_machine(() => {
+    press(open_class(two_tests()), "sAn{alt}{backspace}Emmy\r", "Added Emmy.")
+    expect saved_marks() == two_tests_marks + [[:ungraded, :ungraded]]
   })
 }
 
 test "Alt-D erases no mark, from a form or on the grid" with scenarios {
-  scenarios.run(main, autostart: false, () => {
-    window = open_geometry()
+  on_machine(() => {
+    window = open_class(two_tests())
     expect screen_after(window, "S{home}{alt}d").contains("Edit student")
     expect not screen_after(window, "\x1b").contains("Edit student")
     expect screen_after(window, "{alt}d").contains("Ada · Test 1: 45 / 100")
-    expect read_file("Maths.json") == file_text(two_tests())
+    expect is_untouched(two_tests())
   })
 }
 
 test "a move with Alt enters the typed points, or stays put if they're refused" with scenarios {
   move = alt + each("\r", down)
-  scenarios.run(main, autostart: false, () => {
-    window = open_geometry()
+  on_machine(() => {
+    window = open_class(two_tests())
     press(window, "9{move}8\r", "Cy · Test 1:")
     press(window, "{up}{up}9,5{move}", "two decimals at most")
     expect screen(window).contains("Ada · Test 1:")
-    expect saved_rows() == with_first_marks([:on_time(9), :on_time(8)])
+    expect saved_marks() == with_first_marks([:on_time(9), :on_time(8)])
   })
 }
 
 test "neither Alt-Enter nor Alt-Esc gets past an alert" with scenarios {
   key = alt + each("\r", "\x1b")
-  scenarios.run(main, autostart: false, () => {
-    window = open_geometry()
+  on_machine(() => {
+    window = open_class(two_tests())
     set_disk_fault(:full)
     press(window, "5\r", "Not saved")
     set_disk_fault(:ok)
     expect screen_after(window, "6{key}").contains("Not saved")
     expect screen_after(window, "7\r").contains("Not saved")
-    expect saved_rows() == two_tests_marks
+    expect saved_marks() == two_tests_marks
   })
 }
 
@@ -1037,50 +924,50 @@ test "whatever is typed with Alt, a dialog stays open and the class stays as it 
     ("?", "Keys"),
     ("5\r", "Not saved"),
   )
-  scenarios.run(main, autostart: false, () => {
-    window = open_geometry()
+  on_machine(() => {
+    window = open_class(two_tests())
     write_file("in.csv", "Student\nDi")
     set_disk_fault(:full, optional: true)  // It's only there to raise the alert.
     press(window, opening, title)
     set_disk_fault(:ok)
     for key in alt_keys() { expect screen_after(window, key).contains(title) }
     expect not screen_after(window, "\x1b").contains(title)
-    expect read_file("Maths.json") == file_text(two_tests())
+    expect is_untouched(two_tests())
   })
 }
 
 test "on the grid, a character with Alt does nothing, whether or not points are typed"
     with scenarios {
   typed = each("", "9")
-  scenarios.run(main, autostart: false, () => {
-    window = open_geometry()
+  on_machine(() => {
+    window = open_class(two_tests())
     before = screen_after(window, typed)
     for byte in 0x1b..0x7f {
       expect screen_after(window, "{alt}{Char(u8(byte))}") == before
     }
 
-    expect read_file("Maths.json") == file_text(two_tests())
+    expect is_untouched(two_tests())
   })
 }
 
 test "Shift-Down moves to a form's next field" with scenarios {
-  scenarios.run(main, autostart: false, () => {
-    _ = screen_after(open_geometry(), "cHW\t30{shift_down}1\r")
-    added = saved_contents(read_file("Maths.json")).categories[1]
+  on_machine(() => {
+    _ = screen_after(open_class(two_tests()), "cHW\t30{shift_down}1\r")
+    added = saved_book().categories[1]
     expect (added.name, added.weight, added.drops) == ("HW", 30, 1)
   })
 }
 
 test "Ctrl-J and Alt-Enter save a form" with scenarios {
   enter = each("\n", "{alt}\r")
-  scenarios.run(main, autostart: false, () => {
-    window = open_geometry()
+  on_machine(() => {
+    window = open_class(two_tests())
     press(window, "aQuiz\t10{enter}8\r{up}", "Ada · Quiz: 8 / 10\n")
     press(window, "sDee{enter}Eve{enter}", "Added Eve.")
-    saved = saved_contents(read_file("Maths.json"))
-    expect saved.students.map(((name, _)) => name) == ["Ada", "Ben", "Cy", "Dee", "Eve"]
+    saved = saved_book()
+    expect saved.students.map(student => student.name) == ["Ada", "Ben", "Cy", "Dee", "Eve"]
     expect saved.assignments[2].possible == 10
-    expect saved_rows()[..3] == [
+    expect saved_marks()[..3] == [
       two_tests_marks[0] + [:on_time(8)],
       two_tests_marks[1] + [:ungraded],
       two_tests_marks[2] + [:ungraded],
@@ -1095,12 +982,12 @@ test "erased points don't join the next ones, and erasing nothing changes no mar
     (ctrl_u, :on_time(8)),
     (ctrl_w, :on_time(8)),
   )
-  scenarios.run(main, autostart: false, () => {
-    window = open_geometry()
+  on_machine(() => {
+    window = open_class(two_tests())
     press(window, "{key}\r", "Ben · Test 1:")
-    expect saved_rows() == two_tests_marks
+    expect saved_marks() == two_tests_marks
     press(window, "{up}97{key}8\r7{key}8\r", "Cy · Test 1:")
-    expect saved_rows() == with_first_marks([after_97, :on_time(8)])
+    expect saved_marks() == with_first_marks([after_97, :on_time(8)])
   })
 }
 
@@ -1111,15 +998,15 @@ test "the cursor stays on its student when another window adds one" with scenari
     ("e", "Not exported"),
     ("iin.csv\r", "Not imported"),
   )
-  scenarios.run(main, autostart: false, () => {
-    window = open_geometry()
+  on_machine(() => {
+    window = open_class(two_tests())
     press(window, down, "Ben · Test 1:")
     press(open_window(), "sAbe\r", "Added Abe.")
     press(window, keys, failure)
     expect not screen(window).contains(moved) and screen(window).contains("Ben · Test 1:")
     press(window, "{escape}20\r", "Cy · Test 1:")
     expect summary_of(window, "Ben").starts_with("45.00% F")
-    expect saved_rows()[1..] == with_first_marks([:on_time(45), :on_time(20)])
+    expect saved_marks()[1..] == with_first_marks([:on_time(45), :on_time(20)])
   })
 }
 
@@ -1133,20 +1020,20 @@ test "the alert says that the cursor has moved, if its student or assignment is 
     ("cOral\t1\rA\t\t{right}\r", "Oral 45.00%"),
     ("C\r!\r", "Tests! 67.50%"),
   )
-  scenarios.run(main, autostart: false, () => {
-    window = open_geometry()
+  on_machine(() => {
+    window = open_class(two_tests())
     press(window, down, "Ben · Test 1:")
     press(open_window(), change, shown)
     press(window, "20\r", "Not saved")
     expect screen(window).contains(moved)
-    expect not saved_rows().any(marks => marks.has(:on_time(20)))
+    expect not saved_marks().any(marks => marks.has(:on_time(20)))
   })
 }
 
 test "the cursor stays on its assignment when another window removes an earlier one"
     with scenarios {
-  scenarios.run(main, autostart: false, () => {
-    window = open_geometry()
+  on_machine(() => {
+    window = open_class(two_tests())
     press(window, "{down}{right}", "Ben · Test 2:")
     press(open_window(), each("", "aTest 3\t100\r{home}") + "A\t\t\t\r", "Removed Test 1.")
     press(window, "20\r", "Not saved")
@@ -1157,12 +1044,12 @@ test "the cursor stays on its assignment when another window removes an earlier 
 test "a name is followed whatever its case, but not if a file that was edited by hand has it twice"
     with scenarios {
   (before, after, is_found) = each(("Cy", "Cy", true), ("Cy", "BEN", false), ("BEN", "Cy", false))
-  scenarios.run(main, autostart: false, () => {
+  on_machine(() => {
     class = file_text(two_tests())
-    write_file("Maths.json", class.replace("Cy", before))
+    write_file(class_file, class.replace("Cy", before))
     window = open_window()
     press(window, down, "Ben · Test 1:")
-    write_file("Maths.json", class.replace("Cy", after).replace("Ada", "Di").replace("Ben", "ben"))
+    write_file(class_file, class.replace("Cy", after).replace("Ada", "Di").replace("Ben", "ben"))
     press(window, "20\r", "Not saved")
     expect screen(window).contains(moved) != is_found
     if is_found { expect screen(window).contains("ben · Test 1:") }
@@ -1175,15 +1062,15 @@ fn expect_slip_line(window: HostProcess, student: Str, assignment: Str, ending: 
   press(window, "v", "Progress slip for {student}")
   viewed = screen(window).lines().map(line => Text(line.cut_text("│").1 else ""))
   press(window, "{escape}p", "Wrote 3 slips")
-  exported = read_file("slips/Maths {time.date(Clock.now())}/{student}.txt") else panic("no slip")
+  exported = read_file(slip_path(student)) else panic("no slip")
   expect exported.lines().first_where(line => line.starts_with("  {assignment}")) is some(line)
     and line.ends_with(ending)
     and viewed.any(other => other.contains("{line}   "))
 }
 
 test "a slip has no class average while every classmate's score is zero" with scenarios {
-  scenarios.run(main, autostart: false, () => {
-    window = open_geometry()
+  on_machine(() => {
+    window = open_class(two_tests())
     press(window, "{right}{down}mm{up}{up}", "Class average 30.00%")
     expect_slip_line(window, "Ada", "Test 2", " 90 / 100")
     for student in ["Ada", "Ben", "Cy"] {
@@ -1198,8 +1085,8 @@ test "a slip has no class average while every classmate's score is zero" with sc
 
 test "a class average of zero is on the grid, and on nobody's slip" with scenarios {
   cys_key = each("m", "d")
-  scenarios.run(main, autostart: false, () => {
-    window = open_geometry()
+  on_machine(() => {
+    window = open_class(two_tests())
     press(window, "{right}d{down}m{cys_key}{up}{up}", "Class average 0.00%")
     expect_slip_line(window, "Ada", "Test 2", "100  not graded yet")
     window.type_text(down)
@@ -1208,22 +1095,22 @@ test "a class average of zero is on the grid, and on nobody's slip" with scenari
 }
 
 test "Ctrl-C isn't a success" with scenarios {
-  scenarios.run(main, autostart: false, () => {
+  on_machine(() => {
     window = open_window()
     window.type_text("\x03")
-    expect window.wait_for_exit(5s) == 130 and read_file("Maths.json") is none
+    expect window.wait_for_exit(5s) == 130 and read_file(class_file) is none
   })
 }
 
 test "it says so if there's no terminal" with scenarios {
-  scenarios.run(main, autostart: false, () => {
-    result = run_command("Maths.json")
+  on_machine(() => {
+    result = run_command(class_file)
     expect result.exit_code == 1 and result.stderr.contains("can't use the terminal")
   })
 }
 
 test "the terminal is put back after q, and after SIGTERM"
-    with Env = FakeEnv { vars: Map(), arguments: ["Maths.json"] },
+    with Env = FakeEnv { vars: Map(), arguments: [class_file] },
       Fs, Disk, FileInfo, FileControl = FakeDisk.new(),
       Log = FakeLog.new(),
       Signals = FakeSignals.new(),

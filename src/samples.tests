@@ -28,6 +28,15 @@ pub fn file_text(book: Book) -> Text { json.encode(book) + "\n" }
 // A | stands for the end of a line.
 pub fn sheet_of(lines: Str) -> Text { lines.replace("|", "\n") }
 
+// Each student has one mark, out of 100.
+pub fn one_essay(marks: [(Text, Mark)] = [("Ada", :ungraded), ("Bo", :ungraded)]) -> Book {
+  class_of(
+    [Category { name: "Work", weight: 1 }],
+    [Assignment { name: "Essay", category: 0, possible: 100 }],
+    marks.map(((name, mark)) => (name, [mark])),
+  )
+}
+
 pub const two_tests_marks: List<List<Mark>> = [
   [:on_time(45), :on_time(90)],
   [:on_time(60), :on_time(70)],
