@@ -41,10 +41,10 @@ claim never uses files except [files.read, BookFile.save, export.write_slips, ex
 // How long the program has to finish after a signal such as SIGTERM.
 const time_to_stop = 5s
 
-type State { app: App, file: BookFile, class_folder: Path, slips_folder: Path }
+pub data State { app: App, file: BookFile, class_folder: Path, slips_folder: Path }
 
 // Runs the view, and saves what it changed before the screen can show that.
-fn step(edit state: State) {
+pub fn step(edit state: State) {
   before = state.app
   view.show(edit state.app)
   if state.app.take_save_request() {

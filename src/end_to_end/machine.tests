@@ -13,6 +13,8 @@ pub const class_file = "Maths.json"
 // These are all different folders, however they're reached from the starting one.
 pub const class_folders = ["", "period1/", "period1/late/", "slips/", "../period1/", "/srv/school/"]
 
+pub const moved = "The cursor has moved."
+
 // A test that calls this has to say `with scenarios`.
 pub fn on_machine(scene: fn()) { scenarios.run(main.main, autostart: false, scene) }
 
