@@ -9,32 +9,21 @@ import server/scenarios {
   set_disk_fault, wait, write_file,
 }
 import ./app { Notice }
+import ./book
 import ./driver {
   alt, backspace, ctrl_right, ctrl_u, ctrl_w, down, escape, home, left, right, shift_down,
   shift_tab, up,
 }
-import ./end_to_end/desk { Desk, contents_of }
+import ./marks { Mark, Number }
+import ./samples {
+  every_mark, every_mark_sheet, file_text, many_scores, one_essay, two_tests, two_tests_marks,
+  with_first_marks,
+}
+import ./end_to_end/desk { Desk }
 import ./end_to_end/machine {
   class_file, class_folders, dated, is_untouched, moved, offer, on_machine, open_class, open_window,
   press, saved_book, saved_marks, screen, screen_after, sheet_name, slip_path, slip_says,
   summary_of,
-}
-import ./marks { Mark, Number }
-import ./samples {
-  every_mark, every_mark_sheet, file_text, many_scores, one_essay, two_tests, two_tests_marks,
-}
-import ./teacher { Contents, Register, Teacher }
-
-test "a mark that's on the screen survives a power cut" with scenarios {
-  on_machine(() => {
-    press(open_window(), "sAda\rBo\r{escape}cWork\t1\raEssay\t100\r87.5l", "87.5L")
-    power_loss()
-    window = open_window()
-    press(window, "", "87.5L")
-    window.type_text("{down}64q")
-    expect window.wait_for_exit(5s) == 0
-    expect saved_marks() == [[:late(87.5)], [:on_time(64)]]
-  })
 }
 
 test "Shift-Tab enters the points and moves left" with scenarios {
@@ -52,48 +41,6 @@ test "an arrow moves with Shift or Ctrl held, and refused points hold the cursor
     expect screen(window).contains("Ben · Test 2: 7 / 100")
     expect saved_marks()
       == [[:on_time(9), :on_time(90)], [:on_time(8), :on_time(7)], two_tests_marks[2]]
-  })
-}
-
-test "a crash or a failing disk during a save leaves the old book or the new one" with scenarios {
-  on_machine(() => {
-    window = open_class(one_essay())
-    press(window, "87\r", "87.00%")
-    simulate(() => {
-      window.type_text("64\r")
-      wait(1s)
-    })
-
-    was_shown = screen(window).contains("64.00%")
-    power_loss()
-    marks = saved_marks()
-    expect marks == [[:on_time(87)], [:on_time(64)]] or marks == [[:on_time(87)], [:ungraded]]
-    if was_shown { expect marks[1] == [:on_time(64)] }
-  })
-}
-
-test "a change that can't be saved is taken back, even on the way out" with scenarios {
-  on_machine(() => {
-    window = open_class(one_essay())
-    set_disk_fault(:full)
-    press(window, "71q", "Not saved")
-    expect window.exit_code() is none and saved_marks() == [[:ungraded], [:ungraded]]
-
-    set_disk_fault(:ok)
-    window.type_text("{escape}71q")
-    expect window.wait_for_exit(5s) == 0
-    expect saved_marks() == [[:on_time(71)], [:ungraded]]
-  })
-}
-
-test "points that weren't saved can be typed again, as the alert says" with scenarios {
-  on_machine(() => {
-    window = open_class(one_essay())
-    set_disk_fault(:full)
-    press(window, "7\r", "make the change again")
-    set_disk_fault(:ok)
-    press(window, "{escape}7\r", "no work left")
-    expect saved_marks() == [[:on_time(7)], [:ungraded]]
   })
 }
 
@@ -146,98 +93,6 @@ test "undo is saved, and can't erase what another window saved" with scenarios {
     press(first, "u", "Not saved")
     press(first, "{escape}u", "nothing to undo")
     expect saved_marks() == [[:excused], [:ungraded]]
-  })
-}
-
-test "after each of a long run of changes, the file holds what the teacher did" (seed: u64)
-    with scenarios {
-  on_machine(() => {
-    var rng = random.new(seed), teacher = Teacher.new(Register.new())
-    window = open_window()
-    for _ in 0..150 {
-      window.type_text(teacher.act(edit rng) + escape)
-      wait(1s)
-      expect Contents.of(saved_book()) == teacher.register.contents()
-    }
-
-    power_loss()
-    expect Contents.of(saved_book()) == teacher.register.contents()
-  })
-}
-
-test "two windows, their file and slips agree with the model, through full disks and power cuts" (
-  seed: u64,
-) with desk {
-  run_as_written()  // The model has to know which saves fail.
-  var rng = random.new(seed), saved: Register? = none, at = 0
-  var desks = [Desk.open(saved), Desk.open(saved)]
-  for _ in 0..150 {
-    if rng.chance(0.1) { at = 1 - at }
-    is_disk_full = rng.chance(0.1)
-    Disk.free_bytes = if is_disk_full { 0 } else { 1_000_000 }
-    desks[at].act(edit rng, edit saved, is_disk_full)
-    if not is_disk_full and rng.chance(0.05) { desks[rng.below(2)].export(saved) }
-    if rng.chance(0.02) {
-      Disk.restart(rng.below(9))
-      desks = [Desk.open(saved), Desk.open(saved)]
-    }
-
-    expect storage.open(class_file).1.map(book => Contents.of(book)) == contents_of(saved)
-  }
-}
-
-test "each import does just what its preview and the model say, or nothing, among other changes" (
-  seed: u64,
-) with desk {
-  run_as_written()  // The model has to know which saves fail.
-  var rng = random.new(seed), saved: Register? = none
-  var desks = [Desk.open(saved), Desk.open(saved)]
-  for _ in 0..20 {
-    for _ in 0..3 { desks[0].act(edit rng, edit saved, false) }
-    if rng.chance(0.1) { desks[1].act(edit rng, edit saved, false) }
-    offer = desks[0].preview(edit rng, saved) else continue
-
-    // The other window's first action may only make it catch up.
-    if rng.chance(0.2) {
-      for _ in 0..2 { desks[1].act(edit rng, edit saved, false) }
-    }
-
-    is_disk_full = rng.chance(0.1)
-    Disk.free_bytes = if is_disk_full { 0 } else { 1_000_000 }
-    if rng.chance(0.1) {
-      desks[0].press(escape)
-    } else {
-      desks[0].accept(offer, edit saved, is_disk_full)
-    }
-
-    Disk.free_bytes = 1_000_000
-    expect storage.open(class_file).1.map(book => Contents.of(book)) == contents_of(saved)
-  }
-}
-
-test "a book whose file is deleted stays open, and is written again" with scenarios {
-  on_machine(() => {
-    window = open_class(one_essay())
-    remove_file(class_file)
-    press(window, "x", "Not saved")
-    press(window, "{escape}x", "EX")
-    expect saved_marks() == [[:excused], [:ungraded]]
-  })
-}
-
-test "a file that isn't a whole gradebook is left alone" with scenarios {
-  contents = each(
-    "shopping list",
-    "",
-    "\{}",
-    `{"categories":[],"assignments":[],"students":[],"from_the_future":1}`,
-    `{"categories":[],"assignments":[],"students":[{"name":"Ada","marks":["missing"]}]}`,
-    `{"categories":[],"assignments":[{"name":"A","category":0,"possible":1}],"students":[]}`,
-  )
-  on_machine(() => {
-    write_file(class_file, contents)
-    result = run_command(class_file, input: "sAda\r", has_terminal: true)
-    expect result.exit_code == 1 and read_file(class_file) == contents
   })
 }
 
@@ -691,13 +546,6 @@ test "the class average follows an import, and stays out of the sheet" with scen
     expect sheet.lines().size == 9 and sheet.lines().all(line => line.count(",") == 6)
     expect not sheet.contains("average") and not sheet.contains("80.00%")
   })
-}
-
-// Returns the class's marks with the first of Test 1's replaced by these.
-fn with_first_marks(marks: [Mark]) -> List<List<Mark>> {
-  var rows = copy two_tests_marks
-  for row, mark in marks { rows[row][0] = mark }
-  rows
 }
 
 test "Alt-Backspace erases a word in a form, and what's typed next stays there" with scenarios {

@@ -52,6 +52,13 @@ pub fn two_tests() -> Book {
   )
 }
 
+// Returns those marks, with the first of Test 1's replaced by these.
+pub fn with_first_marks(marks: [Mark]) -> List<List<Mark>> {
+  var rows = copy two_tests_marks
+  for row, mark in marks { rows[row][0] = mark }
+  rows
+}
+
 const homework_and_tests: List<Category> = [
   Category { name: "Homework", weight: 40, drops: 1, late_penalty: 10 },
   Category { name: "Tests", weight: 60 },
