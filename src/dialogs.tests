@@ -1,6 +1,7 @@
 import random
 import extra/tui { Mods }
-import ./driver { Driver, Move, alt, ctrl_u, down, escape, right, shift_tab, up }
+import ./driver { Driver, Move, alt, ctrl_u, down, escape, left, right, shift_right, shift_tab, up }
+import ./samples { two_tests }
 import ./sheet_reader { read_sheet }
 
 // Ada has 8 out of 10 for Work, and Bo has 5. The cursor is on Bo, and Tests is empty.
@@ -15,6 +16,26 @@ test "a form that's saved untouched, or closed, changes nothing" {
   before = driver.app.book
   _ = driver.press(each("S\r", "A\r", "C\r\r", "g\r", "Sby{escape}", "A\t0{escape}", "C{escape}"))
   expect driver.app.dialog is none and driver.app.book == before
+}
+
+test "a form that has a number out of range says so, stays open and adds nothing" {
+  (keys, message) = each(
+    ("cHW\t1000000.01\r", "The weight can't be over 1,000,000."),
+    ("cHW\t30\t1.5\r", "Scores to drop must be a whole number, from 0 up."),
+    ("aQuiz\t1000000.01\r", "Points possible must be above 0, and at most 1,000,000."),
+  )
+  var driver = Driver.new(two_tests())
+  expect driver.press(keys).contains(message)
+  expect driver.app.dialog is not none and driver.app.book.value == two_tests()
+}
+
+test "Left goes round to the last category, and Shift-Right doesn't choose one" {
+  (key, category) = each((left, "Labs"), (shift_right, "Tests"))
+  var driver = Driver.new(two_tests())
+  _ = driver.press("cHW\t1\rcLabs\t1\raQuiz\t10\t{key}\r")
+  book = driver.app.book
+  expect book.assignments[2].name == "Quiz"
+  expect book.categories[book.assignments[2].category].name == category
 }
 
 test "the cursor follows a student who's renamed" {
@@ -38,11 +59,24 @@ test "a student or an assignment is removed by its form's button, and undo bring
   expect driver.press("u").contains("Bo · Essay: 5 / 10") and driver.app.book == before
 }
 
+test "Down reaches the Remove button, and Space presses it" {
+  var driver = Driver.new(two_tests())
+  expect driver.press("S{down} ").contains("Removed Ada. Press u to undo.")
+}
+
 test "only an empty category can be removed" {
   var driver = on_graded_essay()
   expect driver.press("C\r\t\t\t\t\r").contains("assignments first")
   expect driver.press("{escape}C{down}\r\t\t\t\t\r").contains("Removed Tests.")
   expect driver.app.book.categories.map(category => category.name) == ["Work"]
+}
+
+test "q closes a slip or the help, and doesn't quit" {
+  var driver = Driver.new(two_tests())
+  _ = driver.press(each("v", "?"))
+  expect driver.app.dialog is not none
+  _ = driver.press("q")
+  expect driver.app.dialog is none and not driver.session.has_quit()
 }
 
 // Returns Enter, Tab, Up or Down as a terminal may send it with anything held, and the plain key

@@ -15,6 +15,7 @@ pub const end = "\x1b[F"
 pub const page_down = "\x1b[6~"
 pub const shift_tab = "\x1b[Z"
 pub const shift_down = "\x1b[1;2B"
+pub const shift_right = "\x1b[1;2C"
 pub const ctrl_right = "\x1b[1;5C"
 pub const delete = "\x1b[3~"
 pub const backspace = "\x7f"

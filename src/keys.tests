@@ -5,6 +5,7 @@ import ./driver {
   right, up,
 }
 import ./marks { Number }
+import ./samples { two_tests, with_first_marks }
 
 // Ada, Bo and Cy, with two assignments of 10 points each. The cursor is on Ada's first.
 fn on_blank_grid() -> Driver {
@@ -22,6 +23,17 @@ fn column_after(keys: Str, column: Size = 0) -> List<Mark> {
 test "a pile of papers is entered down a column" {
   expect column_after("9.5\rmx") == [:on_time(9.5), :missing, :excused]
   expect column_after("0\r\r7l") == [:on_time(0), :ungraded, :late(7)]
+}
+
+test "m moves down and l doesn't, and l is a switch even after points" {
+  (keys, marks, adas_grade): (Text, List<Mark>, Text) = each(
+    ("md", [:missing, :ungraded], "45.00% F"),
+    ("l50l", [:on_time(50)], "70.00% C"),
+    ("m{up}ll", [:ungraded], "90.00% A"),
+  )
+  var driver = Driver.new(two_tests())
+  expect driver.press(keys).lines()[4].contains(adas_grade)
+  expect driver.app.book.students.map(student => student.marks) == with_first_marks(marks)
 }
 
 test "moving away enters the points where they were typed" {

@@ -3,13 +3,22 @@ import sockets { FakeSignals }
 import system { FakeDisk, FakeEnv, FakeLog, FakeStdin, FakeStdout }
 import unix { FakeTerminal }
 import server/scenarios { read_file, run_command }
-import ./end_to_end/machine { class_file, on_machine, open_window }
+import ./samples { two_tests }
+import ./end_to_end/machine { class_file, is_untouched, on_machine, open_class, open_window }
 
 test "Ctrl-C isn't a success" with scenarios {
   on_machine(() => {
     window = open_window()
     window.type_text("\x03")
     expect window.wait_for_exit(5s) == 130 and read_file(class_file) is none
+  })
+}
+
+test "Ctrl-C drops points that are half typed" with scenarios {
+  on_machine(() => {
+    window = open_class(two_tests())
+    window.type_text("9\x03")
+    expect window.wait_for_exit(5s) == 130 and is_untouched(two_tests())
   })
 }
 

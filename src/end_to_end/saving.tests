@@ -1,10 +1,15 @@
 // Each change is saved before it's shown, or else it's taken back.
+import file_details
+import io
 import server/scenarios {
-  power_loss, read_file, remove_file, run_command, set_disk_fault, wait, write_file,
+  main_host, power_loss, read_file, remove_file, run_command, set_disk_fault, wait, write_file,
 }
 import ../driver { down, escape }
-import ../samples { one_essay }
-import ./machine { class_file, on_machine, open_class, open_window, press, saved_marks, screen }
+import ../samples { file_text, one_essay, two_tests, with_first_marks }
+import ./machine {
+  class_file, dated, on_machine, open_class, open_window, press, saved_book, saved_marks, screen,
+  screen_after, sheet_name, slip_path, slip_says,
+}
 
 test "a mark that's on the screen survives a power cut" with scenarios {
   on_machine(() => {
@@ -67,6 +72,56 @@ test "a book whose file is deleted stays open, and is written again" with scenar
     press(window, "x", "Not saved")
     press(window, "{escape}x", "EX")
     expect saved_marks() == [[:excused], [:ungraded]]
+  })
+}
+
+test "a file that's damaged while it's open stops all work with files, until it's moved away"
+    with scenarios {
+  on_machine(() => {
+    window = open_class(two_tests())
+    write_file("in.csv", "Student\nDi")
+    write_file(class_file, "shopping list")
+    for (keys, failure, advice) in [
+      ("5\r", "Not saved", "then make the change again."),
+      ("p", "Not exported", "then p again."),
+      ("e", "Not exported", "then e again."),
+      ("iin.csv\r", "Not imported", "then i again."),
+    ] {
+      press(window, keys, failure)
+      expect screen(window).contains("it can't be read") and screen(window).contains(advice)
+      expect not screen_after(window, escape).contains(failure)
+    }
+
+    expect read_file(class_file) == "shopping list"
+    expect read_file(slip_path("Ada")) is none and read_file(sheet_name()) is none
+
+    remove_file(class_file)
+    press(window, "5\r", "The file is gone.")
+    press(window, "{escape}5\r", "Ben · Test 1:")
+    expect saved_marks() == with_first_marks([:on_time(5)])
+  })
+}
+
+test "a class that's opened through a link is saved in its file, and exported beside the link"
+    with scenarios {
+  on_machine(() => {
+    write_file("a/C.json", file_text(two_tests()))
+    main_host().run_function(() => {
+      io.make_folders("b")
+      file_details.make_symlink("../a/C.json", "b/Link.json")
+    })
+
+    window = open_window("b/Link.json")
+    expect screen(window).starts_with(" Link ")
+    press(window, "7\rp", "Wrote 3 slips in b/slips/{dated("Link")}")
+    press(window, "e", "Wrote {dated("Link")}.csv")
+    expect saved_book("a/C.json").students[0].marks[0] == :on_time(7)
+    expect slip_says("b/slips/{dated("Link")}/Ada.txt", " 7 / 100")
+    expect read_file("b/{dated("Link")}.csv") is not none
+    main_host().run_function(() => {
+      expect io.list("b").any(entry => entry.name == "Link.json" and entry.stat.kind is :link)
+      expect io.list_names("a") == ["C.json"]
+    })
   })
 }
 

@@ -1,8 +1,8 @@
 // Importing a sheet, from its path to its preview and the save.
 import server/scenarios { power_loss, set_disk_fault, wait, write_file }
 import ../book
-import ../driver { ctrl_u, end, escape }
-import ../samples { every_mark }
+import ../driver { ctrl_u, down, end, escape }
+import ../samples { every_mark, two_tests }
 import ./machine {
   class_file, class_folders, is_untouched, offer, on_machine, open_class, press, saved_book, screen,
   sheet_name, summary_of,
@@ -64,6 +64,29 @@ test "imported assignments are work that remains" with scenarios {
     offer(window, "Student,Tests: Final /100,Homework: HW 4 /10,Labs: Lab 1 /20", "column: Labs")
     press(window, "\r", "Imported")
     expect summary_of(window, "Ito").contains("97.8% for A")
+  })
+}
+
+test "an older sheet brings back an assignment that has been renamed" with scenarios {
+  on_machine(() => {
+    window = open_class(two_tests())
+    press(window, "eA{ctrl_u}Midterm\r", "Ada · Midterm:")
+    summary = "New students 0, new assignments 1, marks filled 3, marks replaced 0"
+    press(window, "i{sheet_name()}\r", summary)
+    press(window, "\r", "Imported")
+    expect saved_book().assignments.map(each => each.name) == ["Midterm", "Test 2", "Test 1"]
+    expect summary_of(window, "Ada").starts_with("60.00% D")
+  })
+}
+
+test "after an import the cursor is in the same row, which may be another student's"
+    with scenarios {
+  on_machine(() => {
+    window = open_class(two_tests())
+    press(window, down, "Ben · Test 1:")
+    offer(window, "Student|Abe", "New student: Abe")
+    press(window, "\r", "Imported")
+    expect screen(window).contains("Ada · Test 1:") and saved_book().students[1].name == "Ada"
   })
 }
 
