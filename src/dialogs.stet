@@ -4,6 +4,7 @@ import extra/tui { Style }
 import ./app { App, Attempt, Notice }
 import ./book { Book }
 import ./forms { AssignmentForm, CategoryForm, ScaleForm, StudentForm }
+import ./held_keys { meaning_of }
 import ./keys
 import ./preview { Preview }
 import ./wording { policy_phrase }
@@ -105,7 +106,7 @@ fn category_list(edit selected: Size, book: Book) -> Choice? {
       })
 
       hint("↑↓ choose  Enter edit  Esc close")
-      if is_entered() { choice = :edit_category(selected) }
+      if is_submitted() { choice = :edit_category(selected) }
       if ui.is_pressed(:escape) { choice = :close }
     }),
   )
@@ -184,7 +185,7 @@ fn form_dialog(
   var choice: Choice? = none
   ui.dialog(title, title, width: width, () => ui.column(padding: (1, 0), () => {
     fields()
-    if is_entered() { choice = :submit }
+    if is_submitted() { choice = :submit }
     notice_line(notice)
     hint(keys_hint)
     if ui.is_pressed(:escape) { choice = :close }
@@ -193,15 +194,15 @@ fn form_dialog(
   choice
 }
 
-// Returns true when Enter is pressed, whatever is held. No field or button gets that key.
-fn is_entered() -> Bool {
-  var is_enter = false
+// Returns true when a key that submits is pressed. No field or button gets that key.
+fn is_submitted() -> Bool {
+  var submits = false
   ui.intercept_keys(event => {
-    is_enter = event is :key(:enter, _)
-    is_enter
+    submits = event is :key(key, held) and meaning_of(key, held).submits
+    submits
   })
 
-  is_enter
+  submits
 }
 
 fn field(title: Str, edit value: Text, placeholder: Str = "") {

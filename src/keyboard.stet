@@ -1,10 +1,18 @@
 // Stands between the terminal and the widgets, and settles which key the terminal's bytes mean.
+// What that key then does with something held is up to held_keys.stet.
 //
 // The widgets only take keys by reading bytes, so each key is handed on as bytes again.
 import screen_io { ScreenIo }
 import tasks
 import extra/term_ui as ui
-import extra/tui { Event, InputParser, Mods }
+import extra/tui { Event, InputParser, Key, Mods }
+import ./held_keys { meaning_of }
+
+// This byte is Esc, or the Alt of the next key. The sequence can only be Esc.
+const escape_byte = "\x1b"
+const escape_sequence = "\x1b[27u"
+const paste_start = "\x1b[200~"
+const paste_end = "\x1b[201~"
 
 // `ready` is what has been settled, and hasn't been handed on yet.
 pub shared type Keyboard { parser: InputParser, ready: List<u8> = [] }
@@ -27,7 +35,7 @@ pub fn Keyboard.pause(edit self) {
   @parser.flush()
   var waiting = List<Event>()
   while @parser.next() is some(event) { waiting.push(event) }
-  if waiting is [:key(:escape, :plain)] { @ready.extend("\x1b[27u") }
+  if waiting is [:key(:escape, :plain)] { @ready.extend(escape_sequence) }
 }
 
 pub fn Keyboard.hand_on(edit self, max_bytes: Size) -> List<u8> {
@@ -37,39 +45,38 @@ pub fn Keyboard.hand_on(edit self, max_bytes: Size) -> List<u8> {
 
 // Returns the bytes to hand on for an event, which the terminal sent as `sent`.
 fn settled(event: Event, sent: [u8]) -> List<u8> {
-  // A field only erases with these three.
-  if held_with_backspace(event) is some(held) {
-    return if held.has_alt { "\x1b\x7f" } else if held.has_ctrl { "\x1b[127;5u" } else { "\x7f" }
-  }
+  if event is :paste(text) { return concat([paste_start, text, paste_end]) }
 
-  match event {
-    // No pause followed this, so it's Alt.
-    :key(:escape, _) if sent == "\x1b" => []
+  // No pause followed this, so it's the Alt of whatever comes next.
+  if event is :key(:escape, _) and sent == escape_byte { return [] }
 
-    // A widget would ignore these with anything held, which joins the digits before and after them.
-    :key(:up, _) => "\x1b[A"
-    :key(:down, _) => "\x1b[B"
-    :key(:tab, held) => if held.has_shift { "\x1b[Z" } else { "\t" }
-
-    // This is how some terminals send Ctrl-Enter.
-    :key(:char('j' | 'J'), held) if held.has_ctrl => "\x1b[13;5u"
-    :key(_, _) => sent
-    :paste(text) => concat(["\x1b[200~", text, "\x1b[201~"])
-    else => []
+  (key, held) = key_in(event) else return []
+  if meaning_of(key, held).in_dialog is some(replacement) {
+    replacement.sequence.bytes
+  } else {
+    sent
   }
 }
 
-// Returns none unless the event is Backspace. Some terminals give that key Ctrl-H's code, 8, and
-// the library doesn't know the sequences that have it.
-fn held_with_backspace(event: Event) -> Mods? {
+// Returns the key that was pressed, and what was held. Some terminals send Ctrl-J for Ctrl-Enter,
+// and Ctrl-H for Backspace.
+fn key_in(event: Event) -> (Key, Mods)? {
   match event {
-    :key(:backspace, held) => held
-    :key(:char('h' | 'H'), held) if held.has_ctrl => if held.has_alt { :alt } else { :plain }
-    :unknown(sent) => Mods.all.first_where(
-      held => sent == "\x1b[8;{Int(held) + 1}u" or sent == "\x1b[27;{Int(held) + 1};8~"
-    )
+    :key(:char('j' | 'J'), held) if held.has_ctrl => (:enter, held)
+    :key(:char('h' | 'H'), held) if held.has_ctrl =>
+      (:backspace, if held.has_alt { :alt } else { :plain })
+    :key(key, held) => (key, held)
+    :unknown(sent) => (:backspace, try Mods.all.first_where(held => is_backspace(sent, held)))
     else => none
   }
+}
+
+// The library doesn't know the sequences that give Backspace Ctrl-H's code, which is 8.
+fn is_backspace(sent: [u8], held: Mods) -> Bool {
+  modifiers = Int(held) + 1
+  is_kittys = sent == "\x1b[8;{modifiers}u"
+  is_xterms = sent == "\x1b[27;{modifiers};8~"
+  is_kittys or is_xterms
 }
 
 pub shared port Keys = Keyboard { receive, pause_time, pause, hand_on }

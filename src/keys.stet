@@ -1,8 +1,9 @@
 // What each key does on the grid.
 import extra/term_ui as ui
-import extra/tui { Key, Mods }
+import extra/tui { Key }
 import ./app { App }
 import ./forms { AssignmentForm, CategoryForm, ScaleForm, StudentForm }
+import ./held_keys { meaning_of }
 import ./marks { Mark }
 
 const page_rows = 10
@@ -31,24 +32,16 @@ pub const help = """
 
 pub fn listen(edit app: App) {
   ui.on_event(event => {
-    // Ctrl-C, Ctrl-L and Ctrl-Z are left to the library.
     :key(key, held) = event else return false
-    press(edit app, plain_key(key, held) else return false)
+    grid_key = meaning_of(key, held).on_grid else return false
+    app.notice = none
+    match grid_key {
+      :plain(plain) => press(edit app, plain)
+      :erase_points => app.typed.clear()
+    }
+
     true
   })
-}
-
-// Returns the key that does the same with nothing held, if there is one. A key that moves or erases
-// always has one, since ignoring it would join the points before it to those after it.
-fn plain_key(key: Key, held: Mods) -> Key? {
-  if key is :tab and held.has_shift { return :left }
-  if key is :backspace {
-    return if held.has_alt { :escape } else { :backspace }
-  }
-
-  if key is :char('u' | 'w') and held is :ctrl { return :escape }
-  is_move = command_for(key) is some(command) and command.is_move()
-  if held is :plain or is_move { key } else { none }
 }
 
 type Command =
@@ -106,7 +99,6 @@ table command_for(key: Key) -> Command? {
 }
 
 fn press(edit app: App, key: Key) {
-  app.notice = none
   command = command_for(key) else return edit_points(edit app, key)
 
   // A command finishes the points first, as in a spreadsheet.
@@ -116,11 +108,9 @@ fn press(edit app: App, key: Key) {
   if app.notice is none or command.may_follow_warning() { run(edit app, command) }
 }
 
-fn Command.is_move(self) -> Bool { self is :move(_, _) | :first_column | :last_column }
-
 // These leave a warning on the screen, or take away the points that it's about.
 fn Command.may_follow_warning(self) -> Bool {
-  @is_move() or self is :mark(_) | :toggle_late | :clear | :undo
+  self is :move(_, _) | :first_column | :last_column | :mark(_) | :toggle_late | :clear | :undo
 }
 
 // A stray character is kept, so that 9,5 or -5 is refused, and isn't quietly read as 95 or 5.
