@@ -2,7 +2,8 @@
 import unicode { name_key }
 import ./book { Book, Refusal }
 import ./class_average { class_averages }
-import ./forms { AssignmentForm, CategoryForm, Invalid, ScaleForm, StudentForm }
+import ./forms { AssignmentForm, CategoryForm, ScaleForm, StudentForm }
+import ./invalid { Invalid }
 import ./marks { Mark, number_text, read_points }
 import ./preview { Preview }
 import ./slip { slip_text }

@@ -3,11 +3,9 @@
 // A form's `editing` is the position of what it changes, or none if it adds something new.
 import unicode
 import ./book { Assignment, Book, Category, Name }
+import ./invalid { Invalid }
 import ./marks { LatePenalty, Number, Points, Possible, number_text, read_number }
 import ./scale { read_scale }
-
-// What's wrong with a form or a sheet, in words for the teacher.
-pub data Invalid { message: Text }
 
 pub data StudentForm { editing: Size? = none, name: Text = "" }
 

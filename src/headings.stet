@@ -1,7 +1,7 @@
 // The headings of a sheet's columns: how they're written, and what each one names.
 import unicode { name_key }
 import ./book { Assignment, Book, Name }
-import ./forms { Invalid }
+import ./invalid { Invalid }
 import ./marks { Number, Possible, number_text, read_number }
 
 // Returns the exported form, as in "Homework: HW 1 /10".

@@ -13,7 +13,7 @@ import extra/term_ui as ui
 import ./app { App, Attempt }
 import ./book { Book }
 import ./export
-import ./forms { Invalid }
+import ./invalid { Invalid }
 import ./keyboard { Keyboard, Keys, SettledScreen }
 import ./preview { Preview }
 import ./sheet_reader { read_sheet }

@@ -1,6 +1,6 @@
 import random
 import ./book { Category }
-import ./forms
+import ./invalid { Invalid }
 import ./marks { Number, Possible }
 import ./samples { every_mark, every_mark_sheet, sheet_of }
 import ./sheet_reader { read_sheet }
@@ -60,7 +60,7 @@ test "the exported form picks one of two assignments that share a name" {
     _ = book.add_assignment(Assignment { name: "Review", category, possible: 20 })
   }
 
-  expect preview_of("Student,Review|Ben,15", book) fails forms.Invalid { message }
+  expect preview_of("Student,Review|Ben,15", book) fails Invalid { message }
     and message.starts_with("Row 1:")
   preview = preview_of("Student,Tests: Review /20|Ben,15", book)
   expect lines_of(preview)

@@ -3,8 +3,8 @@ import csv
 import system
 import unicode { name_key }
 import ./book { Assignment, Book, Name }
-import ./forms { Invalid }
 import ./headings { Column, read_headings }
+import ./invalid { Invalid }
 import ./marks { Mark, Points, read_points }
 
 // What a cell says about a mark.
