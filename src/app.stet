@@ -214,8 +214,17 @@ pub fn App.request_slips(edit self) {
 pub fn App.close_dialog(edit self) { (@dialog, @notice) = (none, none) }
 
 // Makes the change that the open form describes, or leaves it open and says what's wrong.
-pub fn App.submit(edit self) {
-  @apply_form() catch e {
+pub fn App.save_form(edit self) {
+  dialog = @dialog else return
+  {
+    match dialog {
+      :student(form) => @save_student(form)
+      :category(form) => @save_category(form)
+      :assignment(form) => @save_assignment(form)
+      :scale(form) => @save_scale(form)
+      else => panic("only a form is saved")
+    }
+  } catch e {
     @warn(match e {
       Invalid(invalid) => invalid.message
       Refusal(refusal) => refusal.message
@@ -223,57 +232,41 @@ pub fn App.submit(edit self) {
   }
 }
 
-fn App.apply_form(edit self) {
-  var book = copy @book.value, row = @row, column = @column
-  dialog = @dialog else return
-  match dialog {
-    :student(form) => row = form.apply(edit book)
-    :category(form) => form.apply(edit book)
-    :assignment(form) => {
-      column = form.apply(edit book)
-      if form.editing is none { row = 0 }
-    }
-    :scale(form) => form.apply(edit book)
-    :sheet_path(typed) => return @request_preview(typed)
-    :preview(preview) => return @accept_import(preview)
-    :categories(_) | :slip(_) | :help | :alert(_, _) => return
-  }
+fn App.save_student(edit self, form: StudentForm) {
+  var book = copy @book.value
+  row = form.apply(edit book)
+  @finish_form(book, row, @column)
 
-  @commit(book)
-  @move_to(row, column)
-  @close_dialog()
-
-  // A roster is typed all at once, so that form stays open for the next name.
-  if dialog is :student(StudentForm { editing: none, .. }) {
+  // A roster is typed all at once, so this form stays open for the next name.
+  if form.editing is none {
     @open(:student(StudentForm {}))
     @notice = :info("Added {@book.students[row].name}.")
   }
 }
 
-fn App.request_preview(edit self, typed: Str) {
-  if typed.is_blank() { return @warn("Type the sheet's path.") }
-  @request = :preview(typed.trim())
+fn App.save_category(edit self, form: CategoryForm) {
+  var book = copy @book.value
+  form.apply(edit book)
+  @finish_form(book, @row, @column)
 }
 
-pub fn App.show_preview(edit self, take preview: Preview) {
-  if preview.changes_nothing() and preview.line_count() == 0 {
-    (@dialog, @notice) = (none, :info(preview.summary()))
-  } else {
-    @open(:preview(Frozen.of(preview)))
-  }
+fn App.save_assignment(edit self, form: AssignmentForm) {
+  var book = copy @book.value
+  column = form.apply(edit book)
+  @finish_form(book, if form.editing is none { 0 } else { @row }, column)
 }
 
-fn App.accept_import(edit self, preview: Preview) {
-  // The book becomes the one that was previewed, in one step for undo, or it stays as it is.
-  claim @book.value == if preview.changes_nothing() { (old @book).value } else { preview.after }
-  claim if @book != old @book {
-    @earlier == old @earlier + [Version { book: old @book, row: @row, column: @column }]
-  }
+fn App.save_scale(edit self, form: ScaleForm) {
+  var book = copy @book.value
+  form.apply(edit book)
+  @finish_form(book, @row, @column)
+}
 
+// Makes the form's change, puts the cursor at this cell and closes the form.
+fn App.finish_form(edit self, take book: Book, row: Size, column: Size) {
+  @commit(book)
+  @move_to(row, column)
   @close_dialog()
-  if preview.changes_nothing() { return }
-  @commit(preview.after)
-  @notice = :info("Imported. Press u to undo.")
 }
 
 // Removes whatever the open form is editing.
@@ -295,8 +288,32 @@ pub fn App.remove(edit self) {
     else => return
   }
 
-  @commit(book)
-  @move_to(@row, @column)
-  @close_dialog()
+  @finish_form(book, @row, @column)
   @notice = :info("Removed {name}. Press u to undo.")
+}
+
+pub fn App.request_preview(edit self, typed: Str) {
+  if typed.is_blank() { return @warn("Type the sheet's path.") }
+  @request = :preview(typed.trim())
+}
+
+pub fn App.show_preview(edit self, take preview: Preview) {
+  if preview.changes_nothing() and preview.line_count() == 0 {
+    (@dialog, @notice) = (none, :info(preview.summary()))
+  } else {
+    @open(:preview(Frozen.of(preview)))
+  }
+}
+
+pub fn App.accept_import(edit self, preview: Preview) {
+  // The book becomes the one that was previewed, in one step for undo, or it stays as it is.
+  claim @book.value == if preview.changes_nothing() { (old @book).value } else { preview.after }
+  claim if @book != old @book {
+    @earlier == old @earlier + [Version { book: old @book, row: @row, column: @column }]
+  }
+
+  @close_dialog()
+  if preview.changes_nothing() { return }
+  @commit(preview.after)
+  @notice = :info("Imported. Press u to undo.")
 }

@@ -13,7 +13,13 @@ const width = ui.Length.fixed(64)
 const label_width = ui.Length.fixed(17)
 
 // What the teacher asked a dialog to do.
-type Choice = submit | remove | edit_category(Size) | close
+type Choice =
+  | save_form
+  | remove
+  | edit_category(Size)
+  | preview_sheet(path: Text)
+  | accept_import(Frozen<Preview>)
+  | close
 
 pub fn show(edit app: App) {
   edit dialog = app.dialog else return
@@ -31,9 +37,11 @@ pub fn show(edit app: App) {
   }
 
   match choice else return {
-    :submit => app.submit()
+    :save_form => app.save_form()
     :remove => app.remove()
     :edit_category(position) => app.open(:category(CategoryForm.of(app.book, position)))
+    :preview_sheet(path) => app.request_preview(path)
+    :accept_import(preview) => app.accept_import(preview)
     :close => app.close_dialog()
   }
 }
@@ -56,7 +64,7 @@ fn page(title: Str, text: Str) -> Choice? {
   choice
 }
 
-fn preview_list(preview: Preview) -> Choice? {
+fn preview_list(preview: Frozen<Preview>) -> Choice? {
   var choice: Choice? = none
   ui.dialog(
     "preview",
@@ -73,7 +81,7 @@ fn preview_list(preview: Preview) -> Choice? {
           "↑↓ scroll  Enter import  Esc cancel"
         }
       )
-      if ui.is_pressed(:enter) { choice = :submit }
+      if ui.is_pressed(:enter) { choice = :accept_import(preview) }
       if ui.is_pressed(:escape) { choice = :close }
     }),
   )
@@ -143,7 +151,8 @@ fn scale_form(edit form: ScaleForm, notice: Notice?) -> Choice? {
 }
 
 fn path_form(edit typed: Text, notice: Notice?) -> Choice? {
-  form_dialog("Import a sheet", notice, keys_hint: "Enter preview  Esc close", () => {
+  on_enter = Choice.preview_sheet(typed)
+  form_dialog("Import a sheet", notice, on_enter, "Enter preview  Esc close", () => {
     hint("The path of a CSV file, from the class's folder:")
     _ = ui.text_input("path", edit typed)
   })
@@ -172,20 +181,25 @@ fn item_form(noun: Str, editing: Size?, notice: Notice?, fields: fn()) -> Choice
     }
   })
 
-  if is_removing or (choice == :submit and ui.has_focus("remove")) { :remove } else { choice }
+  if is_removing or (choice is some(:save_form) and ui.has_focus("remove")) {
+    :remove
+  } else {
+    choice
+  }
 }
 
 // `fields` draws the form's fields.
 fn form_dialog(
   title: Str,
   notice: Notice?,
+  on_enter: Choice = :save_form,
   keys_hint: Str = "Enter save  Tab next field  Esc close",
   fields: fn(),
 ) -> Choice? {
   var choice: Choice? = none
   ui.dialog(title, title, width: width, () => ui.column(padding: (1, 0), () => {
     fields()
-    if is_submitted() { choice = :submit }
+    if is_submitted() { choice = on_enter }
     notice_line(notice)
     hint(keys_hint)
     if ui.is_pressed(:escape) { choice = :close }
