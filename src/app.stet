@@ -20,15 +20,11 @@ pub type Dialog =
   | help
   | alert(Attempt, reason: Text)  // what the file stopped, and why
 
-pub table Attempt | failure: Str   | advice: Str {
-  save            | "Not saved"    | "Press Esc, and then make the change again."
-  export_slips    | "Not exported" | "Press Esc, and then p again."
-  export_sheet    | "Not exported" | "Press Esc, and then e again."
-  import_sheet    | "Not imported" | "Press Esc, and then i again."
-}
-
 // Work with other files, which main does.
-pub type Request = slips | sheet | preview(path: Text)
+pub type Request = export_slips | export_sheet | preview_sheet(path: Text)
+
+// What the class's file can stop, if it has changed or can't be used.
+pub type Attempt = save | request(Request)
 
 pub type Notice = info(Text) | problem(Text)
 
@@ -208,7 +204,7 @@ pub fn App.view_slip(edit self) {
 
 pub fn App.request_slips(edit self) {
   if @book.students.is_empty() { return @warn("There are no students yet.") }
-  @request = :slips
+  @request = :export_slips
 }
 
 pub fn App.close_dialog(edit self) { (@dialog, @notice) = (none, none) }
@@ -294,7 +290,7 @@ pub fn App.remove(edit self) {
 
 pub fn App.request_preview(edit self, typed: Str) {
   if typed.is_blank() { return @warn("Type the sheet's path.") }
-  @request = :preview(typed.trim())
+  @request = :preview_sheet(typed.trim())
 }
 
 pub fn App.show_preview(edit self, take preview: Preview) {

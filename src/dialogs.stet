@@ -89,12 +89,21 @@ fn preview_list(preview: Frozen<Preview>) -> Choice? {
   choice
 }
 
+// Returns the alert's title, and what to do once it's closed.
+table alert_words(attempt: Attempt) -> (Str, Str) {
+  :save                       => ("Not saved", "make the change again")
+  :request(:export_slips)     => ("Not exported", "p again")
+  :request(:export_sheet)     => ("Not exported", "e again")
+  :request(:preview_sheet(_)) => ("Not imported", "i again")
+}
+
 // Only Esc closes this, so that it can't be typed past with the next mark.
 fn alert(attempt: Attempt, reason: Str) -> Choice? {
   var choice: Choice? = none
-  ui.dialog("alert", attempt.failure, width: width, () => ui.column(gap: 1, padding: (1, 0), () => {
+  (title, next_step) = alert_words(attempt)
+  ui.dialog("alert", title, width: width, () => ui.column(gap: 1, padding: (1, 0), () => {
     ui.text(reason, style: Style { color: :red, bold: true })
-    hint(attempt.advice)
+    hint("Press Esc, and then {next_step}.")
     if ui.is_pressed(:escape) { choice = :close }
   }))
 

@@ -156,7 +156,7 @@ fn run(edit app: App, command: Command) {
     :redo => app.redo()
     :view_slip => app.view_slip()
     :export_slips => app.request_slips()
-    :export_sheet => app.request = :sheet
+    :export_sheet => app.request = :export_sheet
     :import_sheet => app.open(:sheet_path(""))
     :help => app.open(:help)
     :quit => app.is_quitting = true

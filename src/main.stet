@@ -10,7 +10,7 @@ import terminal
 import time
 import zone
 import extra/term_ui as ui
-import ./app { App, Attempt }
+import ./app { App, Attempt, Request }
 import ./book { Book }
 import ./export
 import ./invalid { Invalid }
@@ -52,36 +52,49 @@ pub fn step(edit state: State) {
       // The teacher is told to make the change again, so any points mustn't be there already.
       state.app = before
       state.app.typed.clear()
-      reason = catch_up(edit state, e)
-      state.app.open(:alert(:save, reason))
+      alert(edit state, :save, e)
     }
   }
 
-  match state.app.request.take() else return {
-    :slips => export_slips(edit state)
-    :sheet => export_sheet(edit state)
-    :preview(path) => preview_sheet(edit state, path)
+  if state.app.request.take() is some(request) { carry_out(edit state, request) }
+}
+
+fn carry_out(edit state: State, request: Request) {
+  // A window that's behind the file would send old grades home or to the office, or compare a sheet
+  // with old marks.
+  claim before export.write_slips(_, _, _, _) { BookFile.check_unchanged returned _ }
+  claim before export.write_sheet(_, _, _, _) { BookFile.check_unchanged returned _ }
+  claim before Preview.of(_, _) { BookFile.check_unchanged returned _ }
+
+  state.file.check_unchanged() catch e { return alert(edit state, :request(request), e) }
+  match request {
+    :export_slips => export_slips(edit state)
+    :export_sheet => export_sheet(edit state)
+    :preview_sheet(path) => preview_sheet(edit state, path)
   }
 }
 
-// Returns false, and tells the teacher, unless the file still holds this window's book.
-fn is_up_to_date(edit state: State, attempt: Attempt) -> Bool {
-  state.file.check_unchanged() catch e {
-    reason = catch_up(edit state, e)
-    state.app.open(:alert(attempt, reason))
-    return false
+// Tells the teacher what the class's file has stopped, and why.
+fn alert(edit state: State, attempt: Attempt, failure: io.Error) {
+  reason = if failure.reason is :changed { catch_up(edit state) } else { "{failure}." }
+  state.app.open(:alert(attempt, reason))
+}
+
+// Takes up whatever the file holds now that it has changed, and returns what to tell the teacher.
+fn catch_up(edit state: State) -> Text {
+  newer = state.file.reload() catch e {
+    return "Something else has changed the file, and it can't be read: {e}."
   }
 
-  true
+  book = newer else return "The file is gone. The next change writes it again."
+  has_moved = state.app.replace_book(book)
+  reason = "Something else has changed the file. The grid now shows what it holds."
+  if has_moved { "{reason} The cursor has moved." } else { reason }
 }
 
 fn today() -> time.Date { zone.local(system.time_zone()).to_local(Clock.now()).date }
 
 fn export_slips(edit state: State) {
-  // A window that's behind the file would send old grades home.
-  claim before export.write_slips(_, _, _, _) { BookFile.check_unchanged returned _ }
-
-  if not is_up_to_date(edit state, :export_slips) { return }
   edit app = state.app
   folder = export.write_slips(state.slips_folder, app.class_name, today(), app.book) catch e {
     return app.warn("Not all of the slips were written: {e}")
@@ -100,10 +113,6 @@ fn export_slips(edit state: State) {
 }
 
 fn export_sheet(edit state: State) {
-  // A window that's behind the file would send old grades to the office.
-  claim before export.write_sheet(_, _, _, _) { BookFile.check_unchanged returned _ }
-
-  if not is_up_to_date(edit state, :export_sheet) { return }
   edit app = state.app
   name = export.write_sheet(state.class_folder, app.class_name, today(), app.book) catch e {
     return app.warn("Couldn't write the sheet: {e}")
@@ -113,10 +122,6 @@ fn export_sheet(edit state: State) {
 }
 
 fn preview_sheet(edit state: State, typed: Str) {
-  // A window that's behind the file would compare the sheet with old marks.
-  claim before Preview.of(_, _) { BookFile.check_unchanged returned _ }
-
-  if not is_up_to_date(edit state, :import_sheet) { return }
   edit app = state.app
   sheet = read_sheet(app.book, read_typed_path(state.class_folder, typed)) catch e {
     return app.warn(match e {
@@ -138,20 +143,6 @@ fn read_typed_path(folder: Path, typed: Str) -> List<u8> uses files.read, system
   }
 
   io.read(path)
-}
-
-// If the failure is that another window has changed the file, this one catches up with it. Returns
-// what to tell the teacher, whatever the failure.
-fn catch_up(edit state: State, failure: io.Error) -> Text {
-  if failure.reason is not :changed { return "{failure}." }
-  newer = state.file.reload() catch e {
-    return "Something else has changed the file, and it can't be read: {e}."
-  }
-
-  book = newer else return "The file is gone. The next change writes it again."
-  has_moved = state.app.replace_book(book)
-  reason = "Something else has changed the file. The grid now shows what it holds."
-  if has_moved { "{reason} The cursor has moved." } else { reason }
 }
 
 // Takes over the terminal, runs the view until it ends, and then puts the terminal back.
