@@ -106,6 +106,7 @@ pub fn App.replace_book(edit self, take book: Book) -> Bool {
   claim @book.value == old book
 
   // Unless it's reported as moved, the cursor is on the same student and the same assignment.
+  // These claims don't use `NameKey`, so that a slip in it can't change them too.
   claim if not result and (old @book).students.get(old @row) is some(before) {
     @book.students.get(@row) is some(after) and name_key(after.name) == name_key(before.name)
   }
@@ -117,19 +118,13 @@ pub fn App.replace_book(edit self, take book: Book) -> Bool {
         == name_key((old @book).categories[before.category].name)
   }
 
-  row = follow(@row, row_keys(@book), row_keys(book))
-  column = follow(@column, column_keys(@book), column_keys(book))
+  row = follow(@row, @book.row_keys(), book.row_keys())
+  column = follow(@column, @book.column_keys(), book.column_keys())
   @book = Frozen.of(book)
   @typed.clear()
   (@earlier, @later) = ([], [])
   @move_to(row else @row, column else @column)
   row is none or column is none
-}
-
-fn row_keys(book: Book) -> List<Text> { book.students.map(student => name_key(student.name)) }
-
-fn column_keys(book: Book) -> List<(Text, Text)> {
-  book.assignments.map(each => (name_key(book.categories[each.category].name), name_key(each.name)))
 }
 
 // Returns where the key at `position` is afterward, or 0 if the cursor had nothing to be on. It's

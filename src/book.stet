@@ -1,8 +1,7 @@
 // Everything that the teacher has entered for one class, and the ways to change it.
 import json { Json }
-import text_search
-import unicode
 import ./marks { LatePenalty, Mark, Points, Possible }
+import ./names { NameKey, sort_key }
 import ./scale { Scale, usual_scale }
 
 pub type Name = Text where not it.is_blank() and it.bytes.all(byte => byte >= ' ')
@@ -13,6 +12,19 @@ pub data Category { name: Name, weight: Points, drops: Size = 0, late_penalty: L
 
 // `category` is a position in the book's categories.
 pub data Assignment { name: Name, category: Size, possible: Possible }
+
+// What tells one of a book's assignments from the rest, since categories may each use a name.
+pub data AssignmentKey { category: Size, name: NameKey }
+
+pub fn AssignmentKey.of(category: Size, name: Str) -> AssignmentKey {
+  AssignmentKey { category, name: NameKey.of(name) }
+}
+
+pub fn Assignment.key(self) -> AssignmentKey { AssignmentKey.of(@category, @name) }
+
+pub fn AssignmentKey.matches(self, assignment: Assignment) -> Bool {
+  @category == assignment.category and @name.matches(assignment.name)
+}
 
 // `marks` has one for each of the book's assignments, in the same order.
 pub data Student { name: Name, marks: List<Mark> }
@@ -46,14 +58,26 @@ pub Book is Json { is_saved = true }
 
 pub fn Book.new() -> Book { Book { categories: [], assignments: [], students: [] } }
 
+pub fn Book.row_keys(self) -> List<NameKey> { @students.map(student => NameKey.of(student.name)) }
+
+// These go by the category's name, since another version of the book may have it elsewhere.
+pub fn Book.column_keys(self) -> List<(NameKey, NameKey)> {
+  @assignments.map(each => (NameKey.of(@categories[each.category].name), NameKey.of(each.name)))
+}
+
+// A name only has several rows in a file that was edited by hand.
+pub fn Book.rows_by_name(self) -> Map<NameKey, List<Size>> {
+  var rows = Map<NameKey, List<Size>>()
+  for row, key in @row_keys() { rows.get_or_insert(key, []).push(row) }
+  rows
+}
+
 pub fn Book.add_category(edit self, category: Category) {
   claim if succeeds { @categories == old @categories + [category] }
   claim @assignments == old @assignments and @students == old @students
 
-  if @categories.any(other => is_same_name(other.name, category.name)) {
-    fail Refusal.category_exists
-  }
-
+  key = NameKey.of(category.name)
+  if @categories.any(other => key.matches(other.name)) { fail Refusal.category_exists }
   @categories.push(category)
 }
 
@@ -66,7 +90,8 @@ pub fn Book.change_category(edit self, position: Size, category: Category) {
 
   claim @assignments == old @assignments and @students == old @students
 
-  if has_other(@categories, position, other => is_same_name(other.name, category.name)) {
+  key = NameKey.of(category.name)
+  if has_other(@categories, position, other => key.matches(other.name)) {
     fail Refusal.category_exists
   }
 
@@ -118,7 +143,8 @@ pub fn Book.add_assignment(edit self, assignment: Assignment) -> Size {
     }
   }
 
-  if @assignments.any(other => other.clashes_with(assignment)) { fail Refusal.assignment_exists }
+  key = assignment.key()
+  if @assignments.any(other => key.matches(other)) { fail Refusal.assignment_exists }
   column = column_for(@assignments, assignment.category)
   @assignments.insert(column, assignment)
   @students = @students.map(student => student.with_new_column(column))
@@ -150,9 +176,8 @@ pub fn Book.change_assignment(edit self, column: Size, assignment: Assignment) -
     }
   }
 
-  if has_other(@assignments, column, other => other.clashes_with(assignment)) {
-    fail Refusal.assignment_exists
-  }
+  key = assignment.key()
+  if has_other(@assignments, column, other => key.matches(other)) { fail Refusal.assignment_exists }
 
   previous = @assignments.remove(column)
   moved_to = if previous.category == assignment.category {
@@ -196,10 +221,6 @@ fn column_for(assignments: [Assignment], category: Size) -> Size {
   assignments.find_where(other => other.category > category) else assignments.size
 }
 
-fn Assignment.clashes_with(self, other: Assignment) -> Bool {
-  @category == other.category and is_same_name(@name, other.name)
-}
-
 // Returns the student's row.
 pub fn Book.add_student(edit self, name: Name) -> Size {
   claim if succeeds { @students.without(result) == old @students }
@@ -207,8 +228,8 @@ pub fn Book.add_student(edit self, name: Name) -> Size {
   claim if succeeds { @students[result].marks.all(mark => mark is :ungraded) }
   claim @assignments == old @assignments
 
-  key = unicode.name_key(name)
-  if @students.any(other => unicode.name_key(other.name) == key) { fail Refusal.student_exists }
+  key = NameKey.of(name)
+  if @students.any(other => key.matches(other.name)) { fail Refusal.student_exists }
   row = @row_for(name)
   marks = List.filled(@assignments.size, Mark.ungraded)
   @students.insert(row, Frozen.of(Student { name, marks }))
@@ -226,10 +247,8 @@ pub fn Book.rename_student(edit self, row: Size, name: Name) -> Size {
   claim if succeeds { @students.without(result) == (old @students).without(row) }
   claim @assignments == old @assignments
 
-  if has_other(@students, row, other => is_same_name(other.name, name)) {
-    fail Refusal.student_exists
-  }
-
+  key = NameKey.of(name)
+  if has_other(@students, row, other => key.matches(other.name)) { fail Refusal.student_exists }
   previous = @students.remove(row)
   moved_to = @row_for(name)
   @students.insert(moved_to, Frozen.of(Student { name, marks: previous.marks }))
@@ -269,12 +288,7 @@ pub fn Book.sort_students(edit self) {
   @students.sort_with((a, b) => sort_key(a.name) < sort_key(b.name))
 }
 
-// An accent only counts between names that are otherwise the same.
-pub fn sort_key(name: Str) -> (Text, Text) { (text_search.fold(name), unicode.name_key(name)) }
-
 // Whether any item matches, apart from the one at `skipped`.
 fn has_other<T>(items: [T], skipped: Size, matches: fn(T) -> Bool) -> Bool {
   items[..skipped].any(item => matches(item)) or items[skipped + 1..].any(item => matches(item))
 }
-
-fn is_same_name(a: Str, b: Str) -> Bool { unicode.name_key(a) == unicode.name_key(b) }

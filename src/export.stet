@@ -2,8 +2,9 @@
 import io
 import time
 import unicode
-import ./book { Book, sort_key }
+import ./book { Book }
 import ./class_average { class_averages }
+import ./names { sort_key }
 import ./sheet_writer { sheet_text }
 import ./slip { slip_text }
 

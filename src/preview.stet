@@ -1,8 +1,8 @@
 // What importing a sheet would do. It's worked out once, so what's shown is what's then imported.
-import unicode { name_key }
 import ./book { Assignment, Book, Name }
 import ./headings { heading_for }
 import ./marks { Mark, number_text }
+import ./names { NameKey }
 import ./sheet_reader { Sheet }
 import ./sheet_writer { cell_text }
 
@@ -79,8 +79,8 @@ pub fn Preview.of(book: Book, sheet: Sheet) -> Preview {
   claim result.after.assignments.size == book.assignments.size + result.new_assignments.size
   claim result.after.categories == book.categories and result.after.scale == book.scale
 
-  known = rows_by_name(book)
-  new_students = sheet.rows.map(row => row.name).filter(name => not known.has(name_key(name)))
+  known = book.rows_by_name()
+  new_students = sheet.rows.map(row => row.name).filter(name => not known.has(NameKey.of(name)))
   new_assignments = sheet.assignments.filter(assignment => not book.assignments.has(assignment))
   before = extended(book, new_students, new_assignments)
 
@@ -97,12 +97,6 @@ pub fn Preview.of(book: Book, sheet: Sheet) -> Preview {
     replaced,
     extra_credit,
   }
-}
-
-fn rows_by_name(book: Book) -> Map<Text, Size> {
-  var rows = Map<Text, Size>()
-  for row, student in book.students { rows[name_key(student.name)] = row }
-  rows
 }
 
 fn extended(book: Book, students: [Name], assignments: [Assignment]) -> Book {
@@ -126,11 +120,11 @@ fn extended(book: Book, students: [Name], assignments: [Assignment]) -> Book {
 fn enter_marks(edit book: Book, sheet: Sheet) -> List<Cell> {
   claim have_same_layout(old book, book)
 
-  rows = rows_by_name(book)
+  rows = book.rows_by_name()
   columns = sheet.assignments.map(each => book.assignments.find(each) else panic("it was added"))
   var extra_credit = List<Cell>()
   for line in sheet.rows {
-    row = rows.get(name_key(line.name)) else panic("the student was added")
+    some([row]) = rows.get(NameKey.of(line.name)) else panic("the student is there, just once")
     for at, entry in line.entries {
       column = columns[at]
       book.set_mark(row, column, entry.applied_to(book.students[row].marks[column]))

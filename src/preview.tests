@@ -1,4 +1,5 @@
 import random
+import unicode
 import ./book { Category }
 import ./invalid { Invalid }
 import ./marks { Number, Possible }

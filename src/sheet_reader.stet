@@ -1,11 +1,12 @@
 // Reads a sheet that's to be imported, and refuses the whole of it if any part is faulty.
 import csv
 import system
-import unicode { name_key }
+import unicode
 import ./book { Assignment, Book, Name }
 import ./headings { Column, read_headings }
 import ./invalid { Invalid }
 import ./marks { Mark, Points, read_points }
+import ./names { NameKey }
 
 // What a cell says about a mark.
 pub type Entry = empty | points(Points) | late_points(Points) | late | missing | excused
@@ -40,10 +41,8 @@ pub data Sheet { assignments: List<Assignment>, rows: List<Row>, skipped: List<T
 
 // Fails with the reason, which begins with the number of the first faulty row.
 pub fn read_sheet(book: Book, bytes: [u8]) -> Sheet {
-  var roster = Map<Text, Int>()
-  for student in book.students { roster.increment(name_key(student.name)) }
-
-  var columns = List<Column>(), rows = List<Row>(), seen = Set<Text>()
+  roster = book.rows_by_name()
+  var columns = List<Column>(), rows = List<Row>(), seen = Set<NameKey>()
   each_row(bytes, cells => {
     if columns.is_empty() {
       columns = read_headings(book, cells.map(cell => csv.unescape_formula(cell)))
@@ -51,13 +50,12 @@ pub fn read_sheet(book: Book, bytes: [u8]) -> Sheet {
     }
 
     row = read_row(columns, cells)
-    key = name_key(row.name)
+    key = NameKey.of(row.name)
     if not seen.add(key) {
       fail Invalid { message: "{row.name} has an earlier row too." }
     }
 
-    // Only a file that was edited by hand can have two of one name.
-    if roster.get(key) is some(count) and count > 1 {
+    if roster.get(key) is some(namesakes) and namesakes.size > 1 {
       fail Invalid { message: "The class has several students named {row.name}." }
     }
 
