@@ -6,9 +6,12 @@ import ./book { Book }
 import ./marks { Mark, number_text }
 import ./scores { average_text }
 import ./standing { Standing, standing_for }
+import ./wording { mark_text }
 
 // The categories, the assignments' names and their points come before the first student.
 const heading_rows = 3
+
+const no_points = "·"
 
 const category_colors: [Color; 4] = [:cyan, :magenta, :green, :blue]
 const bold = Style { bold: true }
@@ -147,20 +150,14 @@ fn draw_cell(edit frame: Frame, app: App, row: Size, column: Column, line: Int, 
   }
 
   mark = app.book.students[row].marks[column.assignment]
-  text = if is_dropped { "({mark_text(mark)})" } else { mark_text(mark) + " " }
+  text = if is_dropped {
+    "({mark_text(mark, no_points)})"
+  } else {
+    mark_text(mark, no_points) + " "
+  }
+
   style = Style { ..if is_dropped { dim } else { mark_style(mark) }, reverse: is_current }
   frame.put(column.left, line, right_aligned(text, column.width), style)
-}
-
-fn mark_text(mark: Mark) -> Text {
-  match mark {
-    :ungraded => "·"
-    :on_time(points) => number_text(points)
-    :late(some(points)) => "{number_text(points)}L"
-    :late(none) => "·L"
-    :missing => "M"
-    :excused => "EX"
-  }
 }
 
 table mark_style(mark: Mark) -> Style {
@@ -204,7 +201,8 @@ fn place_columns(edit app: App, left: Int, right: Int) -> List<Column> {
 // A long name is cut, but a number never is. Each has room for the brackets of a dropped score.
 fn column_width(book: Book, column: Size) -> Int {
   assignment = book.assignments[column]
-  widest_mark = book.students.map(student => mark_text(student.marks[column]).char_count()).max()
+  widest_mark =
+    book.students.map(student => mark_text(student.marks[column], no_points).char_count()).max()
   widest_number = max(widest_mark else 0, number_text(assignment.possible).size)
   max(unicode.display_width(assignment.name).clamp(5, 9), widest_number + 2)
 }

@@ -4,7 +4,7 @@ import ./headings { heading_for }
 import ./marks { Mark, number_text }
 import ./names { NameKey }
 import ./sheet_reader { Sheet }
-import ./sheet_writer { cell_text }
+import ./wording { mark_text }
 
 // A place in the book as it is after the import.
 data Cell { row: Size, column: Size }
@@ -194,12 +194,12 @@ pub fn Preview.line(self, position: Size) -> Text {
   at -= @skipped.size
   if at < @replaced.size {
     cell = @replaced[at]
-    return "Replaced: {cell.name(@after)}: {cell_text(cell.mark(@before))} → {cell_text(cell.mark(@after))}"
+    return "Replaced: {cell.name(@after)}: {mark_text(cell.mark(@before))} → {mark_text(cell.mark(@after))}"
   }
 
   cell = @extra_credit[at - @replaced.size]
   possible = number_text(@after.assignments[cell.column].possible)
-  "Extra credit: {cell.name(@after)}: {cell_text(cell.mark(@after))} of {possible}"
+  "Extra credit: {cell.name(@after)}: {mark_text(cell.mark(@after))} of {possible}"
 }
 
 fn Cell.mark(self, book: Book) -> Mark { book.students[@row].marks[@column] }

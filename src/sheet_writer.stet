@@ -2,8 +2,8 @@
 import csv
 import ./book { Book }
 import ./headings { heading_for }
-import ./marks { Mark, number_text }
 import ./standing { standing_for }
+import ./wording { mark_text }
 
 pub fn sheet_text(book: Book) -> Text {
   // This kind of writer keeps a name such as =Ada from running as a formula.
@@ -12,7 +12,7 @@ pub fn sheet_text(book: Book) -> Text {
   writer.write_row(["Student"] + titles + ["Grade", "Letter"])
   for student in book.students {
     var row: List<Text> = [student.name]
-    for mark in student.marks { row.push(cell_text(mark)) }
+    for mark in student.marks { row.push(mark_text(mark)) }
     overall = standing_for(book, student.marks).overall
     row.push(overall?.grade.percent_text() else "")
     row.push(overall?.letter.name else "")
@@ -20,15 +20,4 @@ pub fn sheet_text(book: Book) -> Text {
   }
 
   "\u{feff}{writer.take_text()}"
-}
-
-pub fn cell_text(mark: Mark) -> Text {
-  match mark {
-    :ungraded => ""
-    :on_time(points) => number_text(points)
-    :late(some(points)) => "{number_text(points)}L"
-    :late(none) => "L"
-    :missing => "M"
-    :excused => "EX"
-  }
 }

@@ -1,9 +1,21 @@
-// The phrases that the screen and the slips share.
+// The phrases that the screen, the slips and the sheets share.
 import ./book { Assignment, Category }
 import ./grade { Grade }
 import ./marks { Mark, number_text }
 import ./scores { Total, average_text }
 import ./standing { Outlook }
+
+// Spells a mark for a cell. `no_points` stands for points that haven't been entered yet.
+pub fn mark_text(mark: Mark, no_points: Str = "") -> Text {
+  match mark {
+    :ungraded => no_points
+    :on_time(points) => number_text(points)
+    :late(some(points)) => "{number_text(points)}L"
+    :late(none) => "{no_points}L"
+    :missing => "M"
+    :excused => "EX"
+  }
+}
 
 pub fn points_phrase(mark: Mark, assignment: Assignment) -> Text {
   earned = mark.points().map(points => number_text(points))
