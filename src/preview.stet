@@ -172,34 +172,51 @@ pub fn Preview.summary(self) -> Text {
     + "marks filled {@filled}, marks replaced {@replaced.size}"
 }
 
-// This doesn't count the summary.
-pub fn Preview.line_count(self) -> Size {
-  scores = if @changes_nothing() { 0 } else { @extra_credit.size }
-  @new_students.size + @new_assignments.size + @skipped.size + @replaced.size + scores
+// The lines below the summary come in this order.
+type Section = new_students | new_assignments | skipped | replaced | extra_credit
+
+fn Preview.size_of(self, section: Section) -> Size {
+  match section {
+    :new_students => @new_students.size
+    :new_assignments => @new_assignments.size
+    :skipped => @skipped.size
+    :replaced => @replaced.size
+    :extra_credit => if @changes_nothing() { 0 } else { @extra_credit.size }
+  }
 }
+
+// This doesn't count the summary.
+pub fn Preview.line_count(self) -> Size { Section.all.sum(section => @size_of(section)) }
 
 // There can be a million lines, so each is only put into words when it's on the screen.
 pub fn Preview.line(self, position: Size) -> Text {
   require position < @line_count()
 
   var at = position
-  if at < @new_students.size { return "New student: {@new_students[at]}" }
-  at -= @new_students.size
-  if at < @new_assignments.size {
-    return "New assignment: {heading_for(@after, @new_assignments[at])}"
+  for section in Section.all {
+    if at < @size_of(section) { return @line_in(section, at) }
+    at -= @size_of(section)
   }
 
-  at -= @new_assignments.size
-  if at < @skipped.size { return "Skipped column: {@skipped[at]}" }
-  at -= @skipped.size
-  if at < @replaced.size {
-    cell = @replaced[at]
-    return "Replaced: {cell.name(@after)}: {mark_text(cell.mark(@before))} → {mark_text(cell.mark(@after))}"
-  }
+  panic("every line is in a section")
+}
 
-  cell = @extra_credit[at - @replaced.size]
-  possible = number_text(@after.assignments[cell.column].possible)
-  "Extra credit: {cell.name(@after)}: {mark_text(cell.mark(@after))} of {possible}"
+fn Preview.line_in(self, section: Section, at: Size) -> Text {
+  match section {
+    :new_students => "New student: {@new_students[at]}"
+    :new_assignments => "New assignment: {heading_for(@after, @new_assignments[at])}"
+    :skipped => "Skipped column: {@skipped[at]}"
+    :replaced => {
+      cell = @replaced[at]
+      change = "{mark_text(cell.mark(@before))} → {mark_text(cell.mark(@after))}"
+      "Replaced: {cell.name(@after)}: {change}"
+    }
+    :extra_credit => {
+      cell = @extra_credit[at]
+      possible = number_text(@after.assignments[cell.column].possible)
+      "Extra credit: {cell.name(@after)}: {mark_text(cell.mark(@after))} of {possible}"
+    }
+  }
 }
 
 fn Cell.mark(self, book: Book) -> Mark { book.students[@row].marks[@column] }
