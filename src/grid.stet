@@ -4,9 +4,8 @@ import extra/tui { Color, Frame, Style }
 import ./app { App }
 import ./book { Book }
 import ./marks { Mark, number_text }
-import ./scores { average_text }
 import ./standing { Standing, standing_for }
-import ./wording { mark_text }
+import ./wording { mark_text, needed_average_text }
 
 // The categories, the assignments' names and their points come before the first student.
 const heading_rows = 3
@@ -121,7 +120,7 @@ fn outlook_text(standing: Standing) -> Text {
   match standing.overall?.outlook else return "" {
     :at_top => "top letter"
     :no_work_left => "no work left"
-    :needs(next, average) => "{average_text(average).pad_start(6)} for {next.name}"
+    :needs(next, average) => "{needed_average_text(average).pad_start(6)} for {next.name}"
     :out_of_reach(next, _) => " >100% for {next.name}"
   }
 }

@@ -6,7 +6,7 @@ import ./book { Assignment, Book, Category }
 import ./grade { Grade }
 import ./marks { LatePenalty, Mark, Number }
 import ./scale { read_scale }
-import ./scores { Average }
+import ./scores { NeededAverage }
 import ./standing { Standing, standing_for }
 
 data Fraction { top: Integer, bottom: Integer }
@@ -199,7 +199,7 @@ fn some_amount(edit rng: random.Rng) -> Int {
   1 + rng.below([5, 2_000, 2_000, 20_000, most_hundredths][rng.below(5)])
 }
 
-fn expect_agreement(term: Term, other_average: Average) {
+fn expect_agreement(term: Term, other_average: NeededAverage) {
   standing = standing_in(term.book())
   expect (standing.overall is none) == (term.grade(none) is none)
   overall = standing.overall else return
@@ -234,7 +234,11 @@ fn expect_agreement(term: Term, other_average: Average) {
   }
 }
 
-test "a standing agrees with the model" (small: SmallTerm, seed: u64, other_average: Average) {
+test "a standing agrees with the model" (
+  small: SmallTerm,
+  seed: u64,
+  other_average: NeededAverage,
+) {
   for term in [small.term(), wide_term(seed)] { expect_agreement(term, other_average) }
 }
 

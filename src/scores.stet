@@ -16,9 +16,9 @@ pub data Total { earned: Int, possible: Int } where earned >= 0 and possible >= 
 
 pub spec fn Total.fraction(self) -> Fraction { Fraction { top: @earned, bottom: @possible } }
 
-// An average on the remaining work, in tenths of a percent.
+// What a student may need to score on each remaining assignment, in tenths of a percent.
 pub const full_marks = 1000
-pub type Average = Int where 0 <= it <= full_marks
+pub type NeededAverage = Int where 0 <= it <= full_marks
 
 // Returns none for work that doesn't count.
 pub fn score_for(mark: Mark, possible: Possible, penalty: LatePenalty) -> Score? {
@@ -50,7 +50,7 @@ pub fn forecast_for(
   mark: Mark,
   possible: Possible,
   penalty: LatePenalty,
-  average: Average,
+  average: NeededAverage,
 ) -> Score? {
   claim if not mark.is_remaining() { result == score_for(mark, possible, penalty) }
 
@@ -66,7 +66,5 @@ pub fn forecast_for(
   percent_kept = if mark is :late(_) { 100 - penalty } else { 100 }
   Score { earned: possible.units * average * percent_kept, possible: in_parts(possible) }
 }
-
-pub fn average_text(average: Average) -> Text { "{average / 10}.{average % 10}%" }
 
 fn in_parts(points: Points) -> Parts { points.units * parts_per_hundredth }

@@ -3,7 +3,9 @@ import unicode
 import ./book { Book }
 import ./class_average { ClassAverage, are_class_averages }
 import ./standing { Standing, standing_for }
-import ./wording { average_phrase, mark_notes, outlook_sentence, points_phrase, policy_phrase }
+import ./wording {
+  category_average_phrase, mark_notes, outlook_sentence, points_phrase, policy_phrase,
+}
 
 // `heading` names the class. `averages` are the book's, which an export works out just once.
 pub fn slip_text(heading: Str, book: Book, averages: [ClassAverage?], row: Size) -> Text {
@@ -22,7 +24,7 @@ pub fn slip_text(heading: Str, book: Book, averages: [ClassAverage?], row: Size)
   // One table for every category keeps their columns in line.
   work = work_lines(book, averages, row, standing)
   for position, category in book.categories {
-    average = average_phrase(standing.categories[position].total)
+    average = category_average_phrase(standing.categories[position].total)
     slip.add("\n{category.name}: {average} ({policy_phrase(category)})\n")
     for column, assignment in book.assignments {
       if assignment.category == position { slip.add("  {work[column]}\n") }

@@ -13,7 +13,7 @@ import ./rules {
   is_finished, is_grade, reaches, scored_in, shares_with, work_of,
 }
 import ./scale { Boundary, Letter, letters_descend }
-import ./scores { Average, full_marks }
+import ./scores { NeededAverage, full_marks }
 import ./tally { Tally, are_best_totals, has_no_repeats, tally }
 
 pub data Standing {
@@ -31,7 +31,7 @@ pub data Overall { grade: Grade, letter: Letter, outlook: Outlook }
 pub type Outlook =
   | at_top
   | no_work_left
-  | needs(next: Letter, average: Average)
+  | needs(next: Letter, average: NeededAverage)
   | out_of_reach(next: Letter, at_best: Grade)
 
 // `marks` is one student's.
@@ -115,7 +115,7 @@ fn outlook_for(book: Book, marks: [Mark], next: Letter) -> Outlook {
 
 // Returns none if even full marks fall short. There's no formula for this, since the drops change
 // with the average. But a higher average never lowers the grade, so it can search by halves.
-fn needed_average(book: Book, marks: [Mark], boundary: Boundary) -> Average? {
+fn needed_average(book: Book, marks: [Mark], boundary: Boundary) -> NeededAverage? {
   claim if result is some(average) {
     reaches(book, work_of(book, marks, average), boundary)
       and (average == 0 or not reaches(book, work_of(book, marks, average - 1), boundary))
@@ -136,7 +136,7 @@ fn needed_average(book: Book, marks: [Mark], boundary: Boundary) -> Average? {
   enough
 }
 
-fn is_enough(book: Book, marks: [Mark], average: Average, boundary: Boundary) -> Bool {
+fn is_enough(book: Book, marks: [Mark], average: NeededAverage, boundary: Boundary) -> Bool {
   claim result == reaches(book, work_of(book, marks, average), boundary)
 
   grade = final_grade(book, marks, average) else return false
@@ -145,7 +145,7 @@ fn is_enough(book: Book, marks: [Mark], average: Average, boundary: Boundary) ->
 }
 
 // The grade at the end of term, if the student scores `average` on each remaining assignment.
-fn final_grade(book: Book, marks: [Mark], average: Average) -> Grade? {
+fn final_grade(book: Book, marks: [Mark], average: NeededAverage) -> Grade? {
   spec work = work_of(book, marks, average)
   claim (result is not none) == has_grade(book, work)
   claim if result is some(grade) { is_grade(book, work, grade.fraction()) }

@@ -8,7 +8,7 @@ import ./marks { Mark }
 import ./rules {
   Work, average_of, drop_count, drop_limit, is_dropped, is_unbeaten, scored_in, work_at, work_of,
 }
-import ./scores { Average, Score, Total, forecast_for, score_for }
+import ./scores { NeededAverage, Score, Total, forecast_for, score_for }
 
 pub data Tally { categories: List<Weighted> = [], dropped: List<Size> = [] }
 
@@ -36,7 +36,7 @@ pub spec fn has_no_repeats(columns: [Size]) -> Bool {
 // Within a category, points are added up, so a longer assignment counts for more. Its drops don't
 // affect another's average, so the best drops for each are the best for the whole grade.
 // Remaining work is left out, unless there's a `forecast` for it.
-pub fn tally(book: Book, marks: [Mark], forecast: Average?) -> Tally {
+pub fn tally(book: Book, marks: [Mark], forecast: NeededAverage?) -> Tally {
   require marks.size == book.assignments.size
 
   spec work = work_of(book, marks, forecast)
@@ -86,7 +86,7 @@ pub fn tally(book: Book, marks: [Mark], forecast: Average?) -> Tally {
 fn tally_category(
   book: Book,
   marks: [Mark],
-  forecast: Average?,
+  forecast: NeededAverage?,
   position: Size,
 ) -> (Total, List<Size>) {
   require marks.size == book.assignments.size, position < book.categories.size
@@ -126,7 +126,7 @@ fn tally_category(
 fn gather(
   book: Book,
   marks: [Mark],
-  forecast: Average?,
+  forecast: NeededAverage?,
   position: Size,
 ) -> (List<Size>, List<Score>) {
   require marks.size == book.assignments.size, position < book.categories.size

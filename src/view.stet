@@ -8,7 +8,7 @@ import ./dialogs
 import ./grid
 import ./keys
 import ./standing { standing_for }
-import ./wording { average_phrase, mark_notes, outlook_sentence, points_phrase }
+import ./wording { category_average_phrase, mark_notes, outlook_sentence, points_phrase }
 
 // This runs several times for each key, so the state only changes inside a handler.
 pub fn show(edit app: App) {
@@ -50,7 +50,7 @@ fn detail_lines(app: App) -> List<Text> {
   notes = mark_notes(mark, book.categories[assignment.category], standing.dropped.has(app.column))
   averages = List.filled_by(
     book.categories.size,
-    at => "{book.categories[at].name} {average_phrase(standing.categories[at].total)}",
+    at => "{book.categories[at].name} {category_average_phrase(standing.categories[at].total)}",
   )
   [
     "{student.name} · {assignment.name}: {points_phrase(mark, assignment)}  {notes}",

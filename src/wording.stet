@@ -2,7 +2,7 @@
 import ./book { Assignment, Category }
 import ./grade { Grade }
 import ./marks { Mark, number_text }
-import ./scores { Total, average_text }
+import ./scores { NeededAverage, Total }
 import ./standing { Outlook }
 
 // Spells a mark for a cell. `no_points` stands for points that haven't been entered yet.
@@ -46,16 +46,18 @@ pub fn policy_phrase(category: Category) -> Text {
   phrase
 }
 
-pub fn average_phrase(total: Total) -> Text {
+pub fn category_average_phrase(total: Total) -> Text {
   Grade.of_total(total).map(grade => grade.percent_text()) else "no marks"
 }
+
+pub fn needed_average_text(average: NeededAverage) -> Text { "{average / 10}.{average % 10}%" }
 
 pub fn outlook_sentence(outlook: Outlook) -> Text {
   match outlook {
     :at_top => "This is the top letter."
     :no_work_left => "No work remains to be graded."
     :needs(next, average) =>
-      "Scoring {average_text(average)} on each remaining assignment would reach {next.name}."
+      "Scoring {needed_average_text(average)} on each remaining assignment would reach {next.name}."
     :out_of_reach(next, at_best) =>
       "Full marks on all remaining work would give {at_best.percent_text()}, short of {next.name}."
   }
