@@ -10,8 +10,6 @@ import ./wording { mark_text, needed_average_text }
 // The categories, the assignments' names and their points come before the first student.
 const heading_rows = 3
 
-const no_points = "·"
-
 const category_colors: [Color; 4] = [:cyan, :magenta, :green, :blue]
 const bold = Style { bold: true }
 const dim = Style { dim: true }
@@ -149,14 +147,17 @@ fn draw_cell(edit frame: Frame, app: App, row: Size, column: Column, line: Int, 
   }
 
   mark = app.book.students[row].marks[column.assignment]
-  text = if is_dropped {
-    "({mark_text(mark, no_points)})"
-  } else {
-    mark_text(mark, no_points) + " "
-  }
-
+  text = if is_dropped { "({cell_text(mark)})" } else { cell_text(mark) + " " }
   style = Style { ..if is_dropped { dim } else { mark_style(mark) }, reverse: is_current }
   frame.put(column.left, line, right_aligned(text, column.width), style)
+}
+
+// A dot stands for points that are still to come. This runs for a whole column at each key, so the
+// two texts that have one aren't put together here.
+table cell_text(mark: Mark) -> Text {
+  :ungraded   => "·"
+  :late(none) => "·L"
+  else        => mark_text(mark)
 }
 
 table mark_style(mark: Mark) -> Style {
@@ -200,8 +201,7 @@ fn place_columns(edit app: App, left: Int, right: Int) -> List<Column> {
 // A long name is cut, but a number never is. Each has room for the brackets of a dropped score.
 fn column_width(book: Book, column: Size) -> Int {
   assignment = book.assignments[column]
-  widest_mark =
-    book.students.map(student => mark_text(student.marks[column], no_points).char_count()).max()
+  widest_mark = book.students.map(student => cell_text(student.marks[column]).char_count()).max()
   widest_number = max(widest_mark else 0, number_text(assignment.possible).size)
   max(unicode.display_width(assignment.name).clamp(5, 9), widest_number + 2)
 }

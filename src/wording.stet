@@ -5,13 +5,13 @@ import ./marks { Mark, number_text }
 import ./scores { NeededAverage, Total }
 import ./standing { Outlook }
 
-// Spells a mark for a cell. `no_points` stands for points that haven't been entered yet.
-pub fn mark_text(mark: Mark, no_points: Str = "") -> Text {
+// Spells a mark as a sheet has it.
+pub fn mark_text(mark: Mark) -> Text {
   match mark {
-    :ungraded => no_points
+    :ungraded => ""
     :on_time(points) => number_text(points)
     :late(some(points)) => "{number_text(points)}L"
-    :late(none) => "{no_points}L"
+    :late(none) => "L"
     :missing => "M"
     :excused => "EX"
   }
