@@ -81,7 +81,7 @@ Letters begin at: A 90, B 80, C 70, D 60, F 0
 | `e` `i` | exports a spreadsheet, imports one |
 | `?` `q` | lists the keys, quits |
 
-In the last row or column, a move stays where it is. So if you type one number too many, it replaces the last student's mark.
+Points above what's possible are extra credit, and get a warning as they're entered. In the last row or column, a move stays where it is. So if you type one number too many, it replaces the last student's mark.
 
 In a form, Tab, Shift-Tab, Up and Down choose a field, and Enter saves it. Esc closes a form or a message. In a form that edits something, **the Remove button comes after the last field, and asks nothing** before it acts. `u` brings back what it removed.
 
@@ -114,7 +114,7 @@ If another window has changed the file, this one says so at your next change, ex
 
 ## Limits
 - The grid ignores a paste, and capital M, X and L. It also ignores an odd first character of points, such as a Unicode minus, so `−5` enters 5. A roster that's pasted into the student form becomes one student, so import it as a sheet instead.
-- Points above what's possible get a warning as they're entered, but lowering the points possible gives no warning of the extra credit that it makes.
+- Lowering the points possible gives no warning of the extra credit that it makes.
 - An older sheet brings back an assignment that you've renamed since, so that it counts twice. The preview lists it as new.
 - Turkish capitals don't match their small letters, so `IŞIK` and `Işık` are two students.
 - Two classes can share a day's slips, and one's then replace the other's. That happens to classes of the same name that share a `--slips` folder, to `Math 7:1.json` and `Math 7_1.json` in one folder, and to classes that are opened in turn through one link.
